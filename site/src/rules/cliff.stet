@@ -31,7 +31,16 @@ pub fn Place.at_index(index: Int) -> Place {
   Place { column: index % columns, row: index / columns }
 }
 
-pub const all_places: List<Place> = List.filled_by(tile_count, index => Place.at_index(index))
+pub fn every_place() -> List<Place> {
+  claim every place: Place { result.has(place) == place.is_inside() }
+
+  places = List.filled_by(tile_count, index => Place.at_index(index))
+  prove every place: Place {
+    if place.is_inside() { places[place.index()] == place }
+  }
+
+  places
+}
 
 pub type Cliff { tiles: List<Tile> } where tiles.size == tile_count
 
@@ -99,12 +108,12 @@ pub fn Cliff.lay(edit self, place: Place, tile: Tile) -> List<Place> {
 // The tiles that aren't joined to the sea bed, side to side, by other tiles.
 fn Cliff.loose_places(self) -> List<Place> {
   var held = Set<Place>()
-  var to_visit = all_places.filter(place => place.row == 0)
+  var to_visit = every_place().filter(place => place.row == 0)
   while to_visit.pop() is some(place) {
     if @at(place) == :air or held.has(place) { continue }
     held.add(place)
     to_visit.extend(place.neighbors())
   }
 
-  all_places.filter(place => @at(place) != :air and not held.has(place))
+  every_place().filter(place => @at(place) != :air and not held.has(place))
 }

@@ -45,7 +45,7 @@ test "no tile is ever left hanging in the air" (steps: List<(Near, Near, Tile)>)
   var cliff = Cliff.from_picture("####\n#..#\n####\n.#..")
   for (column, row, tile) in steps { _ = cliff.lay(place(column, row), tile) }
 
-  var standing = all_places.filter(it => cliff.at(it) != :air)
+  var standing = every_place().filter(it => cliff.at(it) != :air)
   var held = standing.filter(it => it.row == 0)
   while standing.first_where(it => not held.has(it) and it.neighbors().any(n => held.has(n)))
       is some(next) {
