@@ -2,7 +2,7 @@
 import json { Json }
 
 pub const columns = 28
-pub const rows = 18
+pub const rows = 19
 pub const tile_count = columns * rows
 
 // Birds can fly through a tile that's open. A ledge or a crack is cut back into the face, so it is.
@@ -18,6 +18,10 @@ pub table Tile | letter: Char | is_open: Bool {
 pub data Place { column: Int, row: Int }
 
 pub fn Place.is_inside(self) -> Bool { 0 <= @column < columns and 0 <= @row < rows }
+
+// The top row is kept for the birds that stand on the highest tiles.
+pub fn Place.is_buildable(self) -> Bool { @is_inside() and @row < rows - 1 }
+
 pub fn Place.left(self) -> Place { Place { column: @column - 1, row: @row } }
 pub fn Place.right(self) -> Place { Place { column: @column + 1, row: @row } }
 pub fn Place.above(self) -> Place { Place { column: @column, row: @row + 1 } }
@@ -88,7 +92,7 @@ fn Cliff.is_in_midair(self, place: Place) -> Bool {
 // The place that laying this tile would change, or none if it would change nothing. Air is laid to
 // take a tile away, and a crack needs something to be cut into.
 pub fn Cliff.target(self, place: Place, tile: Tile) -> Place? {
-  if not place.is_inside() or @at(place) == tile { return none }
+  if not place.is_buildable() or @at(place) == tile { return none }
   if tile == :crack and @at(place) == :air { return none }
   @resting_place(place)
 }

@@ -29,9 +29,9 @@ test "what's undercut falls, but an arch stands on one leg" {
   expect cliff == Cliff.from_picture("..#\n..#")
 }
 
-test "nothing is laid outside the grid" {
+test "nothing is laid outside the grid, or in its top row" {
   var cliff = Cliff()
-  for outside in [place(-1, 0), place(columns, 0), place(0, rows), place(0, -1)] {
+  for outside in [place(-1, 0), place(columns, 0), place(0, rows - 1), place(0, -1)] {
     _ = cliff.lay(outside, :rock)
   }
 
