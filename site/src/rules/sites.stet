@@ -1,0 +1,105 @@
+// Who nests where. The colony's three rules are the claims in this file.
+import json { Json }
+import ./approach { Airways }
+import ./nests { Nest, Species, is_safe, suitable_nests, suits }
+
+// Each pair's nest, by the pair's id. Only this file can change them.
+pub type Sites { pub readonly nests: Map<Int, Nest> }
+  // Nests never overlap.
+  // allow(slow-guard): the whole grid has room for fewer than 1,500 nests.
+  claim every id, nest in @nests {
+    every other_id, other in @nests { id == other_id or not nest.overlaps(other) }
+  }
+
+pub Sites is Json
+
+pub fn Sites.new() -> Sites { Sites { nests: Map() } }
+
+// A pair that wants a nest. `home` is where it last nested, or else where it hatched.
+pub data Seeker { id: Int, species: Species, home: Nest? = none }
+
+pub fn Sites.is_free(self, space: Nest) -> Bool {
+  @nests.all((_, nest) => not nest.overlaps(space))
+}
+
+pub spec fn Sites.fits(self, airways: Airways, species: Species, space: Nest) -> Bool {
+  space.species == species and suits(airways, space) and @is_free(space)
+}
+
+// The sites after these pairs have come in. Those that need a new site choose in the order given.
+pub fn Sites.after_spring(self, airways: Airways, seekers: [Seeker]) -> Sites {
+  // A returning pair keeps its old site if that site is still suitable.
+  claim every seeker in seekers {
+    if @nests.get(seeker.id) is some(old_site) and suits(airways, old_site) {
+      result.nests.get(seeker.id) == old_site
+    }
+  }
+
+  // Every nest suits its species, and lies wholly on its ledge.
+  claim every _, nest in result.nests { suits(airways, nest) and is_safe(airways, nest) }
+
+  // No site is held for a pair that didn't come, and no pair goes without while one would fit.
+  claim every id, _ in result.nests {
+    any seeker in seekers { seeker.id == id }
+  }
+
+  claim every seeker in seekers {
+    result.nests.has(seeker.id)
+      or every space: Nest { not result.fits(airways, seeker.species, space) }
+  }
+
+  var sites = Sites {
+    nests: @nests.filter((id, nest) => suits(airways, nest) and seekers.any(it => it.id == id)),
+  }
+
+  for seeker in seekers {
+    if not sites.nests.has(seeker.id) { sites.settle(airways, seeker) }
+  }
+
+  sites
+}
+
+// Gives a pair the fitting space that's nearest to its own kind, if there's any space.
+fn Sites.settle(edit self, airways: Airways, seeker: Seeker) {
+  proved require not @nests.has(seeker.id)
+  spec before = old self
+  claim every id: Int { id == seeker.id or @nests.get(id) == before.nests.get(id) }
+  claim @nests.has(seeker.id) == any space: Nest { before.fits(airways, seeker.species, space) }
+  claim if @nests.get(seeker.id) is some(chosen) {
+    before.fits(airways, seeker.species, chosen) and every space: Nest {
+      if before.fits(airways, seeker.species, space) { before.is_no_nearer(space, chosen) }
+    }
+  }
+
+  kin = @nests.values().filter(nest => nest.species == seeker.species)
+  spaces = suitable_nests(airways, seeker.species).filter(space => @is_free(space))
+  @nests[seeker.id] = spaces.min_by(space => preference(space, kin, seeker.home)) else return
+}
+
+// However close `space` is to a nest of its kind, `chosen` is at least as close to one.
+spec fn Sites.is_no_nearer(self, space: Nest, chosen: Nest) -> Bool {
+  every _, nest in @nests {
+    if nest.species == chosen.species {
+      any _, neighbor in @nests {
+        neighbor.species == chosen.species and chosen.distance(neighbor) <= space.distance(nest)
+      }
+    }
+  }
+}
+
+// The least is the best. Of the spaces that are equally near its kind, a pair takes the one that's
+// nearest home, which is what keeps families together. After that it takes the highest.
+fn preference(space: Nest, kin: [Nest], home: Nest?) -> (Int, Int, Int) {
+  (distance_to_nearest(space, kin), home.map(it => space.distance(it)) else 0, -space.row)
+}
+
+// The first of its kind has nobody to be near, so every space is as good as another.
+fn distance_to_nearest(space: Nest, kin: [Nest]) -> Int {
+  claim every nest in kin { result <= space.distance(nest) }
+  claim kin.is_empty() or any nest in kin { result == space.distance(nest) }
+
+  var least = space.distance(kin.first() else return 0)
+  for nest in kin { least = min(least, space.distance(nest)) }
+
+  least
+}
