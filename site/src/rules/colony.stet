@@ -1,0 +1,93 @@
+// The colony from one year to the next.
+import json { Json }
+import random { Rng }
+import ./approach { Airways }
+import ./census { Census, outcome }
+import ./nests { Nest, is_safe, suits }
+import ./pairs { Pair }
+import ./perches { footing_at }
+import ./ring_book { RingBook }
+import ./sites { Seeker, Sites }
+
+const chance_of_a_storm = 0.2
+
+// The same seed and the same cliffs give the same history. Year 0 is before the first spring.
+pub type Colony {
+  seed: u32,
+  pub readonly year: Int,
+  pub readonly sites: Sites,
+  pub readonly book: RingBook,
+  pub readonly censuses: List<Census>,
+}
+
+pub Colony is Json
+
+pub fn Colony.new(seed: u32) -> Colony {
+  Colony { seed, year: 0, sites: Sites(), book: RingBook(), censuses: [] }
+}
+
+pub fn Colony.latest_census(self) -> Census { @censuses.last() else Census { year: @year } }
+
+// The birds come in, find their sites and raise their chicks.
+pub fn Colony.next_spring(edit self, airways: Airways) {
+  claim @year == old @year + 1
+  claim every _, pair in old @book.pairs {
+    if pair.is_alive(@year)
+        and (old @sites).nests.get(pair.id) is some(nest)
+        and suits(airways, nest) {
+      @sites.nests.get(pair.id) == nest
+    }
+  }
+
+  claim every _, nest in @sites.nests { suits(airways, nest) and is_safe(airways, nest) }
+
+  @year += 1
+  var rng = random.stream(@seed, @year)
+  var census = Census { year: @year, is_stormy: rng.chance(chance_of_a_storm) }
+  for _, pair in @book.pairs {
+    if pair.last_year == @year - 1 { census.tally(pair.species).gone += 1 }
+  }
+
+  comers = @book.returning(@year) + @book.newcomers(@year, edit rng)
+  sites = @sites.after_spring(airways, comers.map(pair => seeker(@book, pair)))
+  for pair in comers {
+    (before, after) = (@sites.nests.get(pair.id), sites.nests.get(pair.id))
+    has_chick =
+      after is some(nest) and rng.chance(chance_of_a_chick(airways, nest, census.is_stormy))
+    record(edit @book, edit census, pair, before, after, has_chick)
+  }
+
+  @sites = sites
+  @censuses.push(census)
+}
+
+fn seeker(book: RingBook, pair: Pair) -> Seeker {
+  home = if pair.stays.is_empty() { book.parent_of(pair)?.last_nest() } else { pair.last_nest() }
+  Seeker { id: pair.id, species: pair.species, home }
+}
+
+// A gale sweeps the open ledges, but it can't get into a hollow or a burrow.
+fn chance_of_a_chick(airways: Airways, nest: Nest, is_stormy: Bool) -> F64 {
+  if is_stormy and footing_at(airways.cliff, nest.place()) == :stone { 0.15 } else { 0.8 }
+}
+
+fn record(
+  edit book: RingBook,
+  edit census: Census,
+  take pair: Pair,
+  before: Nest?,
+  after: Nest?,
+  has_chick: Bool,
+) {
+  how_it_went = outcome(pair.first_year == census.year, before, after)
+  census.tally(pair.species).add(how_it_went)
+  if how_it_went == :turned_away { return }
+
+  pair.record_stay(census.year, after)
+  if has_chick {
+    pair.chick_years.push(census.year)
+    census.tally(pair.species).chicks += 1
+  }
+
+  if how_it_went == :arrived { book.enter(pair) } else { book.pairs[pair.id] = pair }
+}

@@ -1,0 +1,97 @@
+import ./cliff { Cliff, Place, Tile }
+import ./nests { Species, dry }
+
+const mixed = "\"\"\"..._.__\n###.______"
+
+pub fn grown(picture: Str, years: Int, seed: u32 = 1) -> Colony {
+  var colony = Colony(seed)
+  airways = dry(picture)
+  for _ in 0..years { colony.next_spring(airways) }
+
+  colony
+}
+
+test "three pairs of each species come in the first spring, and those with no room go away" {
+  colony = grown("_.___", 1)
+  census = colony.latest_census()
+  expect Species.all.map(it => census.of(it).arrived) == [3, 1, 0]
+  expect Species.all.map(it => census.of(it).turned_away) == [0, 2, 3]
+  expect colony.book.pairs.values().map(pair => pair.family) == [0, 1, 2, 3]
+}
+
+test "pairs whose ledge has gone wait offshore, and settle when there's a new one" {
+  var colony = grown("___", 1)
+  colony.next_spring(dry(""))
+  expect colony.latest_census().of(:guillemot).waiting == 3 and colony.sites.nests.is_empty()
+  colony.next_spring(dry("....___"))
+  expect colony.latest_census().of(:guillemot).moved == 3
+
+  stays = colony.book.pairs.value_at(0).stays
+  expect stays.map(stay => (stay.year, stay.nest?.start)) == [(1, 0), (2, none), (3, 12)]
+}
+
+test "the colony fills its stack, and outlives its founders" {
+  colony = grown(mixed, 30)
+  census = colony.latest_census()
+  expect Species.all.map(it => census.of(it).nesting()) == [18, 3, 4]
+  expect colony.book.returning(30).all(pair => pair.first_year > 1)
+}
+
+test "a gale costs chicks on open ledges, and not in hollows" {
+  expect percent_fledged_in_gales("______") < 30
+  expect percent_fledged_in_gales("::::::\n######") > 65
+}
+
+fn percent_fledged_in_gales(picture: Str) -> Int {
+  gales =
+    grown(picture, 40).censuses.filter(census => census.is_stormy).map(it => it.of(:guillemot))
+  100 * gales.sum(it => it.chicks) / gales.sum(it => it.nesting())
+}
+
+type Near = Int where 0 <= it < 10
+type Step = spring | lay(Near, Bool, Tile)
+
+test "the book, the sites and the census agree, however the cliff changes" (
+  seed: u32,
+  steps: List<Step>,
+) {
+  set_time_limit(2m)
+  var colony = grown(mixed, 3, seed), cliff = Cliff.from_picture("{mixed}\n##########\n##########")
+  for step in steps {
+    match step {
+      :lay(column, is_high, tile) =>
+        _ = cliff.lay(Place { column, row: if is_high { 3 } else { 2 } }, tile)
+      :spring => {
+        before = copy colony
+        colony.next_spring(Airways(cliff))
+        expect_agreement(before, colony)
+      }
+    }
+  }
+}
+
+fn expect_agreement(before: Colony, colony: Colony) {
+  for id, nest in colony.sites.nests {
+    pair = colony.book.pairs[id]
+    expect pair.id == id and pair.species == nest.species and pair.is_alive(colony.year)
+    expect pair.stays.last()?.nest == nest
+    if pair.parent is some(parent_id) {
+      parent = colony.book.pairs[parent_id]
+      expect parent.species == pair.species and parent.family == pair.family
+      expect parent.generation + 1 == pair.generation
+        and parent.chick_years.has(pair.first_year - 2)
+    }
+  }
+
+  for species in Species.all {
+    (was, now) = (before.latest_census().of(species), colony.latest_census().of(species))
+    expect now.nesting() == colony.sites.nests.count((_, nest) => nest.species == species)
+    expect now.kept == colony.sites.nests.count(
+      (id, nest) => nest.species == species and before.sites.nests.get(id) == nest
+    )
+    expect was.nesting() + was.waiting == now.kept + now.moved + now.waiting + now.gone
+    expect now.chicks == colony.book.pairs.count(
+      (_, pair) => pair.species == species and pair.chick_years.has(colony.year)
+    )
+  }
+}

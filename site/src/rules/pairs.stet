@@ -1,0 +1,33 @@
+// A pair of birds, and its history on the stack.
+import json { Json }
+import ./nests { Nest, Species }
+
+// From this year on, the pair was at this nest, or had none.
+pub data Stay { year: Int, nest: Nest? }
+
+// One bird of a pair hatched here and brought its mate from elsewhere, unless they're both
+// strangers and so found a family. Each pair therefore has one parent at most, and a family is a
+// tree.
+pub data Pair {
+  key id: Int,
+  species: Species,
+  family: Int,
+  parent: Int? = none,
+  generation: Int = 1,
+  first_year: Int,
+  last_year: Int,  // This is drawn when the pair arrives, and isn't shown until it has passed.
+  stays: List<Stay> = [],
+  chick_years: List<Int> = [],
+} where (parent else -1) < id
+
+pub Pair is Json
+
+pub fn Pair.is_alive(self, year: Int) -> Bool { year <= @last_year }
+
+// The nest that the pair had most recently, even if it has lost it since.
+pub fn Pair.last_nest(self) -> Nest? { @stays.filter_map(stay => stay.nest).last() }
+
+pub fn Pair.record_stay(edit self, year: Int, nest: Nest?) {
+  if @stays.last() is some(stay) and stay.nest == nest { return }
+  @stays.push(Stay { year, nest })
+}
