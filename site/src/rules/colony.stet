@@ -6,7 +6,7 @@ import ./census { Census, outcome }
 import ./nests { Nest, is_safe, suits }
 import ./pairs { Pair }
 import ./perches { footing_at }
-import ./ring_book { RingBook }
+import ./ring_book { RingBook, years_remembered }
 import ./sites { Seeker, Sites }
 
 const chance_of_a_storm = 0.2
@@ -58,7 +58,9 @@ pub fn Colony.next_spring(edit self, airways: Airways) {
   }
 
   @sites = sites
+  @book.forget_dead_ends(@year)
   @censuses.push(census)
+  @censuses.retain(it => it.year > @year - years_remembered)
 }
 
 fn seeker(book: RingBook, pair: Pair) -> Seeker {

@@ -1,7 +1,7 @@
 import ./cliff { Cliff, Place, Tile }
 import ./nests { Species, dry }
 
-const mixed = "\"\"\"..._.__\n###.______"
+pub const mixed = "\"\"\"..._.__\n###.______"
 
 pub fn grown(picture: Str, years: Int, seed: u32 = 1) -> Colony {
   var colony = Colony(seed)

@@ -15,6 +15,9 @@ const longest_life = 18
 pub const prospectors = 3
 const chance_of_a_stranger = 0.4
 
+pub const years_remembered = 30
+
+// `pairs` is in the order of arrival.
 pub type RingBook { pub pairs: Map<Int, Pair>, next_id: Int, next_family: Int }
 
 pub RingBook is Json
@@ -78,4 +81,29 @@ pub fn RingBook.enter(edit self, take pair: Pair) {
 
   @next_id = max(@next_id, pair.id + 1)
   @pairs[pair.id] = pair
+}
+
+// Nearest first. The walk ends, since a parent's id is always the smaller.
+pub fn RingBook.ancestor_ids(self, pair: Pair) -> List<Int> {
+  var ids = List<Int>(), next = pair.parent
+  while next is some(id) and @pairs.get(id) is some(ancestor) {
+    ids.push(id)
+    next = ancestor.parent
+  }
+
+  ids
+}
+
+// Drops the lines that died out long ago, so that the book stays small enough to save. Whoever is
+// still in it can be traced back to a founder.
+pub fn RingBook.forget_dead_ends(edit self, year: Int) {
+  var kept = Set<Int>()
+  for i in reverse 0..@pairs.size {
+    (id, pair) = (@pairs.key_at(i), @pairs.value_at(i))
+    if not (kept.has(id) or pair.is_alive(year - years_remembered)) { continue }
+    kept.add(id)
+    if pair.parent is some(parent) { kept.add(parent) }
+  }
+
+  @pairs.retain((id, _) => kept.has(id))
 }

@@ -1,0 +1,43 @@
+import ./colony { grown, mixed }
+
+fn pair(id: Int, parent: Int?, last_year: Int) -> Pair {
+  Pair { id, species: :puffin, family: 0, parent, first_year: 1, last_year }
+}
+
+fn small_book() -> RingBook {
+  var book = RingBook()
+  for it in [pair(0, none, 5), pair(1, 0, 9), pair(2, 0, 9), pair(3, 2, 10), pair(4, none, 9)] {
+    book.enter(it)
+  }
+
+  book
+}
+
+test "a pair is traced both ways" {
+  book = small_book()
+  expect ancestors(book, book.pairs[3]).map(it => it.id) == [2, 0]
+  expect offspring(book, book.pairs[0]).map(it => it.id) == [1, 2]
+  expect ancestors(book, book.pairs[4]).is_empty() and offspring(book, book.pairs[4]).is_empty()
+}
+
+test "a dead end is forgotten after thirty years, and an ancestor isn't" {
+  var book = small_book()
+  book.forget_dead_ends(39)
+  expect book.pairs.size == 5
+  book.forget_dead_ends(40)
+  expect book.pairs.keys() == [0, 2, 3]
+}
+
+test "after a century, every pair still goes back to the founders of its family" {
+  set_time_limit(2m)
+  colony = grown(mixed, 100)
+  for _, it in colony.book.pairs {
+    line = [it] + ancestors(colony.book, it)
+    expect line.size == it.generation and line.all(other => other.family == it.family)
+  }
+
+  families = living_families(colony)
+  expect families.sum(family => family.nests) == colony.sites.nests.size
+  expect families.all(family => colony.book.pairs[family.founder].parent is none)
+  expect colony.book.pairs.size < 200 and colony.censuses.size == 30
+}
