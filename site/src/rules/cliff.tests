@@ -1,3 +1,5 @@
+import ./stacks { Stack }
+
 fn place(column: Int, row: Int) -> Place { Place { column, row } }
 
 test "a picture is read from the sea upward" {
@@ -53,4 +55,8 @@ test "no tile is ever left hanging in the air" (steps: List<(Near, Near, Tile)>)
   }
 
   expect held.size == standing.size
+}
+
+test "every stack that someone can start from stands up" {
+  for stack in Stack.all { expect stack.cliff().loose_places().is_empty() }
 }

@@ -1,0 +1,28 @@
+// Which part of the scene the canvas shows.
+import extra/zoomable/zoom { Extent, Zoom, drawn_at }
+import ./geometry { Point, point, scene_height, scene_width }
+
+// The canvas's size is in CSS pixels, each of which is `pixel_ratio` of the screen's own.
+pub data Camera { width: F64 = 1.0, height: F64 = 1.0, pixel_ratio: F64 = 1.0, zoom: Zoom = Zoom() }
+
+// The scale at which the whole scene just fits.
+fn Camera.fit(self) -> F64 { max(min(@width / scene_width, @height / scene_height), 0.01) }
+
+fn Camera.across(self) -> Extent { Extent(@width, scene_width * @fit()) }
+fn Camera.down(self) -> Extent { Extent(@height, scene_height * @fit()) }
+
+pub fn Camera.scale(self) -> F64 { @fit() * @zoom.scale }
+
+// Where on the canvas the scene's origin is.
+pub fn Camera.origin(self) -> Point {
+  point(
+    drawn_at(0.0, @zoom.x, @zoom.scale, @across()),
+    drawn_at(0.0, @zoom.y, @zoom.scale, @down()),
+  )
+}
+
+pub fn Camera.to_scene(self, pixel: Point) -> Point { (pixel - @origin()) / @scale() }
+
+// The corners of what's in view.
+pub fn Camera.top_left(self) -> Point { @to_scene(Point {}) }
+pub fn Camera.bottom_right(self) -> Point { @to_scene(point(@width, @height)) }

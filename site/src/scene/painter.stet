@@ -1,0 +1,42 @@
+// Puts each frame together.
+import browser
+import ../rules/cliff { Cliff }
+import ./camera { Camera }
+import ./pen { Pen, look_through }
+import ./rock
+import ./sea
+
+// All that the picture of the stack depends on.
+pub data Still { camera: Camera, cliff: Cliff }
+
+// `backing` is a hidden canvas that keeps the picture of `painted` from one frame to the next.
+pub type Painter { pen: Pen, backing: Pen, painted: Still? = none }
+
+pub fn Painter.on(canvas: HTMLCanvasElement) -> Painter? {
+  hidden = try document.create_element("canvas").as<HTMLCanvasElement>()
+  Painter { pen: try canvas.get_context("2d"), backing: try hidden.get_context("2d") }
+}
+
+pub fn Painter.paint(edit self, still: Still, time: F64) {
+  if @painted != still { @paint_still(still) }
+  look_through(@pen, still.camera)
+  sea.paint_backdrop(@pen, still.camera, time)
+  @pen.reset_transform()
+  @pen.draw_image(@backing.canvas, 0, 0)
+  look_through(@pen, still.camera)
+  sea.paint_surf(@pen, still.camera, still.cliff, time)
+}
+
+fn Painter.paint_still(edit self, still: Still) {
+  for pen in [@pen, @backing] { wipe(pen, still.camera) }
+
+  look_through(@backing, still.camera)
+  rock.paint_cliff(@backing, still.cliff)
+  @painted = still
+}
+
+// Setting a canvas's size also clears it.
+fn wipe(pen: Pen, camera: Camera) {
+  pen.canvas.width = max(camera.width * camera.pixel_ratio, 1.0).round()
+  pen.canvas.height = max(camera.height * camera.pixel_ratio, 1.0).round()
+}
