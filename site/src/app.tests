@@ -10,3 +10,10 @@ test "the stack is painted against the sky" {
   rock = tab.color_at(css("canvas"), box.width / 2.0 - 100.0, box.height * 0.35)
   expect sky.b > sky.r and rock.r > rock.b
 }
+
+test "the years go by" {
+  tab = open_tab("/")
+  expect tab.is_visible("Year 8")
+  tab.click("Next spring")
+  expect tab.is_visible("Year 9")
+}

@@ -1,6 +1,6 @@
 // The canvas.
 import browser
-import ./rules/stacks { Stack }
+import ./game
 import ./scene/camera { Camera }
 import ./scene/painter { Painter, Still }
 
@@ -8,11 +8,13 @@ var camera = Camera {}
 
 fn animate(canvas: HTMLCanvasElement) {
   var painter = Painter.on(canvas) else return
-  cliff = Stack.arch.cliff()
   loop {
     now = await Window.next_frame()
     measure(canvas)
-    painter.paint(Still { camera: @camera, cliff }, now / 1000.0)
+    painter.paint(
+      Still { camera: @camera, cliff: game.cliff, residents: game.residents },
+      now / 1000.0,
+    )
   }
 }
 

@@ -28,6 +28,32 @@ pub fn Colony.new(seed: u32) -> Colony {
 
 pub fn Colony.latest_census(self) -> Census { @censuses.last() else Census { year: @year } }
 
+// A pair that's at its nest. `years` is how many springs it has been there, counting this one.
+pub data Resident { key id: Int, nest: Nest, years: Int, has_chick: Bool, is_newcomer: Bool }
+
+// Building can spoil a site in the middle of a year. Its pair is then off the cliff, but the site
+// is still theirs if it's mended by the spring.
+pub fn Colony.residents(self, airways: Airways) -> List<Resident> {
+  claim every it in result {
+    @sites.nests.get(it.id) == it.nest and suits(airways, it.nest)
+  }
+
+  var found = List<Resident>()
+  for id, nest in @sites.nests {
+    if not suits(airways, nest) { continue }
+    pair = @book.pairs.get(id) else continue
+    found.push(Resident {
+      id,
+      nest,
+      years: @year + 1 - (pair.stays.last()?.year else @year),
+      has_chick: pair.chick_years.has(@year),
+      is_newcomer: pair.first_year == @year,
+    })
+  }
+
+  found
+}
+
 // The birds come in, find their sites and raise their chicks.
 pub fn Colony.next_spring(edit self, airways: Airways) {
   claim @year == old @year + 1

@@ -95,3 +95,9 @@ fn expect_agreement(before: Colony, colony: Colony) {
     )
   }
 }
+
+test "a pair is off the cliff while its site is spoiled" {
+  colony = grown("_._", 2)
+  expect colony.residents(dry("_._")).map(it => (it.nest.start, it.years)) == [(0, 2), (6, 2)]
+  expect colony.residents(dry(".._")).map(it => it.nest.start) == [6]
+}

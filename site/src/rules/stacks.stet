@@ -22,10 +22,10 @@ const arch_picture = `
   ...._#####_:#######...####_.
   ....#######:########..####..
   ..._____###:###_____..####..
-  ...######.....######.#####..
-  ...######......#####.#####..
-  ..######.......######.#####.
-  ..######.......######.#####.
+  ...######.....######..####..
+  ...######......#####..####..
+  ..######.......#####..#####.
+  ..######.......#####..#####.
   `
 
 const sisters_picture = `

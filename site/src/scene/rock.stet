@@ -48,12 +48,12 @@ fn fill_scene(pen: Pen) {
 fn paint_back_wall(pen: Pen, cliff: Cliff, face: Path2D) {
   pen.save()
   pen.clip(path_of(cliff, :back_wall))
-  pen.fill_style = "#7d6253"
+  pen.fill_style = "#8a6f5f"
   fill_scene(pen)
   paint_strata(pen)
   paint_depths(pen, cliff)
   pen.translate(5, 9)
-  pen.fill_style = "rgb(28 20 30 / 0.38)"
+  pen.fill_style = "rgb(28 20 30 / 0.3)"
   pen.fill(face)
   pen.restore()
 }
@@ -67,7 +67,7 @@ fn paint_depths(pen: Pen, cliff: Cliff) {
     }
   }
 
-  pen.stroke_style = "rgb(34 26 38 / 0.58)"
+  pen.stroke_style = "rgb(52 50 72 / 0.55)"
   pen.line_width = 46
   pen.stroke()
 }
