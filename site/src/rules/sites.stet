@@ -22,8 +22,22 @@ pub fn Sites.is_free(self, space: Nest) -> Bool {
   @nests.all((_, nest) => not nest.overlaps(space))
 }
 
-pub spec fn Sites.fits(self, airways: Airways, species: Species, space: Nest) -> Bool {
-  space.species == species and suits(airways, space) and @is_free(space)
+spec fn Sites.is_vacant(self, airways: Airways, space: Nest) -> Bool {
+  suits(airways, space) and @is_free(space)
+}
+
+spec fn Sites.fits(self, airways: Airways, species: Species, space: Nest) -> Bool {
+  space.species == species and @is_vacant(airways, space)
+}
+
+// Every place where one more nest could go. They may overlap each other.
+pub fn Sites.vacancies(self, airways: Airways) -> List<Nest> {
+  claim every space: Nest { result.has(space) == @is_vacant(airways, space) }
+
+  suitable = suitable_nests(airways, :guillemot)
+    + suitable_nests(airways, :kittiwake)
+    + suitable_nests(airways, :puffin)
+  suitable.filter(space => @is_free(space))
 }
 
 // The sites after these pairs have come in. Those that need a new site choose in the order given.
@@ -52,28 +66,32 @@ pub fn Sites.after_spring(self, airways: Airways, seekers: [Seeker]) -> Sites {
     nests: @nests.filter((id, nest) => suits(airways, nest) and seekers.any(it => it.id == id)),
   }
 
+  var vacancies = sites.vacancies(airways)
   for seeker in seekers {
-    if not sites.nests.has(seeker.id) { sites.settle(airways, seeker) }
+    invariant every space: Nest { vacancies.has(space) == sites.is_vacant(airways, space) }
+
+    if sites.nests.has(seeker.id) { continue }
+    chosen = sites.choose(airways, vacancies, seeker) else continue
+    sites.nests[seeker.id] = chosen
+    vacancies.retain(space => not chosen.overlaps(space))
   }
 
   sites
 }
 
-// Gives a pair the fitting space that's nearest to its own kind, if there's any space.
-fn Sites.settle(edit self, airways: Airways, seeker: Seeker) {
-  proved require not @nests.has(seeker.id)
-  spec before = old self
-  claim every id: Int { id == seeker.id or @nests.get(id) == before.nests.get(id) }
-  claim @nests.has(seeker.id) == any space: Nest { before.fits(airways, seeker.species, space) }
-  claim if @nests.get(seeker.id) is some(chosen) {
-    before.fits(airways, seeker.species, chosen) and every space: Nest {
-      if before.fits(airways, seeker.species, space) { before.is_no_nearer(space, chosen) }
+// Newcomers choose the fitting space that's nearest to their own kind.
+fn Sites.choose(self, airways: Airways, vacancies: [Nest], seeker: Seeker) -> Nest? {
+  proved require every space: Nest { vacancies.has(space) == @is_vacant(airways, space) }
+  claim (result is none) == every space: Nest { not @fits(airways, seeker.species, space) }
+  claim if result is some(chosen) {
+    @fits(airways, seeker.species, chosen) and every space: Nest {
+      if @fits(airways, seeker.species, space) { @is_no_nearer(space, chosen) }
     }
   }
 
+  spaces = vacancies.filter(space => space.species == seeker.species)
   kin = @nests.values().filter(nest => nest.species == seeker.species)
-  spaces = suitable_nests(airways, seeker.species).filter(space => @is_free(space))
-  @nests[seeker.id] = spaces.min_by(space => preference(space, kin, seeker.home)) else return
+  spaces.min_by(space => preference(space, kin, seeker.home))
 }
 
 // However close `space` is to a nest of its kind, `chosen` is at least as close to one.

@@ -30,7 +30,7 @@ pub fn Painter.paint(edit self, still: Still, time: F64) {
   @pen.reset_transform()
   @pen.draw_image(@backing.canvas, 0, 0)
   look_through(@pen, still.camera)
-  sea.paint_surf(@pen, still.camera, still.cliff, time)
+  sea.paint_surf(@pen, still.cliff, time)
   for it in still.residents {
     birds.paint_sitter(@pen, @stencils, it.id, it.nest, it.has_chick, time)
   }

@@ -72,7 +72,7 @@ fn swell(x: F64, time: F64) -> F64 {
 }
 
 // The near water hides the foot of the stack, and breaks white against it.
-pub fn paint_surf(pen: Pen, camera: Camera, cliff: Cliff, time: F64) {
+pub fn paint_surf(pen: Pen, cliff: Cliff, time: F64) {
   use_water(pen)
   pen.begin_path()
   pen.move_to(-20, sea_level + 40.0)
