@@ -33,3 +33,40 @@ h1 { margin: 0 auto 0 0; font-size: 1.5rem; white-space: nowrap }
 
 .stage { grid-area: stage; position: relative; overflow: hidden; background: #a9d3e6 }
 .stage canvas { position: absolute; inset: 0; width: 100%; height: 100%; touch-action: none }
+.stage canvas:focus-visible { outline-offset: -3px }
+
+.caption {
+  position: absolute;
+  inset: auto 0 0.6rem;
+  width: fit-content;
+  max-width: calc(100% - 7rem);
+  margin: 0 auto;
+  padding: 0.35rem 0.9rem;
+  border-radius: 1rem;
+  background: rgb(12 36 50 / 0.78);
+  color: #fff;
+  text-align: center;
+  pointer-events: none;
+}
+
+/* The dock */
+
+.dock { grid-area: dock; display: flex; flex-wrap: wrap; align-items: center; gap: 0.5rem 1rem; padding: 0.5rem 1rem }
+.dock .row { --gap: 0.4rem; flex-wrap: nowrap }
+.calendar { margin-left: auto }
+.tools { display: flex; gap: 0.25rem }
+
+.tool {
+  display: grid;
+  justify-items: center;
+  gap: 0.15rem;
+  width: 4.25rem;
+  padding: 0.4rem 0 0.25rem;
+  border: 2px solid transparent;
+  border-radius: 0.6rem;
+  font-size: 0.8rem;
+}
+
+.tool svg { width: 1.75rem; height: 1.75rem }
+.tool:hover { background: #efe7d5 }
+.tool[aria-pressed="true"] { border-color: var(--primary); background: #fff; font-weight: 600 }

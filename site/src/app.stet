@@ -1,13 +1,12 @@
+import ./dock { Dock }
 import ./game
+import ./pointer
 import ./stage { Stage }
 
 view Page() {
-  <main class="app light">
-    <header><h1>"Ledges for Seabirds"</h1></header>
+  <main class="app light" on.keydown.escape={pointer.cancel()}>
+    <header><h1>"Ledges for Seabirds"</h1><p class="year">"Year {game.colony.year}"</p></header>
     <Stage/>
-    <div class="dock">
-      <p class="year">"Year {game.colony.year}"</p>
-      <button class="primary" on.click={game.next_spring()}>"Next spring"</button>
-    </div>
+    <Dock/>
   </main>
 }

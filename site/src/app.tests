@@ -1,19 +1,70 @@
-import test_tabs { css, open_tab, wait }
+import test_tabs { wait }
+import ./visitor { canvas, drag, open_page, pixel_of, point, shows_rock }
 
 with test_tabs
 
-test "the stack is painted against the sky" {
-  tab = open_tab("/")
-  wait(100ms)
-  box = tab.bounding_box(css("canvas"))
-  sky = tab.color_at(css("canvas"), 5.0, 5.0)
-  rock = tab.color_at(css("canvas"), box.width / 2.0 - 100.0, box.height * 0.35)
-  expect sky.b > sky.r and rock.r > rock.b
-}
-
 test "the years go by" {
-  tab = open_tab("/")
+  tab = open_page()
   expect tab.is_visible("Year 8")
   tab.click("Next spring")
   expect tab.is_visible("Year 9")
+}
+
+test "a drag stacks rock, and is undone and redone as one step" {
+  tab = open_page()
+  expect shows_rock(tab, 8, 7) and not shows_rock(tab, 27, 12) and tab.is_disabled("Undo")
+  drag(tab, "Rock", (27, 0), (27, 12))
+  expect shows_rock(tab, 27, 12) and not shows_rock(tab, 27, 13)
+  tab.click("Undo")
+  expect not shows_rock(tab, 27, 12) and not shows_rock(tab, 27, 3) and tab.is_disabled("Undo")
+  tab.click("Redo")
+  expect shows_rock(tab, 27, 12) and tab.is_disabled("Redo")
+}
+
+test "what's undercut falls" {
+  tab = open_page()
+  expect shows_rock(tab, 24, 5)
+  drag(tab, "Chisel", (22, 2), (25, 2))
+  wait(2s)
+  expect not shows_rock(tab, 24, 5)
+}
+
+test "a press that changes nothing leaves nothing to undo" {
+  tab = open_page()
+  drag(tab, "Chisel", (1, 15), (2, 15))
+  expect tab.is_disabled("Undo")
+}
+
+test "Escape abandons a stroke, and moving on doesn't resume it" {
+  tab = open_page()
+  tab.click("Rock")
+  point(tab, 27, 0)
+  tab.pointer_down()
+  point(tab, 27, 8)
+  expect shows_rock(tab, 27, 7)
+  tab.press("escape")
+  point(tab, 27, 10)
+  tab.pointer_up()
+  expect not shows_rock(tab, 27, 7) and tab.is_disabled("Undo")
+}
+
+test "a touch that the browser cancels builds nothing" {
+  tab = open_page()
+  tab.click("Chisel")
+  (x, y) = pixel_of(tab, 8.0, 7.0)
+  tab.finger_down(canvas, x, y)
+  tab.cancel_touch()
+  wait(2s)
+  expect shows_rock(tab, 8, 7) and tab.is_disabled("Undo")
+}
+
+test "the keys build too, and stop at the edge of the grid" {
+  tab = open_page()
+  tab.click("Rock")
+  tab.focus(canvas)
+  for _ in 0..20 { tab.press("right") }
+  for _ in 0..4 { tab.press("enter") }
+
+  // The first tile drops as far as the small stack's bracket, and the rest pile up on it.
+  expect [5, 6, 9, 10].map(row => shows_rock(tab, 27, row)) == [false, true, true, false]
 }

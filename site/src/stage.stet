@@ -1,36 +1,48 @@
-// The canvas.
+// The canvas, and the loop that keeps it painted.
 import browser
 import ./game
-import ./scene/camera { Camera }
+import ./pointer
+import ./scene/geometry { place_under }
+import ./scene/guides { Guides }
 import ./scene/painter { Painter, Still }
 
-var camera = Camera {}
+live still = Still { camera: pointer.camera, cliff: game.cliff, residents: game.residents }
+
+live guides = Guides {
+  cursor: pointer.cursor.map(at => game.aim(place_under(at))),
+  target: pointer.cursor.map(at => game.target(place_under(at))) else none,
+}
 
 fn animate(canvas: HTMLCanvasElement) {
   var painter = Painter.on(canvas) else return
   loop {
     now = await Window.next_frame()
-    measure(canvas)
-    painter.paint(
-      Still { camera: @camera, cliff: game.cliff, residents: game.residents },
-      now / 1000.0,
+
+    // Beyond two pixels to one, a sharper picture isn't worth the slower frames.
+    pointer.resize(
+      F64(canvas.client_width),
+      F64(canvas.client_height),
+      min(window.device_pixel_ratio, 2.0),
     )
+    painter.paint(@still, @guides, now / 1000.0)
   }
-}
-
-fn measure(canvas: HTMLCanvasElement) {
-  measured = Camera {
-    ..@camera,
-    width: F64(canvas.client_width),
-    height: F64(canvas.client_height),
-    pixel_ratio: min(window.device_pixel_ratio, 2.0),
-  }
-
-  if measured != @camera { @camera = measured }
 }
 
 pub view Stage() {
   <div class="stage">
-    <canvas role="img" aria-label="The sea stack" on.mount={await animate(element)}></canvas>
+    <canvas
+      role="application"
+      aria-label="The sea stack"
+      aria-description="The arrow keys move, and Enter uses the tool."
+      tabindex="0"
+      on.mount={await animate(element)}
+      on.pointerdown={pointer.press(event)}
+      on.pointermove={pointer.move(event)}
+      on.pointerup={pointer.lift(event)}
+      on.pointercancel={pointer.cancel()}
+      on.pointerleave={pointer.leave(event)}
+      on.keydown={pointer.press_key(event)}
+    ></canvas>
+    <p class="caption" role="status">{game.tool.hint}</p>
   </div>
 }

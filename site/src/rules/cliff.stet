@@ -97,16 +97,11 @@ pub fn Cliff.target(self, place: Place, tile: Tile) -> Place? {
   @resting_place(place)
 }
 
-// Lays a tile, and returns the places of any tiles that this left with nothing to hold them up.
-// Those have fallen into the sea.
-pub fn Cliff.lay(edit self, place: Place, tile: Tile) -> List<Place> {
-  @set(@target(place, tile) else return [], tile)
-  if tile != :air { return [] }
-
-  fallen = @loose_places()
-  for loose in fallen { @set(loose, :air) }
-
-  fallen
+// Lays a tile. Any that this leaves with nothing to hold them up fall into the sea.
+pub fn Cliff.lay(edit self, place: Place, tile: Tile) {
+  @set(@target(place, tile) else return, tile)
+  if tile != :air { return }
+  for loose in @loose_places() { @set(loose, :air) }
 }
 
 // The tiles that aren't joined to the sea bed, side to side, by other tiles.

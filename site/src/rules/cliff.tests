@@ -11,30 +11,31 @@ test "a picture is read from the sea upward" {
 
 test "a tile that's let go in the sky drops until it touches something" {
   var cliff = Cliff()
-  _ = cliff.lay(place(1, 9), :rock)
-  _ = cliff.lay(place(1, 9), :rock)
-  _ = cliff.lay(place(2, 9), :ledge)
+  cliff.lay(place(1, 9), :rock)
+  cliff.lay(place(1, 9), :rock)
+  cliff.lay(place(2, 9), :ledge)
   expect cliff == Cliff.from_picture(".#_\n.#.")
 }
 
 test "a crack is cut only where there's a tile" {
   var cliff = Cliff.from_picture("#")
-  _ = cliff.lay(place(0, 1), :crack)
-  _ = cliff.lay(place(0, 0), :crack)
+  cliff.lay(place(0, 1), :crack)
+  cliff.lay(place(0, 0), :crack)
   expect cliff == Cliff.from_picture(":")
 }
 
 test "what's undercut falls, but an arch stands on one leg" {
   var cliff = Cliff.from_picture("###\n#.#")
-  expect cliff.lay(place(0, 0), :air).is_empty()
-  expect cliff.lay(place(1, 1), :air) == [place(0, 1)]
+  cliff.lay(place(0, 0), :air)
+  expect cliff == Cliff.from_picture("###\n..#")
+  cliff.lay(place(1, 1), :air)
   expect cliff == Cliff.from_picture("..#\n..#")
 }
 
 test "nothing is laid outside the grid, or in its top row" {
   var cliff = Cliff()
   for outside in [place(-1, 0), place(columns, 0), place(0, rows - 1), place(0, -1)] {
-    _ = cliff.lay(outside, :rock)
+    cliff.lay(outside, :rock)
   }
 
   expect cliff == Cliff()
@@ -45,7 +46,7 @@ type Near = Int where 0 <= it < 4
 
 test "no tile is ever left hanging in the air" (steps: List<(Near, Near, Tile)>) {
   var cliff = Cliff.from_picture("####\n#..#\n####\n.#..")
-  for (column, row, tile) in steps { _ = cliff.lay(place(column, row), tile) }
+  for (column, row, tile) in steps { cliff.lay(place(column, row), tile) }
 
   var standing = every_place().filter(it => cliff.at(it) != :air)
   var held = standing.filter(it => it.row == 0)

@@ -60,7 +60,7 @@ test "the book, the sites and the census agree, however the cliff changes" (
   for step in steps {
     match step {
       :lay(column, is_high, tile) =>
-        _ = cliff.lay(Place { column, row: if is_high { 3 } else { 2 } }, tile)
+        cliff.lay(Place { column, row: if is_high { 3 } else { 2 } }, tile)
       :spring => {
         before = copy colony
         colony.next_spring(Airways(cliff))

@@ -4,6 +4,7 @@ import ../rules/cliff { Cliff }
 import ../rules/colony { Resident }
 import ./birds { Stencils }
 import ./camera { Camera }
+import ./guides { Guides, paint_guides }
 import ./pen { Pen, look_through }
 import ./rock
 import ./sea
@@ -23,7 +24,7 @@ pub fn Painter.on(canvas: HTMLCanvasElement) -> Painter? {
   }
 }
 
-pub fn Painter.paint(edit self, still: Still, time: F64) {
+pub fn Painter.paint(edit self, still: Still, guides: Guides, time: F64) {
   if @painted != still { @paint_still(still) }
   look_through(@pen, still.camera)
   sea.paint_backdrop(@pen, still.camera, time)
@@ -34,6 +35,8 @@ pub fn Painter.paint(edit self, still: Still, time: F64) {
   for it in still.residents {
     birds.paint_sitter(@pen, @stencils, it.id, it.nest, it.has_chick, time)
   }
+
+  paint_guides(@pen, guides)
 }
 
 fn Painter.paint_still(edit self, still: Still) {

@@ -1,0 +1,49 @@
+// What the page tests share: opening the page, and finding a tile on its canvas.
+import test_tabs { BrowserTab, TestColor, css, open_blank_tab, wait }
+
+pub const canvas = css("canvas")
+
+pub fn open_page() -> BrowserTab {
+  tab = open_blank_tab()
+  tab.resize(1280, 800)
+  tab.set_frame_rate(4)
+  tab.visit("/")
+  wait(500ms)
+  tab
+}
+
+// This is worked out apart from the page's camera. The scene is 28 tiles of 36 across, and 736
+// high. It's centered in the canvas, and its 19 rows begin at its top.
+pub fn pixel_of(tab: BrowserTab, column: F64, row: F64) -> (F64, F64) {
+  box = tab.bounding_box(canvas)
+  scale = min(box.width / 1008.0, box.height / 736.0)
+  (
+    box.width / 2.0 + ((column + 0.5) * 36.0 - 504.0) * scale,
+    box.height / 2.0 + ((18.5 - row) * 36.0 - 368.0) * scale,
+  )
+}
+
+pub fn point(tab: BrowserTab, column: Int, row: Int) {
+  (x, y) = pixel_of(tab, F64(column), F64(row))
+  tab.point_at(canvas, x, y)
+}
+
+pub fn drag(tab: BrowserTab, tool: Str, from: (Int, Int), to: (Int, Int)) {
+  tab.click(tool)
+  point(tab, from.0, from.1)
+  tab.pointer_down()
+  point(tab, to.0, to.1)
+  tab.pointer_up()
+}
+
+pub fn color(tab: BrowserTab, column: F64, row: F64) -> TestColor {
+  wait(300ms)
+  (x, y) = pixel_of(tab, column, row)
+  tab.color_at(canvas, x, y)
+}
+
+// Rock is warm, and the sky and the sea are cool.
+pub fn shows_rock(tab: BrowserTab, column: Int, row: Int) -> Bool {
+  seen = color(tab, F64(column), F64(row))
+  seen.r > seen.b + 25 and seen.r > seen.g + 10
+}
