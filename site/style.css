@@ -13,7 +13,12 @@
 
 .app {
   display: grid;
-  grid-template: "header journal" auto "stage journal" minmax(0, 1fr) "dock journal" auto / minmax(0, 1fr) 23rem;
+  grid-template:
+    "header journal" auto
+    "stage journal" minmax(0, 1fr)
+    "caption journal" auto
+    "dock journal" auto
+    / minmax(0, 1fr) 23rem;
   height: 100dvh;
   background: var(--paper);
   color: var(--ink);
@@ -36,17 +41,12 @@ h1 { margin: 0 auto 0 0; font-size: 1.5rem; white-space: nowrap }
 .stage canvas:focus-visible { outline-offset: -3px }
 
 .caption {
-  position: absolute;
-  inset: auto 0 0.6rem;
-  width: fit-content;
-  max-width: calc(100% - 7rem);
-  margin: 0 auto;
-  padding: 0.35rem 0.9rem;
-  border-radius: 1rem;
-  background: rgb(12 36 50 / 0.78);
-  color: #fff;
+  grid-area: caption;
+  margin: 0;
+  padding: 0.4rem 1rem;
+  background: #16465c;
+  color: #f2f7f6;
   text-align: center;
-  pointer-events: none;
 }
 
 /* The dock */

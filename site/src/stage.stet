@@ -2,11 +2,17 @@
 import browser
 import ./game
 import ./pointer
+import ./rules/nests { Species }
 import ./scene/geometry { place_under }
 import ./scene/guides { Guides }
-import ./scene/painter { Painter, Still }
+import ./scene/painter { Painter, Scene }
 
-live still = Still { camera: pointer.camera, cliff: game.cliff, residents: game.residents }
+live scene = Scene {
+  airways: game.airways,
+  year: game.colony.year,
+  residents: game.residents,
+  offshore: Species.all.map(species => game.colony.offshore(game.airways, species)),
+}
 
 live guides = Guides {
   cursor: pointer.cursor.map(at => game.aim(place_under(at))),
@@ -24,7 +30,7 @@ fn animate(canvas: HTMLCanvasElement) {
       F64(canvas.client_height),
       min(window.device_pixel_ratio, 2.0),
     )
-    painter.paint(@still, @guides, now / 1000.0)
+    painter.paint(@scene, pointer.camera, @guides, now / 1000.0)
   }
 }
 
@@ -43,6 +49,6 @@ pub view Stage() {
       on.pointerleave={pointer.leave(event)}
       on.keydown={pointer.press_key(event)}
     ></canvas>
-    <p class="caption" role="status">{game.tool.hint}</p>
   </div>
+  <p class="caption" role="status">{game.tool.hint}</p>
 }

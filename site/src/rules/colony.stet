@@ -3,7 +3,7 @@ import json { Json }
 import random { Rng }
 import ./approach { Airways }
 import ./census { Census, outcome }
-import ./nests { Nest, is_safe, suits }
+import ./nests { Nest, Species, is_safe, suits }
 import ./pairs { Pair }
 import ./perches { footing_at }
 import ./ring_book { RingBook, years_remembered }
@@ -52,6 +52,12 @@ pub fn Colony.residents(self, airways: Airways) -> List<Resident> {
   }
 
   found
+}
+
+// The pairs that found no room this spring, and those whose sites have been spoiled since.
+pub fn Colony.offshore(self, airways: Airways, species: Species) -> Int {
+  @latest_census().of(species).without_room()
+    + @sites.nests.count((_, nest) => nest.species == species and not suits(airways, nest))
 }
 
 // The birds come in, find their sites and raise their chicks.

@@ -1,5 +1,5 @@
 import ./cliff { Cliff, Place, Tile }
-import ./nests { Species, dry }
+import ./nests { dry }
 
 pub const mixed = "\"\"\"..._.__\n###.______"
 

@@ -1,7 +1,8 @@
 // Paints birds, and the marks that they leave on the rock.
 import browser
+import ../rules/colony { Resident }
 import ../rules/nests { Nest, Species }
-import ./figures { Figure, standing }
+import ./figures { Figure, flying, standing }
 import ./geometry { Point, foot_of, jitter, noise, point, unit_size }
 import ./pen { Pen, fill_oval, use_gradient }
 
@@ -35,8 +36,35 @@ pub fn Stencils.paint(self, pen: Pen, figure: Figure, pose: Pose) {
   pen.restore()
 }
 
+// Auks whirr, and kittiwakes take slow strokes.
+pub fn Stencils.paint_flier(
+  self,
+  pen: Pen,
+  species: Species,
+  at: Point,
+  heading: Point,
+  time: F64,
+) {
+  (body, wing) = flying(species)
+  beat = (time * (if species == :kittiwake { 8.0 } else { 26.0 })).sin()
+  tilt = heading.y.atan2(heading.x.abs()).clamp(-0.9, 0.9)
+  pen.save()
+  strike(pen, Pose { at, facing: if heading.x < 0.0 { -1.0 } else { 1.0 }, tilt })
+  @fill(pen, body)
+  pen.scale(1, 0.2 + 0.9 * beat)
+  @fill(pen, wing)
+  pen.restore()
+}
+
 // A bird at its nest turns round now and then, and bows to its neighbors.
-pub fn paint_sitter(pen: Pen, stencils: Stencils, id: Int, nest: Nest, has_chick: Bool, time: F64) {
+pub fn paint_sitter(
+  pen: Pen,
+  stencils: Stencils,
+  resident: Resident,
+  has_hatched: Bool,
+  time: F64,
+) {
+  (id, nest) = (resident.id, resident.nest)
   turn = (time / (5.0 + 6.0 * noise(id)) + noise(id, 1)).floor().to_int_clamped()
   facing = if noise(id, turn % 1000, 2) < 0.5 { -1.0 } else { 1.0 }
   bow = max((time * (0.8 + noise(id, 3)) + F64(id)).sin() - 0.9, 0.0) * 3.0 * jitter(id, 4).sign()
@@ -44,7 +72,7 @@ pub fn paint_sitter(pen: Pen, stencils: Stencils, id: Int, nest: Nest, has_chick
   (adult, chick) = seats(nest.species)
   size = 0.96 + 0.12 * noise(id, 5)
   stencils.paint(pen, standing(nest.species), Pose { at: foot + adult, facing, tilt: bow, size })
-  if has_chick {
+  if resident.has_chick and has_hatched {
     stencils.paint(pen, :chick, Pose { at: foot + chick, facing: -facing, tilt: -bow, size: 0.95 })
   }
 

@@ -1,19 +1,29 @@
 // Puts each frame together.
 import browser
-import ../rules/cliff { Cliff }
+import ../rules/approach { Airways }
 import ../rules/colony { Resident }
+import ../rules/nests { Species }
 import ./birds { Stencils }
 import ./camera { Camera }
+import ./flock { Flock }
 import ./guides { Guides, paint_guides }
 import ./pen { Pen, look_through }
 import ./rock
 import ./sea
+import ./traffic
 
-// All that the picture of the stack depends on.
-pub data Still { camera: Camera, cliff: Cliff, residents: List<Resident> }
+// What there is to see. `offshore` has the number of pairs of each species that are on the water.
+pub data Scene { airways: Airways, year: Int, residents: List<Resident>, offshore: List<Int> }
 
-// `backing` is a hidden canvas that keeps the picture of `painted` from one frame to the next.
-pub type Painter { pen: Pen, backing: Pen, stencils: Stencils, painted: Still? = none }
+// `backing` is a hidden canvas that keeps the picture of the stack from one frame to the next.
+pub type Painter {
+  pen: Pen,
+  backing: Pen,
+  stencils: Stencils,
+  flock: Flock = Flock {},
+  scene: Scene? = none,
+  camera: Camera? = none,
+}
 
 pub fn Painter.on(canvas: HTMLCanvasElement) -> Painter? {
   hidden = try document.create_element("canvas").as<HTMLCanvasElement>()
@@ -24,29 +34,43 @@ pub fn Painter.on(canvas: HTMLCanvasElement) -> Painter? {
   }
 }
 
-pub fn Painter.paint(edit self, still: Still, guides: Guides, time: F64) {
-  if @painted != still { @paint_still(still) }
-  look_through(@pen, still.camera)
-  sea.paint_backdrop(@pen, still.camera, time)
+pub fn Painter.paint(edit self, scene: Scene, camera: Camera, guides: Guides, time: F64) {
+  has_changed = @scene != scene
+  if has_changed { @follow(scene, time) }
+  if has_changed or @camera != camera { @paint_backing(scene, camera) }
+
+  look_through(@pen, camera)
+  sea.paint_backdrop(@pen, camera, time)
   @pen.reset_transform()
   @pen.draw_image(@backing.canvas, 0, 0)
-  look_through(@pen, still.camera)
-  sea.paint_surf(@pen, still.cliff, time)
-  for it in still.residents {
-    birds.paint_sitter(@pen, @stencils, it.id, it.nest, it.has_chick, time)
-  }
-
+  look_through(@pen, camera)
+  sea.paint_surf(@pen, scene.airways.cliff, time)
+  @paint_birds(scene, time)
   paint_guides(@pen, guides)
 }
 
-fn Painter.paint_still(edit self, still: Still) {
-  for pen in [@pen, @backing] { wipe(pen, still.camera) }
+fn Painter.follow(edit self, scene: Scene, time: F64) {
+  @flock.follow(scene.airways, scene.year, scene.residents, time)
+  @scene = scene
+}
 
-  look_through(@backing, still.camera)
-  rock.paint_cliff(@backing, still.cliff)
-  for it in still.residents { birds.paint_traces(@backing, it.nest, it.years) }
+fn Painter.paint_backing(edit self, scene: Scene, camera: Camera) {
+  for pen in [@pen, @backing] { wipe(pen, camera) }
 
-  @painted = still
+  look_through(@backing, camera)
+  rock.paint_cliff(@backing, scene.airways.cliff)
+  for it in scene.residents { birds.paint_traces(@backing, it.nest, it.years) }
+
+  @camera = camera
+}
+
+fn Painter.paint_birds(self, scene: Scene, time: F64) {
+  traffic.paint_nests(@pen, @stencils, @flock, time)
+  for species in Species.all {
+    traffic.paint_raft(@pen, @stencils, species, scene.offshore[Int(species)], time)
+  }
+
+  traffic.paint_flights(@pen, @stencils, @flock, time)
 }
 
 // Setting a canvas's size also clears it.

@@ -42,6 +42,14 @@ pub fn fill_oval(pen: Pen, color: Str, center: Point, across: F64, down: F64) {
   pen.fill()
 }
 
+pub fn stroke_ring(pen: Pen, color: Str, width: F64, center: Point, radius: F64) {
+  pen.stroke_style = color
+  pen.line_width = width
+  pen.begin_path()
+  pen.arc(center.x, center.y, radius, 0, tau)
+  pen.stroke()
+}
+
 // Fills with colors that are spread evenly from `top` to `bottom`.
 pub fn use_gradient(pen: Pen, top: F64, bottom: F64, colors: [Str]) {
   gradient = pen.create_linear_gradient(0, top, 0, bottom)
