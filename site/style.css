@@ -70,3 +70,43 @@ h1 { margin: 0 auto 0 0; font-size: 1.5rem; white-space: nowrap }
 .tool svg { width: 1.75rem; height: 1.75rem }
 .tool:hover { background: #efe7d5 }
 .tool[aria-pressed="true"] { border-color: var(--primary); background: #fff; font-weight: 600 }
+
+/* The journal */
+
+.guillemot { --species: #6b4f45; --tint: #e4d3bf }
+.kittiwake { --species: #7fa9c4; --tint: #9cc3d9 }
+.puffin { --species: #ec7a43; --tint: #f9d3b8 }
+
+.journal {
+  grid-area: journal;
+  display: flex;
+  flex-direction: column;
+  gap: 0.75rem;
+  min-height: 0;
+  padding: 0.75rem 1.1rem 0;
+  border-left: 1px solid var(--rule);
+}
+
+.journal :is(h2, h3, h4, p, ul, ol, figure) { margin: 0 }
+.journal :is(ul, ol) { padding: 0; list-style: none }
+.journal > header { display: flex; align-items: baseline; justify-content: space-between }
+.journal :is(h2, h3, h4) { font-family: var(--font-heading) }
+.journal h2 { font-size: 1.5rem }
+.journal h3 { font-size: 1.05rem; line-height: 1.2 }
+.journal small, .chart figcaption { color: var(--muted-foreground); font-size: 0.8rem }
+
+.portrait { flex: none; width: 3.25rem; height: 3.25rem; border: 2px solid var(--species); border-radius: 50%; background: var(--tint) }
+
+.counts { display: grid; gap: 0.5rem }
+.counts li { display: flex; align-items: center; gap: 0.75rem; margin: 0 }
+.nesting { margin-left: auto; font: 600 1.75rem var(--font-heading) }
+.prospects { display: flex; gap: 0.6rem; font-size: 0.8rem; font-weight: 600 }
+.room { color: #2f6b2a }
+.room.full { color: var(--muted-foreground) }
+.offshore { color: #a8431a }
+
+.chart svg { display: block; width: 100%; border-bottom: 1px solid var(--rule) }
+.bar { fill: var(--species) }
+.diary li { display: grid; grid-template-columns: 4.25rem 1fr; margin: 0; padding: 0.6rem 0; border-top: 1px solid var(--rule) }
+.diary li:first-child { border-top: 0 }
+.diary b { font-family: var(--font-heading) }

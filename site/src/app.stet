@@ -1,12 +1,13 @@
 import ./dock { Dock }
-import ./game
+import ./journal/journal { Journal }
 import ./pointer
 import ./stage { Stage }
 
 view Page() {
   <main class="app light" on.keydown.escape={pointer.cancel()}>
-    <header><h1>"Ledges for Seabirds"</h1><p class="year">"Year {game.colony.year}"</p></header>
+    <header><h1>"Ledges for Seabirds"</h1></header>
     <Stage/>
     <Dock/>
+    <Journal/>
   </main>
 }

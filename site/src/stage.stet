@@ -2,10 +2,14 @@
 import browser
 import ./game
 import ./pointer
-import ./rules/nests { Species }
-import ./scene/geometry { place_under }
+import ./rules/cliff { Place }
+import ./rules/nests { Species, place_flaw }
+import ./rules/perches { Perch, all_perches, perch_at }
+import ./scene/geometry { center_of, place_under }
 import ./scene/guides { Guides }
 import ./scene/painter { Painter, Scene }
+import ./scene/route { Route }
+import ./words
 
 live scene = Scene {
   airways: game.airways,
@@ -14,9 +18,29 @@ live scene = Scene {
   offshore: Species.all.map(species => game.colony.offshore(game.airways, species)),
 }
 
+live aimed_at = pointer.cursor.map(at => game.aim(place_under(at)))
+live perch = if @aimed_at is some(place) { perch_at(game.cliff, place) } else { none }
+
+live caption =
+  @perch.map(it => words.describe_perch(game.airways, it, game.residents)) else game.tool.hint
+
+live walled_in =
+  all_perches(game.cliff).filter(it => place_flaw(game.airways, it.first_place()) == :no_approach)
+
 live guides = Guides {
-  cursor: pointer.cursor.map(at => game.aim(place_under(at))),
-  target: pointer.cursor.map(at => game.target(place_under(at))) else none,
+  cursor: @aimed_at,
+  target: if @aimed_at is some(place) { game.target(place) } else { none },
+  perch: @perch,
+  approach: @approach,
+  walled_in: @walled_in,
+}
+
+live approach = approach_to(@aimed_at, @perch)
+
+fn approach_to(aimed_at: Place?, perch: Perch?) -> Route? {
+  if perch is none { return none }
+  place = try aimed_at
+  Route.to(game.airways, place, center_of(place), 0.5)
 }
 
 fn animate(canvas: HTMLCanvasElement) {
@@ -50,5 +74,5 @@ pub view Stage() {
       on.keydown={pointer.press_key(event)}
     ></canvas>
   </div>
-  <p class="caption" role="status">{game.tool.hint}</p>
+  <p class="caption" role="status">{@caption}</p>
 }

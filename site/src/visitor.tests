@@ -47,3 +47,11 @@ pub fn shows_rock(tab: BrowserTab, column: Int, row: Int) -> Bool {
   seen = color(tab, F64(column), F64(row))
   seen.r > seen.b + 25 and seen.r > seen.g + 10
 }
+
+pub fn caption_at(tab: BrowserTab, column: Int, row: Int) -> Text {
+  point(tab, column, row)
+  tab.texts(css(".caption")).join("")
+}
+
+// The pairs nesting, for guillemots, kittiwakes and puffins.
+pub fn counts(tab: BrowserTab) -> List<Text> { tab.texts(css(".nesting")) }

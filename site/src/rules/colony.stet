@@ -3,7 +3,7 @@ import json { Json }
 import random { Rng }
 import ./approach { Airways }
 import ./census { Census, outcome }
-import ./nests { Nest, Species, is_safe, suits }
+import ./nests { Nest, Species, is_safe, suitable_nests, suits }
 import ./pairs { Pair }
 import ./perches { footing_at }
 import ./ring_book { RingBook, years_remembered }
@@ -58,6 +58,18 @@ pub fn Colony.residents(self, airways: Airways) -> List<Resident> {
 pub fn Colony.offshore(self, airways: Airways, species: Species) -> Int {
   @latest_census().of(species).without_room()
     + @sites.nests.count((_, nest) => nest.species == species and not suits(airways, nest))
+}
+
+// How many more nests would fit if they were packed from the left. Birds may leave gaps.
+pub fn Colony.room(self, airways: Airways, species: Species) -> Int {
+  standing = @sites.without_spoiled(airways)
+  var packed = List<Nest>()
+  for space in suitable_nests(airways, species) {
+    is_clear = not (packed.last() is some(last) and last.overlaps(space))
+    if is_clear and standing.is_free(space) { packed.push(space) }
+  }
+
+  packed.size
 }
 
 // The birds come in, find their sites and raise their chicks.

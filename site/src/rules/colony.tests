@@ -101,3 +101,10 @@ test "a pair is off the cliff while its site is spoiled" {
   expect colony.residents(dry("_._")).map(it => (it.nest.start, it.years)) == [(0, 2), (6, 2)]
   expect colony.residents(dry(".._")).map(it => it.nest.start) == [6]
 }
+
+test "room is counted in whole nests, and a spoiled site takes none of it" {
+  colony = grown("_", 1)
+  expect colony.room(dry("__.\"\"\""), :kittiwake) == 1
+    and colony.room(dry("__.\"\"\""), :puffin) == 4
+  expect colony.room(dry("___"), :guillemot) == 9
+}

@@ -33,6 +33,8 @@ pub fn Perch.units(self) -> Int { @end_unit() - @first_unit() }
 pub fn Perch.is_narrow(self) -> Bool { @to - @from <= longest_narrow }
 pub fn Perch.first_place(self) -> Place { Place { column: @from, row: @row } }
 
+pub fn Perch.holds(self, place: Place) -> Bool { place.row == @row and @from <= place.column < @to }
+
 pub fn Perch.shape(self) -> Shape {
   match @footing {
     :soil => :cap

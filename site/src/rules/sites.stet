@@ -18,6 +18,10 @@ pub fn Sites.new() -> Sites { Sites { nests: Map() } }
 // A pair that wants a nest. `home` is where it last nested, or else where it hatched.
 pub data Seeker { id: Int, species: Species, home: Nest? = none }
 
+pub fn Sites.without_spoiled(self, airways: Airways) -> Sites {
+  Sites { nests: @nests.filter((_, nest) => suits(airways, nest)) }
+}
+
 pub fn Sites.is_free(self, space: Nest) -> Bool {
   @nests.all((_, nest) => not nest.overlaps(space))
 }
@@ -31,7 +35,7 @@ spec fn Sites.fits(self, airways: Airways, species: Species, space: Nest) -> Boo
 }
 
 // Every place where one more nest could go. They may overlap each other.
-pub fn Sites.vacancies(self, airways: Airways) -> List<Nest> {
+fn Sites.vacancies(self, airways: Airways) -> List<Nest> {
   claim every space: Nest { result.has(space) == @is_vacant(airways, space) }
 
   suitable = suitable_nests(airways, :guillemot)

@@ -1,14 +1,55 @@
 // Marks that help with building, which are painted over the scene.
 import browser
 import ../rules/cliff { Place }
-import ./geometry { center_of, point, tile_size }
+import ../rules/perches { Perch }
+import ./geometry { Point, center_of, floor_of, left_of, point, tile_size, unit_size }
 import ./pen { Pen, fill_oval, stroke_line }
+import ./route { Route }
 
-// `target` is the tile that a press would change. It's below the cursor if the tile would drop.
-pub data Guides { cursor: Place? = none, target: Place? = none }
+pub data Guides {
+  cursor: Place?,
+  // The tile that a press would change. It's below the cursor if the tile would drop.
+  target: Place?,
+  perch: Perch?,
+  approach: Route?,
+  walled_in: List<Perch>,
+}
+
+const highlight = "#ffe278"
 
 pub fn paint_guides(pen: Pen, guides: Guides) {
-  cursor = guides.cursor else return
+  for perch in guides.walled_in { paint_no_entry(pen, perch) }
+
+  if guides.perch is some(perch) { paint_units(pen, perch) }
+  if guides.approach is some(route) { paint_dots(pen, highlight, route.points) }
+  if guides.cursor is some(cursor) { paint_cursor(pen, cursor, guides.target) }
+}
+
+fn paint_no_entry(pen: Pen, perch: Perch) {
+  middle = point((left_of(perch.from) + left_of(perch.to)) / 2.0, floor_of(perch.row) - 15.0)
+  fill_oval(pen, "#fff", middle, 9.5, 9.5)
+  fill_oval(pen, "#d23f2e", middle, 8.0, 8.0)
+  stroke_line(pen, "#fff", 2.6, [middle - point(4.0, 0.0), middle + point(4.0, 0.0)])
+}
+
+// A dash for each unit of the perch.
+fn paint_units(pen: Pen, perch: Perch) {
+  for unit in perch.first_unit()..perch.end_unit() {
+    left = point(F64(unit) * unit_size + 3.0, floor_of(perch.row) + 4.0)
+    dash = [left, left + point(unit_size - 6.0, 0.0)]
+    stroke_line(pen, "#4a3520", 5.5, dash)
+    stroke_line(pen, highlight, 3.0, dash)
+  }
+}
+
+fn paint_dots(pen: Pen, color: Str, points: [Point]) {
+  pen.set_line_dash([0.1, 9.0])
+  stroke_line(pen, "rgb(40 30 20 / 0.5)", 5.0, points)
+  stroke_line(pen, color, 3.2, points)
+  pen.set_line_dash(List<F64>())
+}
+
+fn paint_cursor(pen: Pen, cursor: Place, target: Place?) {
   if not cursor.is_inside() { return }
   paint_grid_near(pen, cursor)
   trace_tile(pen, cursor)
@@ -16,13 +57,13 @@ pub fn paint_guides(pen: Pen, guides: Guides) {
   pen.line_width = 1.5
   pen.stroke()
 
-  target = guides.target else return
-  trace_tile(pen, target)
+  changed = target else return
+  trace_tile(pen, changed)
   pen.fill_style = "rgb(255 255 255 / 0.4)"
   pen.fill()
-  pen.set_line_dash([2, 6])
-  stroke_line(pen, "#fff", 2.0, [center_of(cursor), center_of(target)])
-  pen.set_line_dash(List<F64>())
+  if changed != cursor {
+    paint_dots(pen, "#fff", [center_of(cursor), center_of(changed)])
+  }
 }
 
 fn trace_tile(pen: Pen, place: Place) {

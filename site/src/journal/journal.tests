@@ -1,0 +1,43 @@
+import test_tabs { css }
+import ../visitor { caption_at, counts, drag, open_page }
+
+with test_tabs
+
+// The arch has 22 tiles of broad rock, 17 of narrow rock, and caps of 2, 5, 4 and 2 tiles.
+test "the counts and the room add up to what the arch can hold" {
+  tab = open_page()
+  expect counts(tab) == ["36", "17", "19"] and tab.is_visible("72 pairs nesting")
+  expect tab.texts(css(".room")) == ["Room for up to 30", "No room", "No room"]
+  expect tab.texts(css(".offshore")) == ["10 offshore"]
+}
+
+test "blocking the gully puts its birds offshore, and Undo brings them home" {
+  tab = open_page()
+  drag(tab, "Rock", (11, 10), (11, 10))
+  expect counts(tab) == ["36", "15", "19"] and tab.texts(css(".offshore")) == ["12 offshore"]
+  expect caption_at(tab, 10, 12).starts_with("This tiny bracket has no way in.")
+  tab.click("Undo")
+  expect counts(tab) == ["36", "17", "19"]
+}
+
+test "the caption describes the perch under the pointer, or else the tool" {
+  tab = open_page()
+  expect caption_at(tab, 6, 9) == "A long shelf for guillemots, with 21 of its 21 units taken."
+  expect caption_at(tab, 5, 4) == "A long shelf for guillemots, with 0 of its 15 units taken."
+  expect caption_at(tab, 9, 16) == "A grassy cap for puffins, with 14 of its 15 units taken."
+  drag(tab, "Ledge", (1, 1), (1, 1))
+  expect caption_at(tab, 1, 1) == "This tiny bracket is too low: the waves wash over it."
+  expect caption_at(tab, 1, 15).starts_with("Drag along the rock")
+}
+
+test "the diary and its chart show each year" {
+  tab = open_page()
+  expect tab.texts(css(".diary b")) == List.filled_by(8, i => "Year {8 - i}")
+  expect tab.texts(css(".diary p")).last() == "9 pairs nested for the first time. 7 chicks fledged."
+  expect tab.is_visible("Nesting pairs since year 1. The peak is 72.")
+
+  // The 60 units of the tallest bar are shared among 72 pairs, and the puffins are on top.
+  expect tab.attribute(css(".bar.guillemot:nth-last-child(3)"), "height") == "30"
+  expect tab.attribute(css(".bar.guillemot:nth-last-child(3)"), "y") == "30"
+  expect tab.attribute(css(".bar.puffin:last-child"), "y") == "0"
+}
