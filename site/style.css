@@ -110,3 +110,17 @@ h1 { margin: 0 auto 0 0; font-size: 1.5rem; white-space: nowrap }
 .diary li { display: grid; grid-template-columns: 4.25rem 1fr; margin: 0; padding: 0.6rem 0; border-top: 1px solid var(--rule) }
 .diary li:first-child { border-top: 0 }
 .diary b { font-family: var(--font-heading) }
+
+/* Dialogs */
+
+dialog h2 { font-family: var(--font-heading); font-size: 1.4rem }
+.new-stack { width: 44rem; max-width: calc(100vw - 2rem) }
+.choices { display: grid; grid-template-columns: repeat(auto-fit, minmax(8rem, 1fr)); gap: 0.75rem; margin-block: 1rem }
+.choice { display: grid; align-content: start; gap: 0.25rem; height: auto; padding: 0.5rem; border: 2px solid var(--rule); border-radius: 0.75rem; text-align: left; white-space: normal }
+.choice:hover { border-color: var(--primary) }
+.choice svg { width: 100%; height: auto; border-radius: 0.4rem; background: #bfdfea }
+.water { fill: #3c8ba0 }
+.tile-rock { fill: #c19872 }
+.tile-ledge { fill: #8a6f5f }
+.tile-crack { fill: #554b56 }
+.tile-turf { fill: #6aa244 }

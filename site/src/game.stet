@@ -1,4 +1,5 @@
 // The page's state: one cliff, and the colony that lives on it.
+import storage
 import extra/undo { History }
 import ./rules/approach { Airways }
 import ./rules/cliff { Cliff, Place }
@@ -7,8 +8,13 @@ import ./rules/stacks { Stack }
 import ./rules/stroke { Stroke }
 import ./tools { Tool }
 
-var built = Stack.arch.cliff()
-pub var colony = opening_colony()
+// Any colony is valid on any cliff, so the two can be saved apart, and a stroke writes only the
+// cliff.
+live saved_cliff = storage.slot("cliff", Stack.arch.cliff(), on.outside_change: forget_edits())
+live saved_colony = storage.slot("colony", opening_colony())
+
+live built = @saved_cliff.value
+pub live colony = @saved_colony.value
 
 pub var tool = Tool.ledge
 var stroke: Stroke? = none
@@ -56,7 +62,7 @@ pub fn finish_stroke() {
   finished = @stroke.take() else return
   if finished.cliff == @built { return }
   @history.record(@built)
-  @built = finished.cliff
+  @saved_cliff.set(finished.cliff)
 }
 
 pub fn abandon_stroke() { @stroke = none }
@@ -64,15 +70,30 @@ pub fn abandon_stroke() { @stroke = none }
 // Undo is for the cliff alone. The years can't be taken back.
 pub fn undo() {
   finish_stroke()
-  @history.undo(edit @built)
+  var earlier = copy @built
+  if @history.undo(edit earlier) { @saved_cliff.set(earlier) }
 }
 
 pub fn redo() {
   finish_stroke()
-  @history.redo(edit @built)
+  var later = copy @built
+  if @history.redo(edit later) { @saved_cliff.set(later) }
+}
+
+// These belong to a cliff that has been replaced, here or in another tab.
+fn forget_edits() {
+  abandon_stroke()
+  @history.clear()
 }
 
 pub fn next_spring() {
   finish_stroke()
-  @colony.next_spring(@airways)
+  current = copy @airways
+  @saved_colony.change(it => it.next_spring(current))
+}
+
+pub fn start_over(stack: Stack) {
+  forget_edits()
+  @saved_cliff.set(stack.cliff())
+  @saved_colony.set(Colony(u32(Random.below(1_000_000_000))))
 }

@@ -55,3 +55,11 @@ pub fn caption_at(tab: BrowserTab, column: Int, row: Int) -> Text {
 
 // The pairs nesting, for guillemots, kittiwakes and puffins.
 pub fn counts(tab: BrowserTab) -> List<Text> { tab.texts(css(".nesting")) }
+
+// The skerry's only dry perch is its flat top, which is row 2 of columns 11 to 16.
+pub fn open_skerry() -> BrowserTab {
+  tab = open_page()
+  tab.click("New stack")
+  tab.click("A low skerry")
+  tab
+}

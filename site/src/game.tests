@@ -1,0 +1,73 @@
+import test_tabs { css, wait }
+import ./visitor { caption_at, counts, drag, open_page, open_skerry }
+
+with test_tabs
+
+test "a new stack starts empty, and each species comes to what's built for it" {
+  tab = open_skerry()
+  expect tab.is_visible("Before the birds") and counts(tab) == ["0", "0", "0"]
+  expect tab.texts(css(".room")) == ["Room for up to 18", "No room", "No room"]
+
+  drag(tab, "Turf", (11, 2), (11, 2))
+  drag(tab, "Rock", (12, 2), (12, 2))
+  expect tab.texts(css(".room")) == ["Room for up to 12", "Room for up to 1", "Room for up to 1"]
+  tab.click("Next spring")
+  expect counts(tab) == ["3", "1", "1"]
+    and tab.texts(css(".offshore")) == ["2 offshore", "2 offshore"]
+  expect tab.texts(css(".diary p"))[0]
+    .starts_with("5 pairs nested for the first time and 4 found no room.")
+}
+
+test "someone can back out of starting again, and can't undo into the old stack if they don't" {
+  tab = open_page()
+  drag(tab, "Rock", (27, 0), (27, 0))
+  tab.click("New stack")
+  tab.click("Keep my stack")
+  expect tab.is_visible("Year 8") and tab.is_enabled("Undo")
+  tab.click("New stack")
+  tab.click("The Three Sisters")
+  expect tab.is_visible("Before the birds") and tab.is_disabled("Undo")
+}
+
+test "the cliff and the colony outlast a reload" {
+  tab = open_skerry()
+  drag(tab, "Turf", (11, 2), (12, 2))
+  tab.click("Next spring")
+  tab.reload()
+  wait(500ms)
+  expect tab.is_visible("Year 1") and counts(tab) == ["3", "0", "3"]
+  expect caption_at(tab, 11, 3) == "A grassy cap for puffins, with 6 of its 6 units taken."
+}
+
+test "two tabs share one stack, and neither can undo the other's work" {
+  first = open_skerry()
+  second = open_page()
+  drag(first, "Turf", (11, 2), (12, 2))
+  drag(second, "Rock", (13, 2), (13, 2))
+  expect first.is_disabled("Undo") and second.is_enabled("Undo")
+  first.click("Next spring")
+  expect counts(second) == ["3", "1", "3"]
+  second.click("Next spring")
+  expect first.is_visible("Year 2")
+}
+
+test "a save in which two nests overlap is refused" {
+  tab = open_skerry()
+  tab.click("Next spring")
+  saved = tab.stored(:local, "colony") else panic("nothing was saved")
+  tab.store(:local, "colony", saved.replace(`"start":34`, `"start":33`))
+  tab.reload()
+  expect tab.is_visible("Year 8")
+}
+
+test "a shelf that's walled at both ends stays empty until a crack is cut up to it" {
+  tab = open_skerry()
+  for end in [11, 16] { drag(tab, "Rock", (end, 2), (end, 2)) }
+
+  tab.click("Next spring")
+  expect counts(tab)[0] == "0"
+    and caption_at(tab, 13, 2).starts_with("This long shelf has no way in.")
+  drag(tab, "Crack", (12, 0), (12, 1))
+  tab.click("Next spring")
+  expect counts(tab)[0] == "3"
+}
