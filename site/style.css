@@ -124,3 +124,16 @@ dialog h2 { font-family: var(--font-heading); font-size: 1.4rem }
 .tile-ledge { fill: #8a6f5f }
 .tile-crack { fill: #554b56 }
 .tile-turf { fill: #6aa244 }
+
+.journal [role="tabpanel"] { display: flex; flex: 1; flex-direction: column; gap: 0.75rem; min-height: 0; margin: 0; padding: 0 0 1rem; overflow-y: auto }
+.journal [role="tablist"] { flex: none }
+.families { min-height: 10rem; --background: var(--paper); --row-background: var(--paper) }
+.swatch { display: inline-block; width: 0.8rem; height: 0.8rem; margin-right: 0.4rem; border: 1px solid #2b2420; border-radius: 3px }
+
+.pair { display: grid; gap: 0.4rem }
+.pair > header { display: flex; align-items: center; gap: 0.75rem }
+.pair > header button { margin-left: auto }
+.pair h3 { font-size: 1.25rem }
+.pair .diary li { padding: 0.3rem 0 }
+.situation { font-weight: 600 }
+.family-tree { max-height: 24rem }

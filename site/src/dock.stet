@@ -39,7 +39,9 @@ pub view Dock() {
 
 // The tools that lay a tile show a small picture of it.
 view ToolIcon(tool: Tool) {
-  if tool == :chisel {
+  if tool == :watch {
+    <Icon name={icons.binoculars}/>
+  } else if tool == :chisel {
     <Icon name={icons.pickaxe}/>
   } else {
     <svg viewBox="0 0 24 24" aria-hidden="true">
@@ -55,7 +57,7 @@ view ToolIcon(tool: Tool) {
           <path fill="#76523a" d="M3 3h17l2 7-1 4H2.7L2 10z"/>
           <path fill="#7fb24c" d="M1 2h22v5l-3 2-2.5-2-3 2L12 7 9.5 9l-3-2L4 9 1 7z"/>
         }
-        :chisel => {}
+        :watch | :chisel => {}
       }
     </svg>
   }

@@ -2,7 +2,8 @@
 import ./game
 import ./rules/cliff { Place, columns, rows }
 import ./scene/camera { Camera }
-import ./scene/geometry { Point, center_of, place_under, point, tile_size }
+import ./watching
+import ./scene/geometry { Point, center_of, place_under, point, tile_size, unit_size }
 
 pub var camera = Camera {}
 
@@ -26,7 +27,8 @@ fn follow(event: PointerEvent) -> Place {
 pub fn press(event: PointerEvent) {
   if event.button != 0 or game.is_building { return }
   @drawing_pointer = event.id
-  game.begin_stroke(follow(event))
+  _ = follow(event)
+  apply_tool()
 }
 
 pub fn move(event: PointerEvent) {
@@ -52,9 +54,12 @@ pub fn leave(event: PointerEvent) {
 
 pub fn press_key(event: KeyEvent) {
   if event.ctrl or event.meta or event.alt { return }
+
+  // Guillemots are a unit apart, and each has to be within reach.
+  stride = if game.tool == :watch { unit_size } else { tile_size }
   match event.key {
-    "ArrowLeft" => step(point(-tile_size, 0.0), event.shift)
-    "ArrowRight" => step(point(tile_size, 0.0), event.shift)
+    "ArrowLeft" => step(point(-stride, 0.0), event.shift)
+    "ArrowRight" => step(point(stride, 0.0), event.shift)
     "ArrowUp" => step(point(0.0, -tile_size), event.shift)
     "ArrowDown" => step(point(0.0, tile_size), event.shift)
     "Enter" | " " => use_tool()
@@ -81,7 +86,12 @@ fn step(by: Point, uses_tool: Bool) {
   if uses_tool { use_tool() }
 }
 
+fn apply_tool() {
+  at = @cursor else return
+  if game.tool == :watch { watching.look_at(at) } else { game.begin_stroke(place_under(at)) }
+}
+
 fn use_tool() {
-  game.begin_stroke(place_under(@cursor else return))
+  apply_tool()
   game.finish_stroke()
 }

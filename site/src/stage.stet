@@ -1,46 +1,16 @@
 // The canvas, and the loop that keeps it painted.
 import browser
+import ./annotations
 import ./game
 import ./pointer
-import ./rules/cliff { Place }
-import ./rules/nests { Species, place_flaw }
-import ./rules/perches { Perch, all_perches, perch_at }
-import ./scene/geometry { center_of, place_under }
-import ./scene/guides { Guides }
+import ./rules/nests { Species }
 import ./scene/painter { Painter, Scene }
-import ./scene/route { Route }
-import ./words
 
 live scene = Scene {
   airways: game.airways,
   year: game.colony.year,
   residents: game.residents,
   offshore: Species.all.map(species => game.colony.offshore(game.airways, species)),
-}
-
-live aimed_at = pointer.cursor.map(at => game.aim(place_under(at)))
-live perch = if @aimed_at is some(place) { perch_at(game.cliff, place) } else { none }
-
-live caption =
-  @perch.map(it => words.describe_perch(game.airways, it, game.residents)) else game.tool.hint
-
-live walled_in =
-  all_perches(game.cliff).filter(it => place_flaw(game.airways, it.first_place()) == :no_approach)
-
-live guides = Guides {
-  cursor: @aimed_at,
-  target: if @aimed_at is some(place) { game.target(place) } else { none },
-  perch: @perch,
-  approach: @approach,
-  walled_in: @walled_in,
-}
-
-live approach = approach_to(@aimed_at, @perch)
-
-fn approach_to(aimed_at: Place?, perch: Perch?) -> Route? {
-  if perch is none { return none }
-  place = try aimed_at
-  Route.to(game.airways, place, center_of(place), 0.5)
 }
 
 fn animate(canvas: HTMLCanvasElement) {
@@ -54,7 +24,8 @@ fn animate(canvas: HTMLCanvasElement) {
       F64(canvas.client_height),
       min(window.device_pixel_ratio, 2.0),
     )
-    painter.paint(@scene, pointer.camera, @guides, now / 1000.0)
+    painter.paint(@scene, pointer.camera, now / 1000.0)
+    painter.annotate(annotations.kinship, annotations.guides)
   }
 }
 
@@ -74,5 +45,5 @@ pub view Stage() {
       on.keydown={pointer.press_key(event)}
     ></canvas>
   </div>
-  <p class="caption" role="status">{@caption}</p>
+  <p class="caption" role="status">{annotations.caption}</p>
 }

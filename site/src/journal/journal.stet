@@ -1,8 +1,12 @@
 // The birdwatcher's journal, beside the stage.
+import widgets/tabs
 import ../game
+import ../watching { Section }
 import ../words
 import ./counts { Counts }
 import ./diary { Diary }
+import ./family_list { FamilyList }
+import ./pair_card { PairCard }
 
 pub view Journal() {
   <aside class="journal" aria-label="Journal">
@@ -13,6 +17,24 @@ pub view Journal() {
       <p class="total">"{words.pairs(game.residents.size)} nesting"</p>
     </header>
     <Counts/>
-    <Diary/>
+    <tabs.Tabs
+      id="sections"
+      aria-label="Sections"
+      items={Section.all}
+      selected={watching.section}
+      on.select={watching.turn_to(value)}
+    >
+      view label(section) { {section.label} }
+    </tabs.Tabs>
+    <tabs.Panel id="sections">
+      match watching.section {
+        :diary => <Diary/>
+        :families => if watching.followed is some(pair) {
+          <PairCard pair={pair}/>
+        } else {
+          <FamilyList/>
+        }
+      }
+    </tabs.Panel>
   </aside>
 }

@@ -13,7 +13,7 @@ const chance_of_a_storm = 0.2
 
 // The same seed and the same cliffs give the same history. Year 0 is before the first spring.
 pub type Colony {
-  seed: u32,
+  pub readonly seed: u32,
   pub readonly year: Int,
   pub readonly sites: Sites,
   pub readonly book: RingBook,

@@ -41,3 +41,11 @@ test "after a century, every pair still goes back to the founders of its family"
   expect families.all(family => colony.book.pairs[family.founder].parent is none)
   expect colony.book.pairs.size < 200 and colony.censuses.size == 30
 }
+
+test "close kin stop at the great-grandparents" {
+  var book = small_book()
+  for it in [pair(5, 3, 12), pair(6, 5, 12), pair(7, 2, 12)] { book.enter(it) }
+
+  expect close_kin(book, book.pairs[5]).map(it => it.id) == [0, 1, 2, 3, 5, 6, 7]
+  expect close_kin(book, book.pairs[6]).map(it => it.id) == [2, 3, 5, 6, 7]
+}

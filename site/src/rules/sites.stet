@@ -110,7 +110,7 @@ spec fn Sites.is_no_nearer(self, space: Nest, chosen: Nest) -> Bool {
 }
 
 // The least is the best. Of the spaces that are equally near its kind, a pair takes the one that's
-// nearest home, which is what keeps families together. After that it takes the highest.
+// nearest home, and after that the highest.
 fn preference(space: Nest, kin: [Nest], home: Nest?) -> (Int, Int, Int) {
   (distance_to_nearest(space, kin), home.map(it => space.distance(it)) else 0, -space.row)
 }

@@ -1,7 +1,7 @@
 // When each bird flies in and out. This only stages what the rules have already decided.
 import ../rules/approach { Airways }
 import ../rules/colony { Resident }
-import ./geometry { foot_of, noise, point }
+import ./geometry { body_of, noise }
 import ./route { Route }
 
 // All times are in seconds.
@@ -54,6 +54,10 @@ fn delay(resident: Resident, is_opening: Bool, is_new_year: Bool) -> F64 {
 }
 
 fn route_of(airways: Airways, resident: Resident) -> Route? {
-  landing = foot_of(resident.nest) - point(0.0, 14.0)
-  Route.to(airways, resident.nest.place(), landing, 0.3 + 0.4 * noise(resident.id, 8))
+  Route.to(
+    airways,
+    resident.nest.place(),
+    body_of(resident.nest),
+    0.3 + 0.4 * noise(resident.id, 8),
+  )
 }

@@ -37,6 +37,9 @@ pub fn foot_of(nest: Nest) -> Point {
   point(F64(nest.start + nest.end()) / 2.0 * unit_size, floor_of(nest.row))
 }
 
+// The middle of the bird that stands on a nest.
+pub fn body_of(nest: Nest) -> Point { foot_of(nest) - point(0.0, 13.0) }
+
 // A number from 0 to 1 that looks random, but is the same each time. It keeps a stone or a tuft of
 // grass in its place when the cliff is painted again.
 pub fn noise(a: Int, b: Int = 0, c: Int = 0) -> F64 {

@@ -1,8 +1,10 @@
 // Marks that help with building, which are painted over the scene.
 import browser
 import ../rules/cliff { Place }
+import ../rules/nests { Nest }
 import ../rules/perches { Perch }
 import ./geometry { Point, center_of, floor_of, left_of, point, tile_size, unit_size }
+import ./kinship { paint_halo }
 import ./pen { Pen, fill_oval, stroke_line }
 import ./route { Route }
 
@@ -10,6 +12,7 @@ pub data Guides {
   cursor: Place?,
   // The tile that a press would change. It's below the cursor if the tile would drop.
   target: Place?,
+  spotted: Nest?,
   perch: Perch?,
   approach: Route?,
   walled_in: List<Perch>,
@@ -22,6 +25,7 @@ pub fn paint_guides(pen: Pen, guides: Guides) {
 
   if guides.perch is some(perch) { paint_units(pen, perch) }
   if guides.approach is some(route) { paint_dots(pen, highlight, route.points) }
+  if guides.spotted is some(nest) { paint_halo(pen, "#fff", nest) }
   if guides.cursor is some(cursor) { paint_cursor(pen, cursor, guides.target) }
 }
 

@@ -7,6 +7,7 @@ import ./birds { Stencils }
 import ./camera { Camera }
 import ./flock { Flock }
 import ./guides { Guides, paint_guides }
+import ./kinship { Kinship, paint_kinship }
 import ./pen { Pen, look_through }
 import ./rock
 import ./sea
@@ -34,7 +35,7 @@ pub fn Painter.on(canvas: HTMLCanvasElement) -> Painter? {
   }
 }
 
-pub fn Painter.paint(edit self, scene: Scene, camera: Camera, guides: Guides, time: F64) {
+pub fn Painter.paint(edit self, scene: Scene, camera: Camera, time: F64) {
   has_changed = @scene != scene
   if has_changed { @follow(scene, time) }
   if has_changed or @camera != camera { @paint_backing(scene, camera) }
@@ -46,6 +47,10 @@ pub fn Painter.paint(edit self, scene: Scene, camera: Camera, guides: Guides, ti
   look_through(@pen, camera)
   sea.paint_surf(@pen, scene.airways.cliff, time)
   @paint_birds(scene, time)
+}
+
+pub fn Painter.annotate(self, kinship: Kinship, guides: Guides) {
+  paint_kinship(@pen, kinship)
   paint_guides(@pen, guides)
 }
 

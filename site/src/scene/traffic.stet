@@ -5,7 +5,7 @@ import ../rules/nests { Species }
 import ./birds { Pose, Stencils, paint_sitter }
 import ./figures { standing }
 import ./flock { Bird, Flock, flight_in, flight_out }
-import ./geometry { foot_of, jitter, noise, point, scene_width, sea_level }
+import ./geometry { body_of, jitter, noise, point, scene_width, sea_level }
 import ./pen { Pen, fill_oval, stroke_ring }
 
 // More birds than this in the air or in a raft would hide the cliff.
@@ -26,7 +26,7 @@ pub fn paint_nests(pen: Pen, stencils: Stencils, flock: Flock, time: F64) {
     if settled_for < 0.0 { continue }
     paint_sitter(pen, stencils, bird.resident, settled_for > seconds_to_hatch, time)
     if bird.resident.is_newcomer and settled_for < 1.0 {
-      ring = foot_of(bird.resident.nest) - point(0.0, 12.0)
+      ring = body_of(bird.resident.nest)
       stroke_ring(
         pen,
         "rgb(255 226 120 / {1.0 - settled_for})",

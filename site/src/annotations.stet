@@ -1,0 +1,73 @@
+// What the stage says and marks, given where the cursor is and who is being followed.
+import ./game
+import ./pointer
+import ./rules/cliff { Place }
+import ./rules/names { full_name }
+import ./rules/nests { place_flaw }
+import ./rules/pairs { Pair }
+import ./rules/perches { all_perches, perch_at }
+import ./scene/geometry { center_of, place_under }
+import ./scene/guides { Guides }
+import ./scene/kinship { Band, Kinship }
+import ./scene/route { Route }
+import ./watching
+import ./words
+
+live aimed_at = pointer.cursor.map(at => game.aim(place_under(at)))
+
+live spotted = if game.tool == :watch and pointer.cursor is some(at) {
+  watching.resident_at(at)
+} else {
+  none
+}
+
+live perch = if @spotted is none and @aimed_at is some(place) {
+  perch_at(game.cliff, place)
+} else {
+  none
+}
+
+pub live caption = if @spotted is some(it) and game.colony.book.pairs.get(it.id) is some(pair) {
+  "{full_name(pair)}, {pair.species.name}s, at this site since year {game.colony.year + 1 - it.years}."
+} else {
+  @perch.map(it => words.describe_perch(game.airways, it, game.residents)) else game.tool.hint
+}
+
+live walled_in =
+  all_perches(game.cliff).filter(it => place_flaw(game.airways, it.first_place()) == :no_approach)
+
+pub live guides = Guides {
+  cursor: if @spotted is none { @aimed_at } else { none },
+  target: if @aimed_at is some(place) { game.target(place) } else { none },
+  spotted: @spotted?.nest,
+  perch: @perch,
+  approach: if @perch is not none and @aimed_at is some(place) { approach_to(place) } else { none },
+  walled_in: @walled_in,
+}
+
+fn approach_to(place: Place) -> Route? { Route.to(game.airways, place, center_of(place), 0.5) }
+
+pub live kinship = if watching.section == :families {
+  kinship_of(watching.followed)
+} else {
+  Kinship {}
+}
+
+// With nobody followed, every family is marked.
+fn kinship_of(followed: Pair?) -> Kinship {
+  var marks = Kinship {}
+  for resident in game.residents {
+    pair = game.colony.book.pairs.get(resident.id) else continue
+    if followed is none or followed?.family == pair.family {
+      marks.bands.push(Band { nest: resident.nest, family: pair.family })
+    }
+
+    subject = followed else continue
+    if pair.id == subject.id { marks.followed = resident.nest }
+    if pair.parent == subject.id or subject.parent == pair.id {
+      marks.relatives.push(resident.nest)
+    }
+  }
+
+  marks
+}

@@ -1,0 +1,51 @@
+// The families that are living on the stack.
+import fields
+import extra/data_table { column }
+import ../game
+import ../rules/families { living_families }
+import ../rules/names { family_name }
+import ../scene/kinship { family_hue }
+import ../watching
+
+data Row { name: Text, bird: Text, nests: Int, founder: Int, hue: Int }
+
+pub Row is fields.Fields
+
+pub view FamilyList() {
+  live rows = living_families(game.colony).map(family => Row {
+    name: family_name(family.number),
+    bird: family.species.name,
+    nests: family.nests,
+    founder: family.founder,
+    hue: family_hue(family.number),
+  })
+
+  live columns = [
+    column("name", "Family", width: 128),
+    column("bird", "Bird", width: 96),
+    column("nests", "Nests", width: 88, numeric: true),
+  ]
+  live table =
+    data_table.table(@rows, row => row.name, @columns, default_sort: "-nests", is_paged: false)
+
+  <p class="muted">
+    "Each family's color is marked under its nests. Pick a family here, or watch any bird on the cliff."
+  </p>
+  <data_table.Table
+    class="families"
+    table={@table}
+    label="Families"
+    cards={false}
+    empty="No family has settled yet."
+  >
+    view cell(row, field) {
+      if field == "name" {
+        <button class="link" on.click={watching.follow(row.founder)}>
+          <span class="swatch" style.background-color="hsl({row.hue} 72% 60%)"></span>{row.name}
+        </button>
+      } else {
+        "{@table.cell_text(row, field)}"
+      }
+    }
+  </data_table.Table>
+}

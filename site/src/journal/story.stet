@@ -1,0 +1,49 @@
+// One pair's life, in words.
+import ../rules/colony { Colony }
+import ../rules/nests { Nest }
+import ../rules/pairs { Pair }
+
+pub data Event { year: Int, text: Text }
+
+pub fn life_story(pair: Pair, this_year: Int) -> List<Event> {
+  var events = List<Event>()
+  for i, stay in pair.stays {
+    text = match stay.nest {
+      some(nest) => "{if i == 0 { "Settled" } else { "Moved to a site" }} {whereabouts(nest)}."
+      none => "Lost their site, and found no other."
+    }
+
+    events.push(Event { year: stay.year, text })
+  }
+
+  if not pair.is_alive(this_year) {
+    events.push(Event { year: pair.last_year + 1, text: "Didn't return." })
+  }
+
+  events
+}
+
+fn whereabouts(nest: Nest) -> Text {
+  "{Int(nest.row).with_noun("tile", "tiles")} up and {nest.place().column + 1} across"
+}
+
+// `years_at_site` is none if the pair isn't on the cliff.
+pub fn status(colony: Colony, pair: Pair, years_at_site: Int?) -> Text {
+  match years_at_site {
+    some(1) => "In their first spring at this site."
+    some(years) => "At the same site for {years} springs running."
+    none if not pair.is_alive(colony.year) => "Last seen in year {pair.last_year}."
+    none if colony.sites.nests.has(pair.id) =>
+      "Their site is spoiled. Mend it before spring, and they'll keep it."
+    none => "Waiting offshore for a site."
+  }
+}
+
+// The short form, for a row of the family tree.
+pub fn years(pair: Pair, this_year: Int) -> Text {
+  if pair.is_alive(this_year) {
+    "since {pair.first_year}"
+  } else {
+    "{pair.first_year}–{pair.last_year}"
+  }
+}

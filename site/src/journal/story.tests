@@ -1,0 +1,19 @@
+import ../rules/pairs { Stay }
+
+test "a life is told in order, and its end isn't given away early" {
+  nest = Nest { species: :puffin, row: 4, start: 7 }
+  stays = [
+    Stay { year: 2, nest },
+    Stay { year: 4, nest: none },
+    Stay { year: 5, nest: Nest { ..nest, row: 9 } },
+  ]
+  pair = Pair { id: 0, species: :puffin, family: 0, first_year: 2, last_year: 9, stays }
+  expect life_story(pair, 10).map(it => "{it.year}: {it.text}") == [
+    "2: Settled 4 tiles up and 3 across.",
+    "4: Lost their site, and found no other.",
+    "5: Moved to a site 9 tiles up and 3 across.",
+    "10: Didn't return.",
+  ]
+  expect life_story(pair, 9).size == 3
+  expect years(pair, 9) == "since 2" and years(pair, 10) == "2–9"
+}

@@ -1,0 +1,41 @@
+// Which pair is being followed, and which page of the journal is open.
+import ./game
+import ./rules/colony { Resident }
+import ./scene/geometry { Point, body_of }
+
+pub table Section | label: Str {
+  diary           | "Diary"
+  families        | "Families"
+}
+
+pub var section = Section.diary
+
+// The seed tells this colony from the next, whose pairs will have the same ids.
+var chosen: (u32, Int)? = none
+
+pub live followed = if @chosen is some((seed, id)) and seed == game.colony.seed {
+  copy game.colony.book.pairs.get(id)
+} else {
+  none
+}
+
+pub fn turn_to(wanted: Section) { @section = wanted }
+
+pub fn follow(id: Int) {
+  @chosen = (game.colony.seed, id)
+  @section = :families
+}
+
+pub fn stop_following() { @chosen = none }
+
+pub fn look_at(at: Point) {
+  if resident_at(at) is some(resident) { follow(resident.id) } else { stop_following() }
+}
+
+// Birds are small, so anywhere within about half a tile of one will do.
+pub fn resident_at(at: Point) -> Resident? {
+  nearest = try game.residents.min_by(it => distance_to(it, at))
+  if distance_to(nearest, at) <= 24.0 { nearest } else { none }
+}
+
+fn distance_to(resident: Resident, at: Point) -> F64 { (body_of(resident.nest) - at).length() }

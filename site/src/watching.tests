@@ -1,0 +1,87 @@
+import test_tabs { BrowserTab, css, role }
+import ./visitor { caption_at, color, drag, open_page, open_skerry }
+
+with test_tabs
+
+// Pearl & Sandy have the middle unit of this tile, on the arch's highest shelf.
+fn follow_pearl() -> BrowserTab {
+  tab = open_page()
+  drag(tab, "Watch", (7, 9), (7, 9))
+  tab
+}
+
+fn situation(tab: BrowserTab) -> Text { tab.texts(css(".situation")).join("") }
+
+test "watching a bird opens its history, and builds nothing" {
+  tab = follow_pearl()
+  expect caption_at(tab, 7, 9) == "Pearl & Sandy Skomer, guillemots, at this site since year 4."
+  expect tab.texts(css(".pair h3")) == ["Pearl & Sandy"] and tab.is_disabled("Undo")
+  expect tab.is_visible("Skomer family, generation 2")
+  expect situation(tab) == "At the same site for 5 springs running."
+  expect tab.texts(css(".brood")) == ["3 chicks fledged, and 2 came back to nest."]
+  expect tab.texts(css(".pair .diary p")) == ["Settled 9 tiles up and 8 across."]
+  expect tab.count(role(:treeitem)) == 9
+}
+
+test "a family is traced up by the card and down by the tree" {
+  tab = follow_pearl()
+  tab.click(css(".origin button"))
+  expect tab.texts(css(".pair h3")) == ["Morag & Angus"]
+  expect tab.texts(css(".origin"))
+    == ["They came from Skomer as strangers, and founded the family."]
+  tab.click(css("[role=treeitem]", showing: "Una & Gil"))
+  expect tab.is_visible("Skomer family, generation 3")
+}
+
+test "a pair keeps a site that's mended before spring" {
+  tab = follow_pearl()
+  drag(tab, "Rock", (7, 9), (7, 9))
+  expect situation(tab).starts_with("Their site is spoiled.")
+  drag(tab, "Ledge", (7, 9), (7, 9))
+  tab.click("Next spring")
+  expect situation(tab) == "At the same site for 6 springs running."
+}
+
+test "a pair moves from a site that isn't mended, and Undo doesn't move it back" {
+  tab = follow_pearl()
+  drag(tab, "Rock", (7, 9), (7, 9))
+  tab.click("Next spring")
+  tab.click("Undo")
+  expect situation(tab) == "In their first spring at this site."
+  expect tab.texts(css(".pair .diary p"))[1].starts_with("Moved to a site")
+}
+
+test "the list of families accounts for every nest, with the largest first" {
+  tab = open_page()
+  tab.click("Families")
+  expect tab.texts(css(".families td"))[..3] == ["Skomer", "guillemot", "9"]
+  expect tab.texts(css(".families td:last-child")).sum(text => text.to_int() else 0) == 72
+  tab.click("Skomer")
+  expect tab.texts(css(".pair h3")) == ["Morag & Angus"]
+  tab.click("Back to all families")
+  expect tab.is_visible("Noss")
+}
+
+test "only the followed family's nests have its color" {
+  tab = follow_pearl()
+
+  // Skomer's color is a cyan. Una & Gil are in the family, and the pair two units left aren't.
+  relative = color(tab, 9.0, 8.3)
+  stranger = color(tab, 8.33, 8.3)
+  expect relative.b > relative.r + 100 and stranger.b < stranger.r
+}
+
+test "a pair of the old colony isn't followed into a new one" {
+  tab = follow_pearl()
+  tab.click("New stack")
+  tab.click("The Great Arch")
+  for _ in 0..5 { tab.click("Next spring") }
+
+  expect tab.count(css(".pair")) == 0
+}
+
+test "a stack with no birds has no families" {
+  tab = open_skerry()
+  tab.click("Families")
+  expect tab.is_visible("No family has settled yet.")
+}
