@@ -137,3 +137,27 @@ dialog h2 { font-family: var(--font-heading); font-size: 1.4rem }
 .pair .diary li { padding: 0.3rem 0 }
 .situation { font-weight: 600 }
 .family-tree { max-height: 24rem }
+
+/* On a narrow screen the journal goes under the stage, and the page scrolls. */
+
+@media (max-width: 60rem) {
+  .app {
+    grid-template: "header" auto "stage" min(84vw, 66dvh) "caption" auto "dock" auto "journal" auto / minmax(0, 1fr);
+    height: auto;
+    min-height: 100dvh;
+    align-content: start;
+  }
+
+  .journal { border-top: 1px solid var(--rule); border-left: 0 }
+  .families { max-height: 24rem }
+}
+
+@media (max-width: 40rem) {
+  h1 { font-size: 1.2rem }
+  .app > header { gap: 0; padding-right: 0.25rem }
+  .app > header button { padding-inline: 0.55rem }
+  .app > header .label { position: absolute; width: 1px; height: 1px; overflow: hidden; clip-path: inset(50%) }
+  .caption { min-height: 3.3rem; align-content: center; font-size: 0.85rem; line-height: 1.2rem }
+  .tools { flex: 1 0 100%; gap: 0 }
+  .tool { flex: 1; width: auto }
+}

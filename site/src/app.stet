@@ -8,7 +8,7 @@ import ./stage { Stage }
 view Page() {
   var is_starting_over = false
 
-  <main class="app light" on.keydown.escape={pointer.cancel()}>
+  <main class="app light" on.keydown.escape={pointer.abandon()}>
     <header>
       <h1>"Ledges for Seabirds"</h1>
       <button class="ghost" on.click={@is_starting_over = true}>

@@ -1,5 +1,5 @@
 import test_tabs { wait }
-import ./visitor { canvas, drag, open_page, pixel_of, point, shows_rock }
+import ./visitor { canvas, drag, open_page, pixel_of, point_to, shows_rock }
 
 with test_tabs
 
@@ -38,12 +38,12 @@ test "a press that changes nothing leaves nothing to undo" {
 test "Escape abandons a stroke, and moving on doesn't resume it" {
   tab = open_page()
   tab.click("Rock")
-  point(tab, 27, 0)
+  point_to(tab, 27, 0)
   tab.pointer_down()
-  point(tab, 27, 8)
+  point_to(tab, 27, 8)
   expect shows_rock(tab, 27, 7)
   tab.press("escape")
-  point(tab, 27, 10)
+  point_to(tab, 27, 10)
   tab.pointer_up()
   expect not shows_rock(tab, 27, 7) and tab.is_disabled("Undo")
 }

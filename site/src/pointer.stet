@@ -1,4 +1,5 @@
 // What the pointer and the arrow keys do on the canvas.
+import extra/gestures { Motion, Pointers }
 import ./game
 import ./rules/cliff { Place, columns, rows }
 import ./scene/camera { Camera }
@@ -10,41 +11,76 @@ pub var camera = Camera {}
 // The point of the scene that the pointer is over, or that the arrow keys have reached.
 pub var cursor: Point? = none
 
+var pointers = Pointers.new()
+
 // The pointer that began the stroke. No other may steer it.
 var drawing_pointer: Int? = none
 
 pub fn resize(width: F64, height: F64, pixel_ratio: F64) {
-  resized = Camera { ..@camera, width, height, pixel_ratio }
-  if resized != @camera { @camera = resized }
+  if (width, height, pixel_ratio) == (@camera.width, @camera.height, @camera.pixel_ratio) { return }
+  @camera = @camera.resized(width, height, pixel_ratio)
 }
 
-fn follow(event: PointerEvent) -> Place {
+fn track(event: PointerEvent) -> Point {
   at = @camera.to_scene(point(event.x, event.y))
   @cursor = at
-  place_under(at)
+  at
 }
 
 pub fn press(event: PointerEvent) {
-  if event.button != 0 or game.is_building { return }
+  if event.button != 0 { return }
+  @pointers.press(event)
+
+  // A second finger means a pinch, so the first one wasn't meant to build.
+  if @pointers.count() > 1 { return abandon() }
+
+  at = track(event)
+  if game.tool == :watch { return }
   @drawing_pointer = event.id
-  _ = follow(event)
-  apply_tool()
+  game.begin_stroke(place_under(at))
 }
 
 pub fn move(event: PointerEvent) {
-  place = follow(event)
-  if @drawing_pointer == event.id { game.extend_stroke(place) }
+  motion = @pointers.move(event)
+  if motion is some(it) and (game.tool == :watch or it.pointer_count > 1) { @camera.follow(it) }
+
+  at = track(event)
+  if @drawing_pointer == event.id { game.extend_stroke(place_under(at)) }
 }
 
 pub fn lift(event: PointerEvent) {
-  if @drawing_pointer != event.id { return }
-  @drawing_pointer = none
-  game.finish_stroke()
+  is_tap = @pointers.lift(event)
+  if @drawing_pointer == event.id {
+    @drawing_pointer = none
+    game.finish_stroke()
+  } else if is_tap and game.tool == :watch {
+    watching.look_at(track(event))
+  }
 }
 
-pub fn cancel() {
+pub fn cancel(event: PointerEvent) {
+  @pointers.cancel(event)
+  abandon()
+}
+
+pub fn abandon() {
   @drawing_pointer = none
   game.abandon_stroke()
+}
+
+pub fn turn_wheel(event: PointerEvent) {
+  event.prevent_default()
+  @camera.follow(gestures.wheel(event, always_zooms: true))
+  _ = track(event)
+}
+
+// A factor of 0 goes all the way out.
+pub fn zoom_by(factor: F64) {
+  @camera.follow(Motion {
+    x: @camera.width / 2.0,
+    y: @camera.height / 2.0,
+    scale: max(factor, 0.01),
+  })
 }
 
 // A finger leaves as soon as it lifts, and what it touched should stay described.
@@ -73,25 +109,24 @@ pub fn press_key(event: KeyEvent) {
 // The first press only shows the cursor.
 fn step(by: Point, uses_tool: Bool) {
   next = @cursor.map(at => at + by) else center_of(Place { column: columns / 2, row: rows / 2 })
-  place = place_under(next)
-  @cursor = if place.is_inside() {
+  at = if place_under(next).is_inside() {
     next
   } else {
-    center_of(Place {
-      column: place.column.clamp(0, columns - 1),
-      row: place.row.clamp(0, rows - 1),
-    })
+    center_of(nearest_inside(place_under(next)))
   }
 
+  @cursor = at
+  @camera.center_on(at)
   if uses_tool { use_tool() }
 }
 
-fn apply_tool() {
-  at = @cursor else return
-  if game.tool == :watch { watching.look_at(at) } else { game.begin_stroke(place_under(at)) }
+fn nearest_inside(place: Place) -> Place {
+  Place { column: place.column.clamp(0, columns - 1), row: place.row.clamp(0, rows - 1) }
 }
 
 fn use_tool() {
-  apply_tool()
+  at = @cursor else return
+  if game.tool == :watch { return watching.look_at(at) }
+  game.begin_stroke(place_under(at))
   game.finish_stroke()
 }

@@ -1,9 +1,11 @@
 // The canvas, and the loop that keeps it painted.
 import browser
+import extra/zoomable/buttons
 import ./annotations
 import ./game
 import ./pointer
 import ./rules/nests { Species }
+import ./scene/camera { closest_zoom }
 import ./scene/painter { Painter, Scene }
 
 live scene = Scene {
@@ -40,10 +42,16 @@ pub view Stage() {
       on.pointerdown={pointer.press(event)}
       on.pointermove={pointer.move(event)}
       on.pointerup={pointer.lift(event)}
-      on.pointercancel={pointer.cancel()}
+      on.pointercancel={pointer.cancel(event)}
+      on.wheel={pointer.turn_wheel(event)}
       on.pointerleave={pointer.leave(event)}
       on.keydown={pointer.press_key(event)}
     ></canvas>
+    <buttons.Buttons
+      can_zoom_in={pointer.camera.zoom.scale < closest_zoom}
+      can_zoom_out={pointer.camera.zoom.scale > 1.0}
+      on.zoom={pointer.zoom_by(value)}
+    />
   </div>
   <p class="caption" role="status">{annotations.caption}</p>
 }

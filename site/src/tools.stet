@@ -2,7 +2,7 @@
 import ./rules/cliff { Tile }
 
 pub table Tool | label: Str | lays: Tile? | hint: Str {
-  watch        | "Watch"    | none        | "Pick a bird to follow its life and its family."
+  watch        | "Watch"    | none        | "Pick a bird to follow its life and its family. Drag to look around when zoomed in."
   rock         | "Rock"     | :rock       | "Drag to stack rock. Any flat top becomes a perch."
   ledge        | "Ledge"    | :ledge      | "Drag along the rock to cut a ledge: short for kittiwakes, long for guillemots."
   crack        | "Crack"    | :crack      | "Drag up the rock to open a way in from the sea, or across it for a hollow."

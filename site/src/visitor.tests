@@ -23,16 +23,16 @@ pub fn pixel_of(tab: BrowserTab, column: F64, row: F64) -> (F64, F64) {
   )
 }
 
-pub fn point(tab: BrowserTab, column: Int, row: Int) {
+pub fn point_to(tab: BrowserTab, column: Int, row: Int) {
   (x, y) = pixel_of(tab, F64(column), F64(row))
   tab.point_at(canvas, x, y)
 }
 
 pub fn drag(tab: BrowserTab, tool: Str, from: (Int, Int), to: (Int, Int)) {
   tab.click(tool)
-  point(tab, from.0, from.1)
+  point_to(tab, from.0, from.1)
   tab.pointer_down()
-  point(tab, to.0, to.1)
+  point_to(tab, to.0, to.1)
   tab.pointer_up()
 }
 
@@ -49,7 +49,7 @@ pub fn shows_rock(tab: BrowserTab, column: Int, row: Int) -> Bool {
 }
 
 pub fn caption_at(tab: BrowserTab, column: Int, row: Int) -> Text {
-  point(tab, column, row)
+  point_to(tab, column, row)
   tab.texts(css(".caption")).join("")
 }
 

@@ -73,16 +73,21 @@ pub fn paint_sitter(
   size = 0.96 + 0.12 * noise(id, 5)
   stencils.paint(pen, standing(nest.species), Pose { at: foot + adult, facing, tilt: bow, size })
   if resident.has_chick and has_hatched {
-    stencils.paint(pen, :chick, Pose { at: foot + chick, facing: -facing, tilt: -bow, size: 0.95 })
+    stencils.paint(pen, :chick, Pose {
+      at: foot + point(chick.x * facing, chick.y),
+      facing: -facing,
+      tilt: -bow,
+      size: 0.95,
+    })
   }
 
   if nest.species == :kittiwake { stencils.paint(pen, :seaweed_nest, Pose { at: foot }) }
 }
 
-// Where the adult and the chick are, from the middle of the nest.
+// Where the adult and the chick are, from the middle of the nest, when the adult faces right.
 table seats(species: Species) -> (Point, Point) {
   :guillemot => (point(0.0, 0.0), point(3.0, 1.5))
-  :kittiwake => (point(-1.0, -3.0), point(9.0, -3.5))
+  :kittiwake => (point(0.0, -3.0), point(10.0, -3.5))
   :puffin    => (point(0.0, -1.0), point(0.0, 25.0))
 }
 

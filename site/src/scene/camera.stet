@@ -1,6 +1,9 @@
 // Which part of the scene the canvas shows.
+import extra/gestures { Motion }
 import extra/zoomable/zoom { Extent, Zoom, drawn_at }
 import ./geometry { Point, point, scene_height, scene_width }
+
+pub const closest_zoom = 4.0
 
 // The canvas's size is in CSS pixels, each of which is `pixel_ratio` of the screen's own.
 pub data Camera { width: F64 = 1.0, height: F64 = 1.0, pixel_ratio: F64 = 1.0, zoom: Zoom = Zoom() }
@@ -26,3 +29,22 @@ pub fn Camera.to_scene(self, pixel: Point) -> Point { (pixel - @origin()) / @sca
 // The corners of what's in view.
 pub fn Camera.top_left(self) -> Point { @to_scene(Point {}) }
 pub fn Camera.bottom_right(self) -> Point { @to_scene(point(@width, @height)) }
+
+pub fn Camera.follow(edit self, motion: Motion) {
+  (across, down) = (@across(), @down())
+  @zoom.follow(motion, across, down, closest_zoom)
+}
+
+pub fn Camera.center_on(edit self, at: Point) {
+  @zoom = Zoom(@zoom.scale, at.x / scene_width, at.y / scene_height)
+  @keep_in_frame()
+}
+
+pub fn Camera.resized(self, width: F64, height: F64, pixel_ratio: F64) -> Camera {
+  var resized = Camera { ..self, width, height, pixel_ratio }
+  resized.keep_in_frame()
+  resized
+}
+
+// A Zoom stops at the scene's edges only as it follows a motion, so this gives it an empty one.
+fn Camera.keep_in_frame(edit self) { @follow(Motion { x: @width / 2.0, y: @height / 2.0 }) }

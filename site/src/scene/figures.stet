@@ -66,7 +66,7 @@ const puffin = [
   patch(orange, "M5-23Q10-22 11.6-18.4Q9-15.6 5-15.8Z"),
   patch(yellow, "M5-23L6.8-22.5Q7.6-19 6.8-16L5-15.8Z"),
   patch("#5d6b7c", "M5-23L6-22.7Q6.7-19 4.8-17.6Z"),
-  patch(black, "M3.2-20a.8 .8 0 1 0 0 .1ZM2.4-22l.5 1.6L-.6-19.4L1.9-20.4Z"),
+  patch(black, "M3.4-20.2a1 1 0 1 0 0 .1Z"),
 ]
 
 const chick = [

@@ -1,0 +1,51 @@
+import test_tabs { css, wait }
+import ./visitor { canvas, caption_at, open_page, pixel_of, point_to }
+
+with test_tabs
+
+const ledge_hint = "Drag along the rock to cut a ledge: short for kittiwakes, long for guillemots."
+
+// The middle of the scene is at column 13.5 and row 8.3, so at twice the size, the hollow at
+// column 14 and row 7 is drawn where column 14.5 and row 5.7 were.
+test "the pointer finds the right tile when zoomed in" {
+  tab = open_page()
+  expect caption_at(tab, 14, 6) == ledge_hint
+  tab.click("Zoom in")
+  expect caption_at(tab, 14, 6).starts_with("A sheltered hollow")
+  tab.click("Zoom out")
+  expect caption_at(tab, 14, 7).starts_with("A sheltered hollow")
+}
+
+test "a pinch zooms, and builds nothing" {
+  tab = open_page()
+  (x, y) = pixel_of(tab, 8.0, 7.0)
+  expect tab.is_disabled("Zoom out")
+  tab.finger_down(canvas, x, y)
+  tab.finger_down(canvas, x + 60.0, y, finger: 2)
+  tab.finger_move(canvas, x - 40.0, y)
+  tab.finger_move(canvas, x + 120.0, y, finger: 2)
+  tab.finger_up(finger: 2)
+  tab.finger_move(canvas, x - 80.0, y)
+  tab.finger_up()
+  expect tab.is_enabled("Zoom out") and tab.is_disabled("Undo")
+}
+
+test "a drag with the binoculars looks around, and picks no bird" {
+  tab = open_page()
+  tab.click("Watch")
+  tab.click("Zoom in")
+  point_to(tab, 14, 6)
+  tab.pointer_down()
+  point_to(tab, 20, 6)
+  tab.pointer_up()
+  expect tab.count(css(".pair")) == 0
+    and caption_at(tab, 20, 6).contains("guillemots, at this site")
+}
+
+test "the page fits a phone" {
+  tab = open_page()
+  tab.resize(360, 740)
+  wait(500ms)
+  expect not tab.overflows_horizontally(css("html"))
+  expect tab.bounding_box("Next spring").y < 700.0
+}
