@@ -138,6 +138,16 @@ dialog h2 { font-family: var(--font-heading); font-size: 1.4rem }
 .situation { font-weight: 600 }
 .family-tree { max-height: 24rem }
 
+.field-guide { width: 54rem; max-width: calc(100vw - 2rem) }
+.field-guide > header { display: flex; flex-direction: row; align-items: center; justify-content: space-between }
+.field-guide h3 { margin: 0 0 0.25rem; font: 600 1.1rem var(--font-heading) }
+.field-guide section ul { margin: 0 0 0.75rem; padding-left: 1.1rem }
+.field-guide .columns { --column-width: 14rem }
+.species { display: grid; grid-template-columns: repeat(auto-fit, minmax(13rem, 1fr)); gap: 1rem; margin-block: 1rem; padding: 0; list-style: none }
+.species li { display: grid; grid-template: auto 1fr / auto 1fr; column-gap: 0.75rem; margin: 0 }
+.species .portrait { grid-row: span 2 }
+.species p { margin: 0 }
+
 /* On a narrow screen the journal goes under the stage, and the page scrolls. */
 
 @media (max-width: 60rem) {
@@ -158,6 +168,8 @@ dialog h2 { font-family: var(--font-heading); font-size: 1.4rem }
   .app > header button { padding-inline: 0.55rem }
   .app > header .label { position: absolute; width: 1px; height: 1px; overflow: hidden; clip-path: inset(50%) }
   .caption { min-height: 3.3rem; align-content: center; font-size: 0.85rem; line-height: 1.2rem }
+  .dock { gap: 0.4rem 0; padding-inline: 0.5rem }
+  .history { --gap: 0 }
   .tools { flex: 1 0 100%; gap: 0 }
   .tool { flex: 1; width: auto }
 }

@@ -1,23 +1,44 @@
+// Ledges for Seabirds: build a sea stack, and let a colony sort itself into it.
 import icons { Icon }
+import widgets/shortcuts
+import widgets/tooltips { Tooltips }
+import ./commands
 import ./dock { Dock }
+import ./field_guide { FieldGuide }
 import ./journal/journal { Journal }
 import ./new_stack { NewStack }
 import ./pointer
 import ./stage { Stage }
 
-view Page() {
-  var is_starting_over = false
+type Sheet = field_guide | new_stack
 
-  <main class="app light" on.keydown.escape={pointer.abandon()}>
+var open_sheet: Sheet? = none
+var listener = shortcuts.Listener()
+
+view Page() {
+  <main class="app light" on.keydown={press_key(event)}>
     <header>
       <h1>"Ledges for Seabirds"</h1>
-      <button class="ghost" on.click={@is_starting_over = true}>
+      <button class="ghost" on.click={@open_sheet = :field_guide}>
+        <Icon name={icons.book_open}/><span class="label">"Field guide"</span>
+      </button>
+      <button class="ghost" on.click={@open_sheet = :new_stack}>
         <Icon name={icons.mountain}/><span class="label">"New stack"</span>
       </button>
     </header>
     <Stage/>
     <Dock/>
     <Journal/>
-    if @is_starting_over { <NewStack on.close={@is_starting_over = false}/> }
+    match @open_sheet {
+      some(:field_guide) => <FieldGuide on.close={@open_sheet = none}/>
+      some(:new_stack) => <NewStack on.close={@open_sheet = none}/>
+      none => {}
+    }
+    <Tooltips/>
   </main>
+}
+
+fn press_key(event: KeyEvent) {
+  if event.key == "Escape" { return pointer.abandon() }
+  if @listener.press(event, commands.commands) is some(action) { commands.run(action) }
 }

@@ -1,4 +1,4 @@
-import test_tabs { wait }
+import test_tabs { css, wait }
 import ./visitor { canvas, drag, open_page, pixel_of, point_to, shows_rock }
 
 with test_tabs
@@ -67,4 +67,18 @@ test "the keys build too, and stop at the edge of the grid" {
 
   // The first tile drops as far as the small stack's bracket, and the rest pile up on it.
   expect [5, 6, 9, 10].map(row => shows_rock(tab, 27, row)) == [false, true, true, false]
+}
+
+test "the shortcuts pick tools, undo and call the spring, but not behind a dialog" {
+  tab = open_page()
+  tab.press("5")
+  expect tab.texts(css(".tool[aria-pressed=true]")) == ["Turf"]
+  drag(tab, "Turf", (27, 0), (27, 0))
+  tab.press("control+z")
+  expect tab.is_enabled("Redo")
+  tab.click("Field guide")
+  tab.press("n")
+  tab.click("Close")
+  tab.press("n")
+  expect tab.texts(css("h2")) == ["Year 9"]
 }

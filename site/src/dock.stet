@@ -17,6 +17,7 @@ pub view Dock() {
       <button
         class="ghost icon"
         aria-label="Undo"
+        data-tip="Undo"
         disabled={not game.can_undo}
         on.click={game.undo()}
       >
@@ -25,6 +26,7 @@ pub view Dock() {
       <button
         class="ghost icon"
         aria-label="Redo"
+        data-tip="Redo"
         disabled={not game.can_redo}
         on.click={game.redo()}
       >
@@ -32,6 +34,10 @@ pub view Dock() {
       </button>
     </div>
     <div class="row calendar">
+      <button aria-pressed={game.are_years_passing} on.click={game.toggle_years()}>
+        <Icon name={if game.are_years_passing { icons.pause } else { icons.play }}/>
+        "Let years pass"
+      </button>
       <button class="primary" on.click={game.next_spring()}>"Next spring"</button>
     </div>
   </div>

@@ -8,6 +8,8 @@ import ./rules/stacks { Stack }
 import ./rules/stroke { Stroke }
 import ./tools { Tool }
 
+const year_length = 9s
+
 // Any colony is valid on any cliff, so the two can be saved apart, and a stroke writes only the
 // cliff.
 live saved_cliff = storage.slot("cliff", Stack.arch.cliff(), on.outside_change: forget_edits())
@@ -16,6 +18,7 @@ live saved_colony = storage.slot("colony", opening_colony())
 live built = @saved_cliff.value
 pub live colony = @saved_colony.value
 
+pub var are_years_passing = false
 pub var tool = Tool.ledge
 var stroke: Stroke? = none
 var history = History<Cliff>.new(200)
@@ -92,7 +95,29 @@ pub fn next_spring() {
   @saved_colony.change(it => it.next_spring(current))
 }
 
+pub fn toggle_years() {
+  @are_years_passing = not @are_years_passing
+  if @are_years_passing { next_spring() }
+}
+
+task pass_the_year {
+  run while @are_years_passing
+  restart on @colony.year
+
+  await sleep(year_length)
+
+  // The spring waits for a stroke to end. It also waits for a frame, which a hidden tab doesn't
+  // get.
+  loop {
+    _ = await Window.next_frame()
+    if not @is_building { break }
+  }
+
+  next_spring()
+}
+
 pub fn start_over(stack: Stack) {
+  @are_years_passing = false
   forget_edits()
   @saved_cliff.set(stack.cliff())
   @saved_colony.set(Colony(u32(Random.below(1_000_000_000))))

@@ -1,5 +1,5 @@
 import test_tabs { css, wait }
-import ./visitor { caption_at, counts, drag, open_page, open_skerry }
+import ./visitor { caption_at, counts, drag, open_page, open_skerry, point_to }
 
 with test_tabs
 
@@ -70,4 +70,32 @@ test "a shelf that's walled at both ends stays empty until a crack is cut up to 
   drag(tab, "Crack", (12, 0), (12, 1))
   tab.click("Next spring")
   expect counts(tab)[0] == "3"
+}
+
+test "the years pass by themselves until they're paused" {
+  tab = open_skerry()
+  tab.set_frame_rate(1)
+  tab.click("Let years pass")
+  expect tab.texts(css("h2")) == ["Year 1"]
+  wait(11s)
+  expect tab.texts(css("h2")) == ["Year 2"]
+  tab.click("Let years pass")
+  wait(11s)
+  expect tab.texts(css("h2")) == ["Year 2"]
+}
+
+test "a year doesn't turn in the middle of a stroke, or while the tab is hidden" {
+  tab = open_skerry()
+  tab.set_frame_rate(1)
+  tab.click("Let years pass")
+  point_to(tab, 12, 1)
+  tab.pointer_down()
+  wait(12s)
+  expect tab.texts(css("h2")) == ["Year 1"]
+  tab.pointer_up()
+  wait(2s)
+  expect tab.texts(css("h2")) == ["Year 2"]
+  tab.hide()
+  wait(1m)
+  expect tab.texts(css("h2")) == ["Year 2"]
 }

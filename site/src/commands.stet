@@ -1,0 +1,27 @@
+// The keyboard shortcuts.
+import widgets/shortcuts { Command }
+import ./game
+import ./tools { Tool }
+
+pub type Action = take_up(Tool) | undo | redo | next_spring | toggle_years
+
+pub live commands = Tool.all.map(tool => command(:take_up(tool), tool.label, "{Int(tool) + 1}")) + [
+  command(:next_spring, "Next spring", "n"),
+  command(:toggle_years, "Let the years pass, or pause", "p"),
+  command(:undo, "Undo", "mod+z"),
+  command(:redo, "Redo", "mod+shift+z"),
+]
+
+fn command(id: Action, label: Str, keys: shortcuts.Keys) -> Command<Action> {
+  Command { id, label, keys }
+}
+
+pub fn run(action: Action) {
+  match action {
+    :take_up(tool) => game.take_up(tool)
+    :undo => game.undo()
+    :redo => game.redo()
+    :next_spring => game.next_spring()
+    :toggle_years => game.toggle_years()
+  }
+}
