@@ -8,9 +8,13 @@ import ./rules/nests { Species }
 import ./scene/camera { closest_zoom }
 import ./scene/painter { Painter, Scene }
 
+// Someone who asks for less motion is always shown this moment, by which every bird has landed.
+const long_after = 1.0e8
+
 live scene = Scene {
   airways: game.airways,
   year: game.colony.year,
+  is_stormy: game.colony.latest_census().is_stormy,
   residents: game.residents,
   offshore: Species.all.map(species => game.colony.offshore(game.airways, species)),
 }
@@ -18,7 +22,7 @@ live scene = Scene {
 fn animate(canvas: HTMLCanvasElement) {
   var painter = Painter.on(canvas) else return
   loop {
-    now = await Window.next_frame()
+    now = (await Window.next_frame()) / 1000.0
 
     // Beyond two pixels to one, a sharper picture isn't worth the slower frames.
     pointer.resize(
@@ -26,7 +30,10 @@ fn animate(canvas: HTMLCanvasElement) {
       F64(canvas.client_height),
       min(window.device_pixel_ratio, 2.0),
     )
-    painter.paint(@scene, pointer.camera, now / 1000.0)
+    painter.update(@scene, pointer.camera, now)
+    painter.paint(
+      if Window.matches_media("(prefers-reduced-motion: reduce)") { long_after } else { now }
+    )
     painter.annotate(annotations.kinship, annotations.guides)
   }
 }

@@ -10,11 +10,19 @@ import ./guides { Guides, paint_guides }
 import ./kinship { Kinship, paint_kinship }
 import ./pen { Pen, look_through }
 import ./rock
+import ./rubble { Rubble }
 import ./sea
 import ./traffic
+import ./weather
 
 // What there is to see. `offshore` has the number of pairs of each species that are on the water.
-pub data Scene { airways: Airways, year: Int, residents: List<Resident>, offshore: List<Int> }
+pub data Scene {
+  airways: Airways,
+  year: Int,
+  is_stormy: Bool,
+  residents: List<Resident>,
+  offshore: List<Int>,
+}
 
 // `backing` is a hidden canvas that keeps the picture of the stack from one frame to the next.
 pub type Painter {
@@ -22,6 +30,7 @@ pub type Painter {
   backing: Pen,
   stencils: Stencils,
   flock: Flock = Flock {},
+  rubble: Rubble = Rubble(),
   scene: Scene? = none,
   camera: Camera? = none,
 }
@@ -35,18 +44,25 @@ pub fn Painter.on(canvas: HTMLCanvasElement) -> Painter? {
   }
 }
 
-pub fn Painter.paint(edit self, scene: Scene, camera: Camera, time: F64) {
+// Starts whatever movements a change in the scene calls for.
+pub fn Painter.update(edit self, scene: Scene, camera: Camera, now: F64) {
   has_changed = @scene != scene
-  if has_changed { @follow(scene, time) }
+  if has_changed { @follow(scene, now) }
   if has_changed or @camera != camera { @paint_backing(scene, camera) }
+}
 
+pub fn Painter.paint(self, time: F64) {
+  scene = @scene else return
+  camera = @camera else return
   look_through(@pen, camera)
   sea.paint_backdrop(@pen, camera, time)
   @pen.reset_transform()
   @pen.draw_image(@backing.canvas, 0, 0)
   look_through(@pen, camera)
   sea.paint_surf(@pen, scene.airways.cliff, time)
+  @rubble.paint(@pen, time)
   @paint_birds(scene, time)
+  weather.paint_weather(@pen, camera, time - @flock.spring_began, scene.is_stormy)
 }
 
 pub fn Painter.annotate(self, kinship: Kinship, guides: Guides) {
@@ -54,8 +70,9 @@ pub fn Painter.annotate(self, kinship: Kinship, guides: Guides) {
   paint_guides(@pen, guides)
 }
 
-fn Painter.follow(edit self, scene: Scene, time: F64) {
-  @flock.follow(scene.airways, scene.year, scene.residents, time)
+fn Painter.follow(edit self, scene: Scene, now: F64) {
+  if @scene is some(before) { @rubble.add(before.airways.cliff, scene.airways.cliff, now) }
+  @flock.follow(scene.airways, scene.year, scene.residents, now)
   @scene = scene
 }
 
