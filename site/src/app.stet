@@ -8,6 +8,7 @@ import ./field_guide { FieldGuide }
 import ./journal/journal { Journal }
 import ./new_stack { NewStack }
 import ./pointer
+import ./sound
 import ./stage { Stage }
 
 type Sheet = field_guide | new_stack
@@ -19,6 +20,10 @@ view Page() {
   <main class="app light" on.keydown={press_key(event)}>
     <header>
       <h1>"Ledges for Seabirds"</h1>
+      <button class="ghost" aria-pressed={sound.is_on} on.click={sound.toggle()}>
+        <Icon name={if sound.is_on { icons.volume_2 } else { icons.volume_x }}/>
+        <span class="label">"Sound"</span>
+      </button>
       <button class="ghost" on.click={@open_sheet = :field_guide}>
         <Icon name={icons.book_open}/><span class="label">"Field guide"</span>
       </button>

@@ -82,3 +82,14 @@ test "the shortcuts pick tools, undo and call the spring, but not behind a dialo
   tab.press("n")
   expect tab.texts(css("h2")) == ["Year 9"]
 }
+
+test "the sound is off at first, and can be turned on and off while the birds call" {
+  tab = open_page()
+  for is_on in [false, true, false, true] {
+    expect tab.attribute("Sound", "aria-pressed") == "{is_on}"
+    wait(1s)
+    tab.click("Sound")
+  }
+
+  expect tab.browser_messages().is_empty()
+}

@@ -7,6 +7,7 @@ import ./pointer
 import ./rules/nests { Species }
 import ./scene/camera { closest_zoom }
 import ./scene/painter { Painter, Scene }
+import ./sound
 
 // Someone who asks for less motion is always shown this moment, by which every bird has landed.
 const long_after = 1.0e8
@@ -31,6 +32,7 @@ fn animate(canvas: HTMLCanvasElement) {
       min(window.device_pixel_ratio, 2.0),
     )
     painter.update(@scene, pointer.camera, now)
+    if painter.next_call(now) is some(nest) { sound.call_from(nest) }
     painter.paint(
       if Window.matches_media("(prefers-reduced-motion: reduce)") { long_after } else { now }
     )

@@ -2,9 +2,10 @@
 import browser
 import ../rules/approach { Airways }
 import ../rules/colony { Resident }
-import ../rules/nests { Species }
+import ../rules/nests { Nest, Species }
 import ./birds { Stencils }
 import ./camera { Camera }
+import ./chorus { Chorus }
 import ./flock { Flock }
 import ./guides { Guides, paint_guides }
 import ./kinship { Kinship, paint_kinship }
@@ -30,6 +31,7 @@ pub type Painter {
   backing: Pen,
   stencils: Stencils,
   flock: Flock = Flock {},
+  chorus: Chorus = Chorus(),
   rubble: Rubble = Rubble(),
   scene: Scene? = none,
   camera: Camera? = none,
@@ -51,6 +53,9 @@ pub fn Painter.update(edit self, scene: Scene, camera: Camera, now: F64) {
   if has_changed or @camera != camera { @paint_backing(scene, camera) }
 }
 
+// The nest of the bird that calls now, if one does.
+pub fn Painter.next_call(edit self, now: F64) -> Nest? { @chorus.advance(@flock, now) }
+
 pub fn Painter.paint(self, time: F64) {
   scene = @scene else return
   camera = @camera else return
@@ -62,6 +67,7 @@ pub fn Painter.paint(self, time: F64) {
   sea.paint_surf(@pen, scene.airways.cliff, time)
   @rubble.paint(@pen, time)
   @paint_birds(scene, time)
+  @chorus.paint(@pen, time)
   weather.paint_weather(@pen, camera, time - @flock.spring_began, scene.is_stormy)
 }
 
