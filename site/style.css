@@ -111,6 +111,13 @@ h1 { margin: 0 auto 0 0; font-size: 1.5rem; white-space: nowrap }
 .diary li:first-child { border-top: 0 }
 .diary b { font-family: var(--font-heading) }
 
+.challenges { display: grid; gap: 0.8rem }
+.challenges li { display: grid; gap: 0.1rem; margin: 0 }
+.challenges h4 { font-size: 1rem }
+.challenges progress { width: 100% }
+.met { --primary: #2f6b2a }
+.met h4::after { content: " ✓"; color: var(--primary) }
+
 /* Dialogs */
 
 dialog h2 { font-family: var(--font-heading); font-size: 1.4rem }

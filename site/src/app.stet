@@ -1,6 +1,7 @@
 // Ledges for Seabirds: build a sea stack, and let a colony sort itself into it.
 import icons { Icon }
 import widgets/shortcuts
+import widgets/toasts { ToastList }
 import widgets/tooltips { Tooltips }
 import ./commands
 import ./dock { Dock }
@@ -40,6 +41,7 @@ view Page() {
       none => {}
     }
     <Tooltips/>
+    <ToastList/>
   </main>
 }
 

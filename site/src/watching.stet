@@ -6,6 +6,7 @@ import ./scene/geometry { Point, body_of }
 pub table Section | label: Str {
   diary           | "Diary"
   families        | "Families"
+  challenges | "Challenges"
 }
 
 pub var section = Section.diary

@@ -3,6 +3,7 @@ import widgets/tabs
 import ../game
 import ../watching { Section }
 import ../words
+import ./challenge_list { ChallengeList }
 import ./counts { Counts }
 import ./diary { Diary }
 import ./family_list { FamilyList }
@@ -28,6 +29,7 @@ pub view Journal() {
     </tabs.Tabs>
     <tabs.Panel id="sections">
       match watching.section {
+        :challenges => <ChallengeList/>
         :diary => <Diary/>
         :families => if watching.followed is some(pair) {
           <PairCard pair={pair}/>

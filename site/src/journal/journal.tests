@@ -41,3 +41,27 @@ test "the diary and its chart show each year" {
   expect tab.attribute(css(".bar.guillemot:nth-last-child(3)"), "y") == "30"
   expect tab.attribute(css(".bar.puffin:last-child"), "y") == "0"
 }
+
+test "the challenges measure the colony, and one that's met is cheered once" {
+  tab = open_page()
+  tab.click("Challenges")
+  expect tab.texts(css(".challenges small")) == [
+    "21 of 36 guillemot pairs on one perch",
+    "17 of 40 kittiwake pairs",
+    "19 of 40 puffin pairs",
+    "15 of 45 pairs in hollows",
+    "4 of 7 generations of one family",
+    "8 of 16 springs running at one site",
+    "72 of 300 pairs in all",
+  ]
+
+  // This takes the highest shelf right through the stack, across the gully.
+  drag(tab, "Ledge", (10, 9), (18, 9))
+  expect tab.count(css(".toast")) == 0
+  for _ in 0..3 { tab.click("Next spring") }
+
+  expect tab.texts(css(".met h4")) == ["Shoulder to shoulder"] and tab.count(css(".toast")) == 1
+  tab.click("Undo")
+  tab.click("Redo")
+  expect tab.count(css(".toast")) == 1
+}
