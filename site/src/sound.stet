@@ -15,12 +15,20 @@ fn note(start: F64, length: F64, from: F64, to: F64) -> Note { Note { start, len
 
 fn voice_of(species: Species) -> Voice {
   match species {
-    :guillemot => Voice { throat: 950.0, rasp: 34.0, loudness: 0.1, notes: [note(0.0, 0.7, 290.0, 215.0)] }
+    :guillemot => Voice {
+      throat: 950.0,
+      rasp: 34.0,
+      loudness: 0.1,
+      notes: [note(0.0, 0.7, 290.0, 215.0)],
+    }
     :kittiwake => Voice {
       throat: 2100.0,
       rasp: 55.0,
       loudness: 0.07,
-      notes: [note(0.0, 0.08, 760.0, 880.0), note(0.12, 0.08, 820.0, 700.0), note(0.25, 0.38, 680.0, 1040.0)],
+      notes: [
+        note(0.0, 0.08, 760.0, 880.0), note(0.12, 0.08, 820.0, 700.0),
+        note(0.25, 0.38, 680.0, 1040.0),
+      ],
     }
     :puffin => Voice {
       throat: 480.0,
@@ -62,6 +70,7 @@ fn start_surf(context: AudioContext) {
     swell = 0.6 - 0.4 * (F64(i) / F64(length) * tau).cos()
     F32((rng.float() - 0.5) * 0.16 * swell)
   })
+
   buffer.copy_to_channel(Float32Array(samples), 0)
 
   surf = AudioBufferSourceNode(context, buffer: buffer, loop_value: true)
@@ -82,7 +91,9 @@ pub fn call_from(nest: Nest) {
 
   // No two birds have quite the same pitch.
   pitch = 0.88 + F64(Random.below(25)) / 100.0
-  for it in voice.notes { sing(context, throat, voice, Note { ..it, from: it.from * pitch, to: it.to * pitch }) }
+  for it in voice.notes {
+    sing(context, throat, voice, Note { ..it, from: it.from * pitch, to: it.to * pitch })
+  }
 }
 
 fn sing(context: AudioContext, throat: BiquadFilterNode, voice: Voice, sung: Note) {

@@ -6,7 +6,7 @@ import ./scene/geometry { Point, body_of }
 pub table Section | label: Str {
   diary           | "Diary"
   families        | "Families"
-  challenges | "Challenges"
+  challenges      | "Challenges"
 }
 
 pub var section = Section.diary

@@ -3,7 +3,7 @@ import icons { Icon }
 import extra/tree_view
 import extra/viewers/trees
 import ../game
-import ../rules/families { close_kin, offspring }
+import ../rules/families { close_kin }
 import ../rules/names { family_name, pair_name }
 import ../rules/pairs { Pair }
 import ../watching
@@ -31,10 +31,7 @@ pub view PairCard(pair: Pair) {
       </button>
     </header>
     <p class="situation">{story.status(game.colony, pair, @years_at_site)}</p>
-    <p class="brood">
-      "{pair.chick_years.size.with_noun("chick", "chicks")} fledged, and "
-      "{offspring(game.colony.book, pair).size} came back to nest."
-    </p>
+    <p class="brood">{story.brood(pair)}</p>
     <p class="origin">
       if pair.parent is some(id) {
         "One of them hatched here, to "

@@ -39,6 +39,16 @@ pub fn status(colony: Colony, pair: Pair, years_at_site: Int?) -> Text {
   }
 }
 
+pub fn brood(pair: Pair) -> Text {
+  if pair.chick_years.is_empty() { return "No chicks fledged." }
+  fledged = "{pair.chick_years.size.with_noun("chick", "chicks")} fledged"
+  if pair.recruits == 0 {
+    "{fledged}."
+  } else {
+    "{fledged}, and {pair.recruits} came back to nest."
+  }
+}
+
 // The short form, for a row of the family tree.
 pub fn years(pair: Pair, this_year: Int) -> Text {
   if pair.is_alive(this_year) {

@@ -4,14 +4,14 @@ import ./colony { Resident }
 import ./perches { all_perches, footing_at }
 import ./ring_book { RingBook }
 
-pub table Challenge | title: Str | goal: Int | counted: Str {
-  crowd | "Shoulder to shoulder" | 36 | "guillemot pairs on one perch"
-  tenements | "The tenements" | 40 | "kittiwake pairs"
-  meadow | "Puffin meadow" | 40 | "puffin pairs"
-  shelter | "Out of the wind" | 45 | "pairs in hollows"
-  dynasty | "A dynasty" | 7 | "generations of one family"
-  faithful | "Old faithfuls" | 16 | "springs running at one site"
-  city | "Seabird city" | 300 | "pairs in all"
+pub table Challenge | title: Str             | goal: Int | counted: Str {
+  crowd             | "Shoulder to shoulder" | 36        | "guillemot pairs on one perch"
+  tenements         | "The tenements"        | 40        | "kittiwake pairs"
+  meadow            | "Puffin meadow"        | 40        | "puffin pairs"
+  shelter           | "Out of the wind"      | 45        | "pairs in hollows"
+  dynasty           | "A dynasty"            | 7         | "generations of one family"
+  faithful          | "Old faithfuls"        | 16        | "springs running at one site"
+  city              | "Seabird city"         | 300       | "pairs in all"
 }
 
 pub fn Challenge.progress(self, cliff: Cliff, book: RingBook, residents: [Resident]) -> Int {

@@ -75,6 +75,7 @@ fn expect_agreement(before: Colony, colony: Colony) {
     pair = colony.book.pairs[id]
     expect pair.id == id and pair.species == nest.species and pair.is_alive(colony.year)
     expect pair.stays.last()?.nest == nest
+    expect pair.recruits == colony.book.pairs.count((_, other) => other.parent == id)
     if pair.parent is some(parent_id) {
       parent = colony.book.pairs[parent_id]
       expect parent.species == pair.species and parent.family == pair.family

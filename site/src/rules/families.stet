@@ -9,11 +9,6 @@ pub fn ancestors(book: RingBook, pair: Pair) -> List<Pair> {
   book.ancestor_ids(pair).map(id => book.pairs[id])
 }
 
-// The pairs that this one's chicks have formed, oldest first.
-pub fn offspring(book: RingBook, pair: Pair) -> List<Pair> {
-  book.pairs.values().filter(other => other.parent == pair.id)
-}
-
 // The pair's great-grandparents and all their descendants. A whole family can get too deep to show.
 pub fn close_kin(book: RingBook, pair: Pair) -> List<Pair> {
   line = [pair] + ancestors(book, pair)

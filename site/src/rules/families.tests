@@ -13,11 +13,10 @@ fn small_book() -> RingBook {
   book
 }
 
-test "a pair is traced both ways" {
+test "a pair is traced back to its founders" {
   book = small_book()
   expect ancestors(book, book.pairs[3]).map(it => it.id) == [2, 0]
-  expect offspring(book, book.pairs[0]).map(it => it.id) == [1, 2]
-  expect ancestors(book, book.pairs[4]).is_empty() and offspring(book, book.pairs[4]).is_empty()
+  expect ancestors(book, book.pairs[4]).is_empty()
 }
 
 test "a dead end is forgotten after thirty years, and an ancestor isn't" {
@@ -26,6 +25,7 @@ test "a dead end is forgotten after thirty years, and an ancestor isn't" {
   expect book.pairs.size == 5
   book.forget_dead_ends(40)
   expect book.pairs.keys() == [0, 2, 3]
+  expect book.pairs.values().map(it => it.recruits) == [2, 1, 0]
 }
 
 test "after a century, every pair still goes back to the founders of its family" {

@@ -18,6 +18,8 @@ pub data Pair {
   last_year: Int,  // This is drawn when the pair arrives, and isn't shown until it has passed.
   stays: List<Stay> = [],
   chick_years: List<Int> = [],
+  // Chicks that came back and nested, even those that the book has since forgotten.
+  recruits: Size = 0,
 } where (parent else -1) < id
 
 pub Pair is Json

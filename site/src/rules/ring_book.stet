@@ -74,7 +74,9 @@ fn RingBook.stranger_count(self, species: Species, year: Int, edit rng: Rng) -> 
 
 // Enters a newcomer that has found a nest. Strangers get a family of their own.
 pub fn RingBook.enter(edit self, take pair: Pair) {
-  if pair.parent is none {
+  if pair.parent is some(parent) {
+    @pairs[parent].recruits += 1
+  } else {
     pair.family = @next_family
     @next_family += 1
   }
