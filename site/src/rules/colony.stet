@@ -3,7 +3,7 @@ import json { Json }
 import random { Rng }
 import ./approach { Airways }
 import ./census { Census, outcome }
-import ./nests { Nest, Species, is_safe, suitable_nests, suits }
+import ./nests { Nest, Species, meets_needs, suitable_nests, suits }
 import ./pairs { Pair }
 import ./perches { footing_at }
 import ./ring_book { RingBook, years_remembered }
@@ -83,7 +83,7 @@ pub fn Colony.next_spring(edit self, airways: Airways) {
     }
   }
 
-  claim every _, nest in @sites.nests { suits(airways, nest) and is_safe(airways, nest) }
+  claim every _, nest in @sites.nests { suits(airways, nest) and meets_needs(airways, nest) }
 
   @year += 1
   var rng = random.stream(@seed, @year)

@@ -1,8 +1,8 @@
 // What each species needs of a nest site.
 import json { Json }
 import ./approach { Airways }
-import ./cliff { Place, columns, rows }
-import ./perches { Perch, footing_at, perch_at, units_per_tile }
+import ./cliff { Cliff, Place, columns, rows }
+import ./perches { Footing, Perch, footing_at, perch_at, units_per_tile }
 
 // Waves wash over the rows below this one.
 pub const lowest_dry_row = 2
@@ -65,18 +65,35 @@ pub fn flaw(airways: Airways, nest: Nest) -> Flaw? {
 }
 
 pub fn suits(airways: Airways, nest: Nest) -> Bool {
-  claim if result { is_safe(airways, nest) }
+  claim result == meets_needs(airways, nest)
 
   flaw(airways, nest) is none
 }
 
-// The harm that must never come to a nest, said without perches. No unit of it hangs over an edge,
-// only a puffin's is on soil and a puffin's is on nothing else, it's dry, and a bird can fly to it.
-pub spec fn is_safe(airways: Airways, nest: Nest) -> Bool {
-  nest.row >= 2 and airways.reaches(nest.place()) and every unit in nest.start..nest.end() {
-    footing_at(airways.cliff, Place { column: unit / 3, row: nest.row }) is some(footing)
-      and (footing == :soil) == (nest.species == :puffin)
-  }
+// The same rule from the bird's side, without perches. The nest is dry, and a bird can fly to it.
+// No unit of it hangs over an edge or onto another kind of floor, and that floor is the bird's
+// kind.
+pub spec fn meets_needs(airways: Airways, nest: Nest) -> Bool {
+  footing = footing_at(airways.cliff, nest.place()) else return false
+  is_broad = is_one_of_three(airways.cliff, nest.place(), footing)
+  nest.row >= 2
+    and airways.reaches(nest.place())
+    and (every unit in nest.start..nest.end() {
+      footing_at(airways.cliff, Place { column: unit / 3, row: nest.row }) == footing
+    })
+    and match nest.species {
+      :guillemot => footing != :soil and is_broad
+      :kittiwake => footing != :soil and not is_broad
+      :puffin => footing == :soil
+    }
+}
+
+spec fn is_one_of_three(cliff: Cliff, place: Place, footing: Footing) -> Bool {
+  has_left = footing_at(cliff, place.left()) == footing
+  has_right = footing_at(cliff, place.right()) == footing
+  (has_left and has_right)
+    or (has_left and footing_at(cliff, place.left().left()) == footing)
+    or (has_right and footing_at(cliff, place.right().right()) == footing)
 }
 
 // Every nest of this species that would suit the cliff if it were the only one there.

@@ -1,5 +1,3 @@
-import ./cliff { Cliff }
-
 // The picture is lifted by two rows, clear of the waves.
 pub fn dry(picture: Str) -> Airways { Airways(Cliff.from_picture("{picture}\n.\n.")) }
 

@@ -1,7 +1,7 @@
 // Who nests where. The colony's three rules are the claims in this file.
 import json { Json }
 import ./approach { Airways }
-import ./nests { Nest, Species, is_safe, suitable_nests, suits }
+import ./nests { Nest, Species, meets_needs, suitable_nests, suits }
 
 // Each pair's nest, by the pair's id. Only this file can change them.
 pub type Sites { pub readonly nests: Map<Int, Nest> }
@@ -54,7 +54,13 @@ pub fn Sites.after_spring(self, airways: Airways, seekers: [Seeker]) -> Sites {
   }
 
   // Every nest suits its species, and lies wholly on its ledge.
-  claim every _, nest in result.nests { suits(airways, nest) and is_safe(airways, nest) }
+  claim every _, nest in result.nests { suits(airways, nest) and meets_needs(airways, nest) }
+
+  // A new site is of the kind that its pair builds.
+  claim every id, nest in result.nests {
+    @nests.get(id) == nest
+      or any seeker in seekers { seeker.id == id and seeker.species == nest.species }
+  }
 
   // No site is held for a pair that didn't come, and no pair goes without while one would fit.
   claim every id, _ in result.nests {

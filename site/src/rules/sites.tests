@@ -1,3 +1,4 @@
+import ./cliff { Cliff, Place, Tile }
 import ./nests { dry }
 
 fn nest(species: Species, row: Int, start: Int) -> Nest { Nest { species, row, start } }
@@ -67,4 +68,40 @@ test "of two spaces beside its kind, a newcomer takes the one nearer home" {
     after = before.after_spring(dry("___"), seekers(:guillemot, 2) + [newcomer])
     expect after.nests.get(2) == nest(:guillemot, 2, expected)
   }
+}
+
+type Column = Int where 0 <= it < 9
+type Level = Int where 2 <= it < 5
+
+// `choose` is proved for one pair. This replays whole springs one pair at a time, to see that each
+// was really asked in its turn, among the nests that were there by then.
+test "each pair's new site was the nearest to its kind when its turn came" (
+  edits: List<(Column, Level, Tile)>,
+  kinds: List<Species>,
+) {
+  set_time_limit(2m)
+  var cliff = Cliff.from_picture("_.__.\"\".._\n#___.##:::\n#########\n#########\n#########")
+  comers = List.filled_by(min(kinds.size, 12), id => Seeker { id, species: kinds[id] })
+  before = Sites().after_spring(Airways(cliff), comers[..comers.size / 2])
+  for (column, row, tile) in edits { cliff.lay(Place { column, row }, tile) }
+
+  airways = Airways(cliff)
+  after = before.after_spring(airways, comers.reversed())
+  var present = before.nests.filter((_, it) => suits(airways, it))
+  for seeker in comers.reversed() {
+    if present.has(seeker.id) { continue }
+    taken = present.values()
+    spaces = suitable_nests(airways, seeker.species)
+      .filter(space => not taken.any(it => it.overlaps(space)))
+    expect after.nests.has(seeker.id) == not spaces.is_empty()
+
+    chosen = after.nests.get(seeker.id) else continue
+    expect spaces.has(chosen) and spaces.all(space => gap(chosen, taken) <= gap(space, taken))
+    present[seeker.id] = chosen
+  }
+}
+
+fn gap(space: Nest, taken: [Nest]) -> Int {
+  kin = taken.filter(it => it.species == space.species)
+  kin.map(it => (it.start - space.start).pow(2) + 9 * (it.row - space.row).pow(2)).min() else 0
 }
