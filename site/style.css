@@ -115,8 +115,7 @@ h1 { margin: 0 auto 0 0; font-size: 1.5rem; white-space: nowrap }
 .challenges li { display: grid; gap: 0.1rem; margin: 0 }
 .challenges h4 { font-size: 1rem }
 .challenges progress { width: 100% }
-.met { --primary: #2f6b2a }
-.met h4::after { content: " ✓"; color: var(--primary) }
+.met h4::after { content: " ✓"; color: #2f6b2a }
 
 /* Dialogs */
 
@@ -155,6 +154,14 @@ dialog h2 { font-family: var(--font-heading); font-size: 1.4rem }
 .species .portrait { grid-row: span 2 }
 .species p { margin: 0 }
 
+/* The caption may take two lines here. It always has room for them, or the cliff would jump under the pointer. */
+
+@media (max-width: 75rem) {
+  .caption { min-height: 3.3rem; align-content: center; line-height: 1.2rem }
+  .dock { column-gap: 0.25rem }
+  .tool { width: 3.5rem }
+}
+
 /* On a narrow screen the journal goes under the stage, and the page scrolls. */
 
 @media (max-width: 60rem) {
@@ -174,7 +181,7 @@ dialog h2 { font-family: var(--font-heading); font-size: 1.4rem }
   .app > header { gap: 0; padding-right: 0.25rem }
   .app > header button { padding-inline: 0.55rem }
   .app > header .label { position: absolute; width: 1px; height: 1px; overflow: hidden; clip-path: inset(50%) }
-  .caption { min-height: 3.3rem; align-content: center; font-size: 0.85rem; line-height: 1.2rem }
+  .caption { font-size: 0.85rem }
   .dock { gap: 0.4rem 0; padding-inline: 0.5rem }
   .history { --gap: 0 }
   .tools { flex: 1 0 100%; gap: 0 }

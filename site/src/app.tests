@@ -93,3 +93,10 @@ test "the sound is off at first, and can be turned on and off while the birds ca
 
   expect tab.browser_messages().is_empty()
 }
+
+test "pressing things at random breaks nothing" {
+  set_time_limit(3m)
+  tab = open_page()
+  tab.set_frame_rate(1)
+  tab.run_random_steps(60)
+}

@@ -99,3 +99,11 @@ test "a year doesn't turn in the middle of a stroke, or while the tab is hidden"
   wait(1m)
   expect tab.texts(css("h2")) == ["Year 2"]
 }
+
+test "the page goes on when the browser can't save" {
+  tab = open_skerry()
+  tab.set_storage_full(true)
+  drag(tab, "Turf", (11, 2), (12, 2))
+  tab.click("Next spring")
+  expect counts(tab) == ["3", "0", "3"]
+}

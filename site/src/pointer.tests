@@ -1,5 +1,5 @@
 import test_tabs { css, wait }
-import ./visitor { canvas, caption_at, open_page, pixel_of, point_to }
+import ./visitor { canvas, caption_at, drag, open_page, pixel_of, point_to }
 
 with test_tabs
 
@@ -48,4 +48,13 @@ test "the page fits a phone" {
   wait(500ms)
   expect not tab.overflows_horizontally(css("html"))
   expect tab.bounding_box("Next spring").y < 700.0
+}
+
+test "a long caption doesn't move the cliff" {
+  tab = open_page()
+  tab.resize(970, 700)
+  drag(tab, "Ledge", (14, 11), (14, 11))
+  expect caption_at(tab, 14, 11).contains("no way in")
+  with_long = tab.bounding_box(canvas)
+  expect caption_at(tab, 6, 9).starts_with("A long shelf") and tab.bounding_box(canvas) == with_long
 }
