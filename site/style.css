@@ -105,7 +105,7 @@ h1 { margin: 0 auto 0 0; font-size: 1.5rem; white-space: nowrap }
 .room.full { color: var(--muted-foreground) }
 .offshore { color: #a8431a }
 
-.chart svg { display: block; width: 100%; border-bottom: 1px solid var(--rule) }
+.chart svg { display: block; width: 100%; height: 4.25rem; border-bottom: 1px solid var(--rule) }
 .bar { fill: var(--species) }
 .diary li { display: grid; grid-template-columns: 4.25rem 1fr; margin: 0; padding: 0.6rem 0; border-top: 1px solid var(--rule) }
 .diary li:first-child { border-top: 0 }
@@ -158,8 +158,13 @@ dialog h2 { font-family: var(--font-heading); font-size: 1.4rem }
 
 @media (max-width: 75rem) {
   .caption { min-height: 3.3rem; align-content: center; line-height: 1.2rem }
-  .dock { column-gap: 0.25rem }
-  .tool { width: 3.5rem }
+  .dock { column-gap: 0.25rem; padding-inline: 0.5rem }
+  .tools { gap: 0 }
+  .tool { width: 3.4rem }
+}
+
+@media (max-width: 46rem), (60rem < width <= 68rem) {
+  .app > header .label { position: absolute; width: 1px; height: 1px; overflow: hidden; clip-path: inset(50%) }
 }
 
 /* On a narrow screen the journal goes under the stage, and the page scrolls. */
@@ -180,10 +185,9 @@ dialog h2 { font-family: var(--font-heading); font-size: 1.4rem }
   h1 { font-size: 1.2rem }
   .app > header { gap: 0; padding-right: 0.25rem }
   .app > header button { padding-inline: 0.55rem }
-  .app > header .label { position: absolute; width: 1px; height: 1px; overflow: hidden; clip-path: inset(50%) }
   .caption { font-size: 0.85rem }
-  .dock { gap: 0.4rem 0; padding-inline: 0.5rem }
-  .history { --gap: 0 }
-  .tools { flex: 1 0 100%; gap: 0 }
+  .dock { gap: 0.4rem 0 }
+  .dock .history { --gap: 0 }
+  .tools { flex: 1 0 100% }
   .tool { flex: 1; width: auto }
 }

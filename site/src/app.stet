@@ -9,6 +9,7 @@ import ./field_guide { FieldGuide }
 import ./journal/journal { Journal }
 import ./new_stack { NewStack }
 import ./pointer
+import ./postcard
 import ./sound
 import ./stage { Stage }
 
@@ -24,6 +25,9 @@ view Page() {
       <button class="ghost" aria-pressed={sound.is_on} on.click={sound.toggle()}>
         <Icon name={if sound.is_on { icons.volume_2 } else { icons.volume_x }}/>
         <span class="label">"Sound"</span>
+      </button>
+      <button class="ghost" on.click={postcard.save()}>
+        <Icon name={icons.camera}/><span class="label">"Postcard"</span>
       </button>
       <button class="ghost" on.click={@open_sheet = :field_guide}>
         <Icon name={icons.book_open}/><span class="label">"Field guide"</span>

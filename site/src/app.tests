@@ -1,4 +1,4 @@
-import test_tabs { css, wait }
+import test_tabs { becomes_true, css, wait }
 import ./visitor { canvas, drag, open_page, pixel_of, point_to, shows_rock }
 
 with test_tabs
@@ -99,4 +99,12 @@ test "pressing things at random breaks nothing" {
   tab = open_page()
   tab.set_frame_rate(1)
   tab.run_random_steps(60)
+}
+
+test "a postcard is a PNG that's named for the year" {
+  tab = open_page()
+  tab.click("Postcard")
+  expect becomes_true(5s, () => tab.downloads().size == 1)
+  card = tab.downloads()[0]
+  expect card.name == "seabirds-year-8.png" and card.body[1..].starts_with("PNG")
 }

@@ -43,6 +43,7 @@ fn animate(canvas: HTMLCanvasElement) {
 pub view Stage() {
   <div class="stage">
     <canvas
+      id="cliff"
       role="application"
       aria-label="The sea stack"
       aria-description="The arrow keys move, and Enter uses the tool."

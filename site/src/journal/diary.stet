@@ -2,9 +2,9 @@
 import ../game
 import ../rules/census { Census }
 import ../rules/nests { Species }
-import ../rules/ring_book { years_remembered }
 import ../words
 
+const fewest_bars = 12
 const bar_spacing = 10
 const chart_height = 60.0
 
@@ -31,7 +31,8 @@ view Chart(censuses: [Census]) {
 
   <figure class="chart">
     <svg
-      viewBox="0 0 {years_remembered * bar_spacing} {chart_height}"
+      viewBox="0 0 {max(censuses.size, fewest_bars) * bar_spacing} {chart_height}"
+      preserveAspectRatio="none"
       role="img"
       aria-label="Nesting pairs by year"
     >
