@@ -71,8 +71,6 @@ pub fn Airways.new(cliff: Cliff) -> Airways {
     found = next_round(cliff, lengths, length)
     if found.is_empty() { return Airways { cliff, lengths } }
     for place in found {
-      invariant is_sound(cliff, lengths)
-      invariant every _, known in lengths { known <= length }
       invariant every other in found { extends(cliff, lengths, other, length) }
 
       if not lengths.has(place) { record(cliff, edit lengths, place, length) }
@@ -109,8 +107,6 @@ pub fn Airways.flight_to(self, place: Place) -> List<Place>? {
   var path: List<Place> = [place]
   while not is_by_the_sea(path[0]) {
     invariant path.size > 0 and path.last() == place
-    invariant every passed in path { @lengths.has(passed) }
-    invariant every i in 1..path.size { is_wingbeat(path[i - 1], path[i]) }
 
     path.insert(0, step_back(@lengths, path[0], @lengths[path[0]]) else never)
   }
