@@ -54,6 +54,7 @@ h1 { margin: 0 auto 0 0; font-size: 1.5rem; white-space: nowrap }
 .dock { grid-area: dock; display: flex; flex-wrap: wrap; align-items: center; gap: 0.5rem 1rem; padding: 0.5rem 1rem }
 .dock .row { --gap: 0.4rem; flex-wrap: nowrap }
 .calendar { margin-left: auto }
+.calendar [aria-pressed="true"] { background: #ffe278 }
 .tools { display: flex; gap: 0.25rem }
 
 .tool {

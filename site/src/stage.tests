@@ -1,5 +1,5 @@
-import test_tabs { BrowserTab, wait }
-import ./visitor { color, counts, drag, open_page, open_skerry }
+import test_tabs { BrowserTab, TestColor, wait }
+import ./visitor { color, counts, drag, open_page, open_skerry, point_to }
 
 with test_tabs
 
@@ -37,4 +37,32 @@ test "a cliff that's all ledges fills up with guillemots" {
   // There are 16 dry rows of 84 units.
   tab.reload()
   expect counts(tab) == ["1344", "0", "0"]
+}
+
+test "a perch with no way in has a red sign, until it's opened" {
+  tab = open_page()
+  tab.set_reduced_motion(true)
+  drag(tab, "Ledge", (14, 11), (14, 11))
+  point_to(tab, 1, 16)
+  expect is_red(color(tab, 14.0, 11.05))
+  drag(tab, "Crack", (13, 11), (13, 11))
+  point_to(tab, 1, 16)
+  expect not is_red(color(tab, 14.0, 11.05))
+}
+
+fn is_red(seen: TestColor) -> Bool { seen.r > 190 and seen.g < 90 }
+
+// The rafts are centered a fifth, a half and four fifths of the way across. Only kittiwakes are
+// offshore at first, and the sea has nothing else so white or so dark.
+test "only the species that are offshore have a raft" {
+  tab = open_page()
+  tab.set_reduced_motion(true)
+  expect [5.1, 13.5, 21.9].map(column => has_raft(tab, column)) == [false, true, false]
+}
+
+fn has_raft(tab: BrowserTab, column: F64) -> Bool {
+  [-0.6, -0.3, 0.0, 0.3, 0.6].any(aside => {
+    seen = color(tab, column + aside, -0.55)
+    seen.r > 150 or seen.b < 50
+  })
 }

@@ -85,3 +85,12 @@ test "a stack with no birds has no families" {
   tab.click("Families")
   expect tab.is_visible("No family has settled yet.")
 }
+
+// A tie ends in a yellow dot, 29 above the floor. Kirsty & Rolf are Pearl & Sandy's offspring, and
+// Olive & Torquil are a sibling's. Both pairs are in the hollow.
+test "a followed pair is tied to its offspring, and not to the rest of its family" {
+  tab = follow_pearl()
+  tab.set_reduced_motion(true)
+  ends = [15.33, 12.33].map(column => color(tab, column, 7.3))
+  expect ends.map(seen => seen.r > 220 and seen.b < 160) == [true, false]
+}

@@ -109,3 +109,12 @@ test "room is counted in whole nests, and a spoiled site takes none of it" {
     and colony.room(dry("__.\"\"\""), :puffin) == 4
   expect colony.room(dry("___"), :guillemot) == 9
 }
+
+test "a newcomer's home is its parents' nest, and an older pair's is its own" {
+  colony = grown("______", 4)
+  pair = colony.book.pairs.values().first_where(it => it.parent is not none)
+    else panic("no chick came back")
+  expect seeker(colony.book, pair).home == colony.sites.nests.get(pair.id)
+  expect seeker(colony.book, Pair { ..pair, stays: [] }).home
+    == colony.sites.nests.get(pair.parent else -1)
+}
