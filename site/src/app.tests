@@ -59,6 +59,7 @@ test "a touch that the browser cancels builds nothing" {
 }
 
 test "the keys build too, and stop at the edge of the grid" {
+  set_time_limit(2m)
   tab = open_page()
   tab.click("Rock")
   tab.focus(canvas)

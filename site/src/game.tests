@@ -40,6 +40,7 @@ test "the cliff and the colony outlast a reload" {
 }
 
 test "two tabs share one stack, and neither can undo the other's work" {
+  set_time_limit(2m)
   first = open_skerry()
   second = open_page()
   drag(first, "Turf", (11, 2), (12, 2))

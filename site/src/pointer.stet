@@ -3,8 +3,8 @@ import extra/gestures { Motion, Pointers }
 import ./game
 import ./rules/cliff { Place, columns, rows }
 import ./scene/camera { Camera }
-import ./watching
 import ./scene/geometry { Point, center_of, place_under, point, tile_size, unit_size }
+import ./watching
 
 pub var camera = Camera {}
 
