@@ -1,0 +1,110 @@
+// Replays the spring that the page calls, one pair at a time, by the README's words alone.
+import random
+import ./approach { Airways }
+import ./cliff { Cliff, Place, Tile }
+import ./colony { Colony }
+import ./nests { Nest, Species, suitable_nests, suits }
+import ./pairs { Pair }
+
+// Every kind of perch is here, and so few of each that birds soon have to compete.
+const crowded = "_.__.\"\".._\n#___.##:::\n##########\n##########\n##########"
+
+type Column = Int where 0 <= it < 10
+type Level = Int where 2 <= it < 6
+type Edits = List<(Column, Level, Tile)> where it.size <= 4
+type Years = List<Edits> where it.size <= 12
+
+test "every spring goes as the README says, however the cliff changes" (seed: u32, years: Years) {
+  set_time_limit(2m)
+  _ = replay_years(seed, [[], []] + years)
+}
+
+// Generated runs are short, so these see to it that the founders die and that pairs are displaced.
+test "a long history goes as the README says, with moves, waits and refusals in it" {
+  set_time_limit(2m)
+  for seed in 0..4 {
+    var rng = random.new(seed), years = List<Edits>()
+    for _ in 0..30 {
+      years.push([(rng.below(10), rng.between(3, 5), Tile.all[rng.below(Tile.all.size)])])
+    }
+
+    censuses = replay_years(u32(seed), years).censuses
+    expect censuses.any(census => census.total(it => it.moved) > 0)
+    expect censuses.any(census => census.total(it => it.waiting) > 0)
+    expect censuses.any(census => census.total(it => it.turned_away) > 0)
+    expect censuses.any(census => census.total(it => it.gone) > 0)
+  }
+}
+
+fn replay_years(seed: u32, years: [Edits]) -> Colony {
+  var colony = Colony(seed), cliff = Cliff.from_picture(crowded)
+  for edits in years {
+    for (column, row, tile) in edits { cliff.lay(Place { column, row }, tile) }
+
+    airways = Airways(cliff)
+    before = copy colony
+    colony.next_spring(airways)
+    replay_spring(airways, before, colony)
+  }
+
+  colony
+}
+
+fn replay_spring(airways: Airways, before: Colony, after: Colony) {
+  returning = before.book.pairs.values().filter(pair => pair.last_year >= after.year)
+  arrived = after.book.pairs.values().filter(pair => not before.book.pairs.has(pair.id))
+  expect arrived.all(pair => pair.first_year == after.year and after.sites.nests.has(pair.id))
+
+  var present = before.sites.nests.filter(
+    (id, nest) => suits(airways, nest) and returning.any(pair => pair.id == id)
+  )
+  for pair in returning + arrived {
+    if present.has(pair.id) { continue }
+    taken = present.values()
+    spaces = free_spaces(airways, pair.species, taken)
+    expect after.sites.nests.has(pair.id) == not spaces.is_empty()
+
+    chosen = after.sites.nests.get(pair.id) else continue
+    home = home_of(before, pair)
+    expect spaces.has(chosen)
+    expect rank(chosen, taken, home) == spaces.map(space => rank(space, taken, home)).min()
+    present[pair.id] = chosen
+  }
+
+  expect after.sites.nests == present
+  for species in Species.all {
+    if after.latest_census().of(species).turned_away > 0 {
+      expect free_spaces(airways, species, present.values()).is_empty()
+    }
+  }
+}
+
+fn free_spaces(airways: Airways, species: Species, taken: [Nest]) -> List<Nest> {
+  suitable_nests(airways, species).filter(space => not taken.any(it => share_a_unit(it, space)))
+}
+
+fn share_a_unit(a: Nest, b: Nest) -> Bool {
+  a.row == b.row and max(a.start, b.start) < min(a.start + width(a), b.start + width(b))
+}
+
+fn width(nest: Nest) -> Int {
+  match nest.species {
+    :guillemot => 1
+    :puffin => 2
+    :kittiwake => 3
+  }
+}
+
+// The last nest that the pair had before this spring, or for a newcomer, that its parents had.
+fn home_of(before: Colony, pair: Pair) -> Nest? {
+  owner = if before.book.pairs.has(pair.id) { pair.id } else { try pair.parent }
+  before.book.pairs[owner].stays.last_where(stay => stay.nest is not none)?.nest
+}
+
+// Nearest its kind, then nearest home, and then the highest.
+fn rank(space: Nest, taken: [Nest], home: Nest?) -> (Int, Int, Int) {
+  kin = taken.filter(it => it.species == space.species)
+  (kin.map(it => gap(it, space)).min() else 0, home.map(it => gap(it, space)) else 0, -space.row)
+}
+
+fn gap(a: Nest, b: Nest) -> Int { (a.start - b.start).pow(2) + 9 * (a.row - b.row).pow(2) }
