@@ -6,7 +6,7 @@ import ./census { Census, outcome }
 import ./nests { Nest, Species, meets_needs, suitable_nests, suits }
 import ./pairs { Pair }
 import ./perches { footing_at }
-import ./ring_book { RingBook, years_remembered }
+import ./ring_book { RingBook, has_its_origin, is_in_order_of_arrival, years_remembered }
 import ./sites { Seeker, Sites }
 
 const chance_of_a_storm = 0.2
@@ -75,6 +75,7 @@ pub fn Colony.room(self, airways: Airways, species: Species) -> Int {
 // The birds come in, find their sites and raise their chicks.
 pub fn Colony.next_spring(edit self, airways: Airways) {
   claim @year == old @year + 1
+  claim @book.follows(old @book)
   claim every _, pair in old @book.pairs {
     if pair.is_alive(@year)
         and (old @sites).nests.get(pair.id) is some(nest)
@@ -94,7 +95,11 @@ pub fn Colony.next_spring(edit self, airways: Airways) {
 
   comers = @book.returning(@year) + @book.newcomers(@year, edit rng)
   sites = @sites.after_spring(airways, comers.map(pair => seeker(@book, pair)))
-  for pair in comers {
+  prove is_in_order_of_arrival(comers)
+  for i, pair in comers {
+    invariant @book.follows(old @book)
+    invariant every j in i..comers.size { can_be_recorded(@book, comers[j]) }
+
     (before, after) = (@sites.nests.get(pair.id), sites.nests.get(pair.id))
     has_chick =
       after is some(nest) and rng.chance(chance_of_a_chick(airways, nest, census.is_stormy))
@@ -117,23 +122,28 @@ fn chance_of_a_chick(airways: Airways, nest: Nest, is_stormy: Bool) -> F64 {
   if is_stormy and footing_at(airways.cliff, nest.place()) == :stone { 0.15 } else { 0.8 }
 }
 
+spec fn can_be_recorded(book: RingBook, pair: Pair) -> Bool {
+  book.pairs.has(pair.id) or (pair.id >= book.next_id and has_its_origin(book.pairs, pair))
+}
+
 fn record(
   edit book: RingBook,
   edit census: Census,
-  take pair: Pair,
+  pair: Pair,
   before: Nest?,
   after: Nest?,
   has_chick: Bool,
 ) {
-  how_it_went = outcome(pair.first_year == census.year, before, after)
+  proved require can_be_recorded(book, pair)
+  claim book.follows(old book)
+  claim book.next_id <= max(old book.next_id, pair.id + 1)
+  claim every id, _ in old book.pairs { book.pairs.has(id) }
+
+  how_it_went = outcome(not book.pairs.has(pair.id), before, after)
   census.tally(pair.species).add(how_it_went)
   if how_it_went == :turned_away { return }
 
-  pair.record_stay(census.year, after)
-  if has_chick {
-    pair.chick_years.push(census.year)
-    census.tally(pair.species).chicks += 1
-  }
-
-  if how_it_went == :arrived { book.enter(pair) } else { book.pairs[pair.id] = pair }
+  if how_it_went == :arrived { book.enter(pair) }
+  book.record_year(pair.id, census.year, after, has_chick)
+  if has_chick { census.tally(pair.species).chicks += 1 }
 }

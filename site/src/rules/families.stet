@@ -6,7 +6,35 @@ import ./ring_book { RingBook }
 
 // The pair's parents, their parents and so on, back to the founders.
 pub fn ancestors(book: RingBook, pair: Pair) -> List<Pair> {
-  book.ancestor_ids(pair).map(id => book.pairs[id])
+  spec is_in_book = book.pairs.get(pair.id) == pair
+  claim terminates
+  claim never panics
+  claim if is_in_book {
+    is_line_of(book, pair, result) and (result.last() else pair).parent is none
+  }
+
+  var line = List<Pair>(), next = pair.parent
+  while next is some(id) and book.pairs.get(id) is some(ancestor) {
+    invariant (line.last() else pair).parent == next
+    invariant if is_in_book { is_line_of(book, pair, line) }
+    decreases (next else -1) + 1
+
+    line.push(ancestor)
+    next = ancestor.parent
+  }
+
+  line
+}
+
+// Each of these is in the book, and is the parent of the one before, a generation further back.
+spec fn is_line_of(book: RingBook, pair: Pair, line: [Pair]) -> Bool {
+  every i, ancestor in line {
+    book.pairs.get(ancestor.id) == ancestor
+      and (if i == 0 { pair } else { line[i - 1] }).parent == ancestor.id
+      and ancestor.family == pair.family
+      and ancestor.species == pair.species
+      and ancestor.generation == pair.generation - 1 - i
+  }
 }
 
 // The pair's great-grandparents and all their descendants. A whole family can get too deep to show.

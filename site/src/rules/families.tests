@@ -1,17 +1,27 @@
 import ./colony { grown, mixed }
 
-fn pair(id: Int, parent: Int?, last_year: Int) -> Pair {
-  Pair { id, species: :puffin, family: 0, parent, first_year: 1, last_year }
-}
-
-fn small_book() -> RingBook {
+// Each pair is given by its parent and its last year.
+fn book_of(lives: [(Int?, Int)]) -> RingBook {
   var book = RingBook()
-  for it in [pair(0, none, 5), pair(1, 0, 9), pair(2, 0, 9), pair(3, 2, 10), pair(4, none, 9)] {
-    book.enter(it)
+  for id, (parent, last_year) in lives {
+    elder = parent.map(it => book.pairs[it])
+    book.enter(Pair {
+      id,
+      species: :puffin,
+      family: elder?.family else 0,
+      parent,
+      generation: (elder?.generation else 0) + 1,
+      first_year: 1,
+      last_year,
+    })
   }
 
   book
 }
+
+const few_lives: List<(Int?, Int)> = [(none, 5), (0, 9), (0, 9), (2, 10), (none, 9)]
+
+fn small_book() -> RingBook { book_of(few_lives) }
 
 test "a pair is traced back to its founders" {
   book = small_book()
@@ -43,9 +53,7 @@ test "after a century, every pair still goes back to the founders of its family"
 }
 
 test "close kin stop at the great-grandparents" {
-  var book = small_book()
-  for it in [pair(5, 3, 12), pair(6, 5, 12), pair(7, 2, 12)] { book.enter(it) }
-
+  book = book_of(few_lives + [(3, 12), (5, 12), (2, 12)])
   expect close_kin(book, book.pairs[5]).map(it => it.id) == [0, 1, 2, 3, 5, 6, 7]
   expect close_kin(book, book.pairs[6]).map(it => it.id) == [2, 3, 5, 6, 7]
 }

@@ -26,6 +26,24 @@ pub Pair is Json
 
 pub fn Pair.is_alive(self, year: Int) -> Bool { year <= @last_year }
 
+// All that can change about a pair is what happens to it.
+pub spec fn Pair.is_same_pair(self, other: Pair) -> Bool {
+  @id == other.id
+    and @species == other.species
+    and @family == other.family
+    and @parent == other.parent
+    and @generation == other.generation
+    and @first_year == other.first_year
+    and @last_year == other.last_year
+}
+
+pub spec fn Pair.is_offspring_of(self, parent: Pair) -> Bool {
+  @parent == parent.id
+    and @species == parent.species
+    and @family == parent.family
+    and @generation == parent.generation + 1
+}
+
 // The nest that the pair had most recently, even if it has lost it since.
 pub fn Pair.last_nest(self) -> Nest? { @stays.filter_map(stay => stay.nest).last() }
 

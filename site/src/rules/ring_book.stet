@@ -1,7 +1,7 @@
 // The record of the pairs that have nested on the stack, and of who comes of age each year.
 import json { Json }
 import random { Rng }
-import ./nests { Species }
+import ./nests { Nest, Species }
 import ./pairs { Pair }
 
 // A chick spends this many years at sea before it comes back with a mate, if it does.
@@ -17,8 +17,52 @@ const chance_of_a_stranger = 0.4
 
 pub const years_remembered = 30
 
-// `pairs` is in the order of arrival.
-pub type RingBook { pub pairs: Map<Int, Pair>, next_id: Int, next_family: Int }
+// A saved book that breaks one of these claims is refused.
+pub type RingBook {
+  pub readonly pairs: Map<Int, Pair>,
+  pub readonly next_id: Int,
+  pub readonly next_family: Int,
+}
+  // The counters are ahead of every number that's in use.
+  claim 0 <= @next_family <= @next_id
+  claim every id, pair in @pairs {
+    pair.id == id and 0 <= id < @next_id and 0 <= pair.family < @next_family
+  }
+  // The pairs are in the order of arrival, so parents come before their offspring.
+  claim every i in 1..@pairs.size { @pairs.key_at(i - 1) < @pairs.key_at(i) }
+  // No line is broken, and no two families share a number.
+  claim every _, pair in @pairs { has_its_origin(@pairs, pair) }
+  // allow(slow-guard): only a founder goes through the book, and few of them are remembered.
+  claim every id, founder in @pairs {
+    founder.parent is not none
+      or every other_id, other in @pairs { other.family != founder.family or id <= other_id }
+  }
+  claim every method { @follows(old self) }
+
+// Whoever was in the earlier book is still who they were, if they're still here. Anyone else has an
+// id that was never given before, and if they're founders, a family that's new too.
+pub spec fn RingBook.follows(self, earlier: RingBook) -> Bool {
+  @next_id >= earlier.next_id and @next_family >= earlier.next_family and every id, pair in @pairs {
+    match earlier.pairs.get(id) {
+      some(was) => pair.is_same_pair(was)
+      none =>
+        id >= earlier.next_id and (pair.parent is not none or pair.family >= earlier.next_family)
+    }
+  }
+}
+
+// So no id is given twice, however many changes come between, and whoever has been forgotten.
+pub proof fn following_is_transitive(first: RingBook, second: RingBook, third: RingBook) {
+  require second.follows(first) and third.follows(second)
+  claim third.follows(first)
+}
+
+pub spec fn has_its_origin(pairs: Map<Int, Pair>, pair: Pair) -> Bool {
+  match pair.parent {
+    some(id) => pairs.get(id) is some(parent) and pair.is_offspring_of(parent)
+    none => pair.generation == 1
+  }
+}
 
 pub RingBook is Json
 
@@ -26,19 +70,42 @@ pub fn RingBook.new() -> RingBook { RingBook { pairs: Map(), next_id: 0, next_fa
 
 pub fn RingBook.parent_of(self, pair: Pair) -> read Pair? { @pairs.get(try pair.parent) }
 
+proof fn ids_ascend(book: RingBook) {
+  claim every j in 0..book.pairs.size {
+    every i in 0..j { book.pairs.key_at(i) < book.pairs.key_at(j) }
+  }
+}
+
+pub spec fn is_in_order_of_arrival(pairs: [Pair]) -> Bool {
+  every j in 0..pairs.size {
+    every i in 0..j { pairs[i].id < pairs[j].id }
+  }
+}
+
 // The pairs that come back this year, with the longest established first.
 pub fn RingBook.returning(self, year: Int) -> List<Pair> {
   claim every _, pair in @pairs {
     if pair.is_alive(year) { result.has(pair) }
   }
 
+  claim every pair in result { @pairs.get(pair.id) == pair and pair.is_alive(year) }
+  claim is_in_order_of_arrival(result)
+
+  proof ids_ascend(self)
+  prove is_in_order_of_arrival(@pairs.values())
   @pairs.values().filter(pair => pair.is_alive(year))
 }
 
 // The pairs that look for their first nest this year. They aren't in the book until they find one.
 pub fn RingBook.newcomers(self, year: Int, edit rng: Rng) -> List<Pair> {
+  claim every i, pair in result {
+    pair.id == @next_id + i and pair.first_year == year and has_its_origin(@pairs, pair)
+  }
+
   var origins = List<(Species, Pair?)>()
   for _, pair in @pairs {
+    invariant every origin in origins { @is_origin(origin.0, origin.1) }
+
     if pair.chick_years.has(year - years_at_sea) and rng.chance(chance_of_coming_back) {
       origins.push((pair.species, pair))
     }
@@ -49,10 +116,17 @@ pub fn RingBook.newcomers(self, year: Int, edit rng: Rng) -> List<Pair> {
   }
 
   // Otherwise the oldest families would take every space that comes free.
+  prove every origin in origins { @is_origin(origin.0, origin.1) }
   rng.shuffle(edit origins)
+  prove every origin in origins { @is_origin(origin.0, origin.1) }
 
   var found = List<Pair>()
   for i, (species, parent) in origins {
+    invariant found.size == i
+    invariant every j, pair in found {
+      pair.id == @next_id + j and pair.first_year == year and has_its_origin(@pairs, pair)
+    }
+
     found.push(Pair {
       id: @next_id + i,
       species,
@@ -67,6 +141,10 @@ pub fn RingBook.newcomers(self, year: Int, edit rng: Rng) -> List<Pair> {
   found
 }
 
+spec fn RingBook.is_origin(self, species: Species, parent: Pair?) -> Bool {
+  if parent is some(it) { @pairs.get(it.id) == it and it.species == species } else { true }
+}
+
 fn RingBook.stranger_count(self, species: Species, year: Int, edit rng: Rng) -> Int {
   is_here = @pairs.any((_, pair) => pair.species == species and pair.is_alive(year))
   if not is_here { prospectors } else if rng.chance(chance_of_a_stranger) { 1 } else { 0 }
@@ -74,6 +152,8 @@ fn RingBook.stranger_count(self, species: Species, year: Int, edit rng: Rng) -> 
 
 // Enters a newcomer that has found a nest. Strangers get a family of their own.
 pub fn RingBook.enter(edit self, take pair: Pair) {
+  proved require pair.id >= @next_id and has_its_origin(@pairs, pair)
+
   if pair.parent is some(parent) {
     @pairs[parent].recruits += 1
   } else {
@@ -81,30 +161,62 @@ pub fn RingBook.enter(edit self, take pair: Pair) {
     @next_family += 1
   }
 
-  @next_id = max(@next_id, pair.id + 1)
+  @next_id = pair.id + 1
   @pairs[pair.id] = pair
 }
 
-// Nearest first. The walk ends, since a parent's id is always the smaller.
-pub fn RingBook.ancestor_ids(self, pair: Pair) -> List<Int> {
-  var ids = List<Int>(), next = pair.parent
-  while next is some(id) and @pairs.get(id) is some(ancestor) {
-    ids.push(id)
-    next = ancestor.parent
-  }
+// Notes where a pair that's in the book spent this year, and whether it raised a chick.
+pub fn RingBook.record_year(edit self, id: Int, year: Int, nest: Nest?, has_chick: Bool) {
+  proved require @pairs.has(id)
 
-  ids
+  edit pair = @pairs[id]
+  pair.record_stay(year, nest)
+  if has_chick { pair.chick_years.push(year) }
 }
 
 // Drops the lines that died out long ago, so that the book stays small enough to save. Whoever is
 // still in it can be traced back to a founder.
 pub fn RingBook.forget_dead_ends(edit self, year: Int) {
+  // A pair stays, unchanged, exactly if it's remembered itself or one of its offspring stays.
+  claim every id, pair in @pairs { (old @pairs).get(id) == pair }
+  claim every id, pair in old @pairs {
+    @pairs.has(id)
+      == (pair.last_year >= year - years_remembered
+        or any _, other in @pairs { other.parent == id })
+  }
+
+  proof ids_ascend(self)
   var kept = Set<Int>()
   for i in reverse 0..@pairs.size {
+    invariant every j in i..@pairs.size {
+      if @pairs.value_at(j).last_year >= year - years_remembered { kept.has(@pairs.key_at(j)) }
+    }
+
+    invariant every j in i..@pairs.size {
+      if kept.has(@pairs.key_at(j)) and @pairs.value_at(j).parent is some(parent) {
+        kept.has(parent)
+      }
+    }
+
+    invariant every id, pair in @pairs {
+      if kept.has(id) {
+        pair.last_year >= year - years_remembered
+          or any other_id, other in @pairs { kept.has(other_id) and other.parent == id }
+      }
+    }
+
     (id, pair) = (@pairs.key_at(i), @pairs.value_at(i))
     if not (kept.has(id) or pair.is_alive(year - years_remembered)) { continue }
     kept.add(id)
     if pair.parent is some(parent) { kept.add(parent) }
+  }
+
+  prove every id, pair in @pairs {
+    if kept.has(id) and pair.parent is some(parent) { kept.has(parent) }
+  }
+
+  prove every id, pair in @pairs {
+    if pair.last_year >= year - years_remembered { kept.has(id) }
   }
 
   @pairs.retain((id, _) => kept.has(id))
