@@ -61,6 +61,21 @@ test "a save in which two nests overlap is refused" {
   expect tab.is_visible("Year 8")
 }
 
+test "a save whose ring book is wrong is refused, and is kept aside when the next spring is saved" {
+  tab = open_skerry()
+  tab.click("Next spring")
+  saved = tab.stored(:local, "colony") else panic("nothing was saved")
+  damaged = each(
+    saved.replace(`"species":"guillemot","family"`, `"species":"puffin","family"`),
+    saved.replace(`"next_id":`, `"next_id":-`),
+  )
+  tab.store(:local, "colony", damaged)
+  tab.reload()
+  expect tab.is_visible("Year 8")
+  tab.click("Next spring")
+  expect tab.is_visible("Year 9") and tab.stored(:local, "colony.unread") == damaged
+}
+
 test "a shelf that's walled at both ends stays empty until a crack is cut up to it" {
   tab = open_skerry()
   for end in [11, 16] { drag(tab, "Rock", (end, 2), (end, 2)) }

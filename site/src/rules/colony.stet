@@ -6,7 +6,7 @@ import ./census { Census, outcome }
 import ./nests { Nest, Species, meets_needs, suitable_nests, suits }
 import ./pairs { Pair }
 import ./perches { footing_at }
-import ./ring_book { RingBook, has_its_origin, is_in_order_of_arrival, years_remembered }
+import ./ring_book { RingBook, is_in_order_of_arrival, years_remembered }
 import ./sites { Seeker, Sites }
 
 const chance_of_a_storm = 0.2
@@ -19,6 +19,15 @@ pub type Colony {
   pub readonly book: RingBook,
   pub readonly censuses: List<Census>,
 }
+  // Every nest belongs to a living pair of its species, and the book has each living pair at the
+  // nest that's theirs, or at none. A saved colony that breaks one of these claims is refused.
+  claim every id, nest in @sites.nests {
+    @book.pairs.get(id) is some(pair) and pair.species == nest.species and pair.is_alive(@year)
+  }
+  claim every id, pair in @book.pairs {
+    not pair.is_alive(@year) or pair.is_at(@sites.nests.get(id))
+  }
+  claim every method { @book.follows(old @book) }
 
 pub Colony is Json
 
@@ -38,10 +47,16 @@ pub fn Colony.residents(self, airways: Airways) -> List<Resident> {
     @sites.nests.get(it.id) == it.nest and suits(airways, it.nest)
   }
 
+  claim every id, nest in @sites.nests {
+    if suits(airways, nest) {
+      any it in result { it.id == id }
+    }
+  }
+
   var found = List<Resident>()
   for id, nest in @sites.nests {
     if not suits(airways, nest) { continue }
-    pair = @book.pairs.get(id) else continue
+    pair = @book.pairs.get(id) else never
     found.push(Resident {
       id,
       nest,
@@ -75,7 +90,6 @@ pub fn Colony.room(self, airways: Airways, species: Species) -> Int {
 // The birds come in, find their sites and raise their chicks.
 pub fn Colony.next_spring(edit self, airways: Airways) {
   claim @year == old @year + 1
-  claim @book.follows(old @book)
   claim every _, pair in old @book.pairs {
     if pair.is_alive(@year)
         and (old @sites).nests.get(pair.id) is some(nest)
@@ -93,17 +107,17 @@ pub fn Colony.next_spring(edit self, airways: Airways) {
     if pair.last_year == @year - 1 { census.tally(pair.species).gone += 1 }
   }
 
-  comers = @book.returning(@year) + @book.newcomers(@year, edit rng)
+  comers = @book.comers(@year, edit rng)
   sites = @sites.after_spring(airways, comers.map(pair => seeker(@book, pair)))
-  prove is_in_order_of_arrival(comers)
-  for i, pair in comers {
-    invariant @book.follows(old @book)
-    invariant every j in i..comers.size { can_be_recorded(@book, comers[j]) }
+  record_all(edit @book, edit census, edit rng, airways, comers, @sites, sites)
+  prove every id, pair in @book.pairs {
+    if pair.is_alive(@year) {
+      any it in comers { it.id == id }
+    }
+  }
 
-    (before, after) = (@sites.nests.get(pair.id), sites.nests.get(pair.id))
-    has_chick =
-      after is some(nest) and rng.chance(chance_of_a_chick(airways, nest, census.is_stormy))
-    record(edit @book, edit census, pair, before, after, has_chick)
+  prove every id, pair in @book.pairs {
+    not pair.is_alive(@year) or pair.is_at(sites.nests.get(id))
   }
 
   @sites = sites
@@ -122,8 +136,45 @@ fn chance_of_a_chick(airways: Airways, nest: Nest, is_stormy: Bool) -> F64 {
   if is_stormy and footing_at(airways.cliff, nest.place()) == :stone { 0.15 } else { 0.8 }
 }
 
-spec fn can_be_recorded(book: RingBook, pair: Pair) -> Bool {
-  book.pairs.has(pair.id) or (pair.id >= book.next_id and has_its_origin(book.pairs, pair))
+// Writes down where each pair spends the summer, and whether it raises a chick.
+fn record_all(
+  edit book: RingBook,
+  edit census: Census,
+  edit rng: Rng,
+  airways: Airways,
+  comers: [Pair],
+  before: Sites,
+  after: Sites,
+) {
+  proved require is_in_order_of_arrival(comers) and every pair in comers { book.expects(pair) }
+  claim census.year == old census.year
+  claim is_recorded(old book, book, comers, after)
+
+  for i, pair in comers {
+    invariant census.year == old census.year
+    invariant every j in i..comers.size { book.expects(comers[j]) }
+    invariant is_recorded(old book, book, comers[..i], after)
+
+    site = after.nests.get(pair.id)
+    has_chick =
+      site is some(nest) and rng.chance(chance_of_a_chick(airways, nest, census.is_stormy))
+    record(edit book, edit census, pair, before.nests.get(pair.id), site, has_chick)
+  }
+}
+
+// The book has lost nobody, and has gained just the comers that have a nest. It has each comer
+// where the sites do.
+spec fn is_recorded(earlier: RingBook, book: RingBook, comers: [Pair], sites: Sites) -> Bool {
+  book.follows(earlier)
+    and (every id, _ in earlier.pairs { book.pairs.has(id) })
+    and (every id, _ in book.pairs { earlier.pairs.has(id) or sites.nests.has(id) })
+    and (every pair in comers {
+      if earlier.pairs.has(pair.id) or sites.nests.has(pair.id) {
+        book.pairs.get(pair.id) is some(it)
+          and it.has_the_life_of(pair)
+          and it.is_at(sites.nests.get(pair.id))
+      }
+    })
 }
 
 fn record(
@@ -134,10 +185,14 @@ fn record(
   after: Nest?,
   has_chick: Bool,
 ) {
-  proved require can_be_recorded(book, pair)
-  claim book.follows(old book)
-  claim book.next_id <= max(old book.next_id, pair.id + 1)
-  claim every id, _ in old book.pairs { book.pairs.has(id) }
+  proved require book.expects(pair)
+  claim census.year == old census.year
+  claim book.follows(old book) and book.next_id <= max(old book.next_id, pair.id + 1)
+  claim book.pairs.has(pair.id) == ((old book).pairs.has(pair.id) or after is not none)
+  claim if book.pairs.get(pair.id) is some(it) { it.has_the_life_of(pair) and it.is_at(after) }
+  claim every id: Int {
+    if id != pair.id { book.pairs.get(id)?.stays == (old book).pairs.get(id)?.stays }
+  }
 
   how_it_went = outcome(not book.pairs.has(pair.id), before, after)
   census.tally(pair.species).add(how_it_went)

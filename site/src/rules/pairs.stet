@@ -28,13 +28,21 @@ pub fn Pair.is_alive(self, year: Int) -> Bool { year <= @last_year }
 
 // All that can change about a pair is what happens to it.
 pub spec fn Pair.is_same_pair(self, other: Pair) -> Bool {
+  @has_the_life_of(other) and @family == other.family
+}
+
+// This leaves out the family, which strangers are given only once they have a nest.
+pub spec fn Pair.has_the_life_of(self, other: Pair) -> Bool {
   @id == other.id
     and @species == other.species
-    and @family == other.family
     and @parent == other.parent
     and @generation == other.generation
     and @first_year == other.first_year
     and @last_year == other.last_year
+}
+
+pub spec fn Pair.is_at(self, nest: Nest?) -> Bool {
+  @stays.last() is some(stay) and stay.nest == nest
 }
 
 pub spec fn Pair.is_offspring_of(self, parent: Pair) -> Bool {

@@ -57,7 +57,7 @@ pub proof fn following_is_transitive(first: RingBook, second: RingBook, third: R
   claim third.follows(first)
 }
 
-pub spec fn has_its_origin(pairs: Map<Int, Pair>, pair: Pair) -> Bool {
+spec fn has_its_origin(pairs: Map<Int, Pair>, pair: Pair) -> Bool {
   match pair.parent {
     some(id) => pairs.get(id) is some(parent) and pair.is_offspring_of(parent)
     none => pair.generation == 1
@@ -82,6 +82,25 @@ pub spec fn is_in_order_of_arrival(pairs: [Pair]) -> Bool {
   }
 }
 
+// Either the pair is in the book, or it could be entered.
+pub spec fn RingBook.expects(self, pair: Pair) -> Bool {
+  match @pairs.get(pair.id) {
+    some(it) => it.is_same_pair(pair)
+    none => pair.id >= @next_id and has_its_origin(@pairs, pair)
+  }
+}
+
+// Every pair that wants a nest this year. The newcomers are last, since their ids are the highest.
+pub fn RingBook.comers(self, year: Int, edit rng: Rng) -> List<Pair> {
+  claim is_in_order_of_arrival(result)
+  claim every pair in result { @expects(pair) and pair.is_alive(year) }
+  claim every _, pair in @pairs {
+    if pair.is_alive(year) { result.has(pair) }
+  }
+
+  @returning(year) + @newcomers(year, edit rng)
+}
+
 // The pairs that come back this year, with the longest established first.
 pub fn RingBook.returning(self, year: Int) -> List<Pair> {
   claim every _, pair in @pairs {
@@ -97,9 +116,12 @@ pub fn RingBook.returning(self, year: Int) -> List<Pair> {
 }
 
 // The pairs that look for their first nest this year. They aren't in the book until they find one.
-pub fn RingBook.newcomers(self, year: Int, edit rng: Rng) -> List<Pair> {
+fn RingBook.newcomers(self, year: Int, edit rng: Rng) -> List<Pair> {
   claim every i, pair in result {
-    pair.id == @next_id + i and pair.first_year == year and has_its_origin(@pairs, pair)
+    pair.id == @next_id + i
+      and pair.first_year == year
+      and pair.is_alive(year)
+      and has_its_origin(@pairs, pair)
   }
 
   var origins = List<(Species, Pair?)>()
@@ -124,7 +146,10 @@ pub fn RingBook.newcomers(self, year: Int, edit rng: Rng) -> List<Pair> {
   for i, (species, parent) in origins {
     invariant found.size == i
     invariant every j, pair in found {
-      pair.id == @next_id + j and pair.first_year == year and has_its_origin(@pairs, pair)
+      pair.id == @next_id + j
+        and pair.first_year == year
+        and pair.is_alive(year)
+        and has_its_origin(@pairs, pair)
     }
 
     found.push(Pair {

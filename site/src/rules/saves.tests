@@ -48,3 +48,21 @@ test "a save in which a family has two founders is refused" {
 test "a save whose pairs are out of order is refused" {
   expect is_refused_with(`[14,{"id":14`, `[12,{"id":12`)
 }
+
+test "a save that has puffin pairs on guillemot nests is refused" {
+  expect is_refused_with(`"species":"guillemot","family"`, `"species":"puffin","family"`)
+}
+
+test "a save with a nest that no living pair owns is refused" {
+  for id in [2, 24, 33] {
+    expect is_refused_with(`"nests":[`, "\"nests\":[[{id},{a_far_nest}],")
+  }
+}
+
+const a_far_nest = `{"species":"kittiwake","row":9,"start":60}`
+
+test "a save whose book has a pair somewhere else than at its nest is refused" {
+  nest = `[23,{"species":"kittiwake","row":2,"start":3}],`
+  expect is_refused_with(nest, "[23,{a_far_nest}],")
+  expect is_refused_with(nest, "")
+}
