@@ -1,3 +1,4 @@
+import json
 import test_tabs { css, wait }
 import ./visitor { caption_at, counts, drag, open_page, open_skerry, point_to }
 
@@ -39,6 +40,21 @@ test "the cliff and the colony outlast a reload" {
   expect caption_at(tab, 11, 3) == "A grassy cap for puffins, with 6 of its 6 units taken."
 }
 
+// This joins the page to the claims, which are about `Colony.next_spring` on any cliff at all.
+test "Next spring is one proved spring, on the cliff as it has just been built" {
+  set_time_limit(2m)
+  tab = open_skerry()
+  tab.click("Next spring")
+  var expected = json.decode<Colony>(tab.stored(:local, "colony") else panic("nothing was saved"))
+  drag(tab, "Turf", (11, 2), (12, 2))
+  tab.click("Next spring")
+
+  turfed = Cliff.from_picture("...........\"\"\n...........######\n.........#########")
+  expected.next_spring(Airways(turfed))
+  expect expected.latest_census().of(:guillemot).moved > 0
+  expect tab.stored(:local, "colony") == json.encode(expected)
+}
+
 test "two tabs share one stack, and neither can undo the other's work" {
   set_time_limit(2m)
   first = open_skerry()
@@ -62,6 +78,7 @@ test "a save in which two nests overlap is refused" {
 }
 
 test "a save whose ring book is wrong is refused, and is kept aside when the next spring is saved" {
+  set_time_limit(2m)
   tab = open_skerry()
   tab.click("Next spring")
   saved = tab.stored(:local, "colony") else panic("nothing was saved")

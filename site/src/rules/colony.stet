@@ -90,6 +90,8 @@ pub fn Colony.room(self, airways: Airways, species: Species) -> Int {
 // The birds come in, find their sites and raise their chicks.
 pub fn Colony.next_spring(edit self, airways: Airways) {
   claim @year == old @year + 1
+
+  // A returning pair keeps its old site if that site is still suitable.
   claim every _, pair in old @book.pairs {
     if pair.is_alive(@year)
         and (old @sites).nests.get(pair.id) is some(nest)
@@ -99,6 +101,40 @@ pub fn Colony.next_spring(edit self, airways: Airways) {
   }
 
   claim every _, nest in @sites.nests { suits(airways, nest) and meets_needs(airways, nest) }
+
+  // Newcomers choose the fitting space nearest their own kind, and so do displaced pairs.
+  claim every id, pair in @book.pairs {
+    if pair.is_alive(@year) {
+      @sites.gave_a_fair_turn(old @sites, airways, id, pair.species)
+    }
+  }
+
+  // No living pair is dropped from the book, and a newcomer is entered only if it has a nest.
+  claim every id, pair in old @book.pairs {
+    if pair.is_alive(@year) { @book.pairs.has(id) }
+  }
+
+  claim every id, _ in @book.pairs { (old @book).pairs.has(id) or @sites.nests.has(id) }
+
+  // No living pair waits while a space would fit it, or would but for this year's newcomers.
+  claim every id, pair in @book.pairs {
+    if pair.is_alive(@year) and not @sites.nests.has(id) {
+      every space: Nest {
+        if space.species == pair.species and suits(airways, space) {
+          any other_id, nest in @sites.nests {
+            (old @book).pairs.has(other_id) and nest.overlaps(space)
+          }
+        }
+      }
+    }
+  }
+
+  // A species is never missing from a cliff that has room for it.
+  claim every space: Nest {
+    if @sites.fits(airways, space.species, space) {
+      any _, nest in @sites.nests { nest.species == space.species }
+    }
+  }
 
   @year += 1
   var rng = random.stream(@seed, @year)

@@ -98,6 +98,10 @@ pub fn RingBook.comers(self, year: Int, edit rng: Rng) -> List<Pair> {
     if pair.is_alive(year) { result.has(pair) }
   }
 
+  claim every species: Species {
+    any pair in result { pair.species == species }
+  }
+
   @returning(year) + @newcomers(year, edit rng)
 }
 
@@ -124,6 +128,10 @@ fn RingBook.newcomers(self, year: Int, edit rng: Rng) -> List<Pair> {
       and has_its_origin(@pairs, pair)
   }
 
+  claim every species: Species {
+    @has_living(species, year) or any pair in result { pair.species == species }
+  }
+
   var origins = List<(Species, Pair?)>()
   for _, pair in @pairs {
     invariant every origin in origins { @is_origin(origin.0, origin.1) }
@@ -133,18 +141,31 @@ fn RingBook.newcomers(self, year: Int, edit rng: Rng) -> List<Pair> {
     }
   }
 
-  for species in Species.all {
-    for _ in 0..@stranger_count(species, year, edit rng) { origins.push((species, none)) }
+  for i, species in Species.all {
+    invariant every j in 0..i {
+      @has_living(Species.all[j], year) or any origin in origins { origin.0 == Species.all[j] }
+    }
+
+    origins.grow_by(@stranger_count(species, year, edit rng), (species, none))
   }
 
   // Otherwise the oldest families would take every space that comes free.
   prove every origin in origins { @is_origin(origin.0, origin.1) }
+  prove every species: Species {
+    @has_living(species, year) or any origin in origins { origin.0 == species }
+  }
+
   rng.shuffle(edit origins)
+  prove every species: Species {
+    @has_living(species, year) or any origin in origins { origin.0 == species }
+  }
+
   prove every origin in origins { @is_origin(origin.0, origin.1) }
 
   var found = List<Pair>()
   for i, (species, parent) in origins {
     invariant found.size == i
+    invariant every j in 0..i { found[j].species == origins[j].0 }
     invariant every j, pair in found {
       pair.id == @next_id + j
         and pair.first_year == year
@@ -171,8 +192,12 @@ spec fn RingBook.is_origin(self, species: Species, parent: Pair?) -> Bool {
 }
 
 fn RingBook.stranger_count(self, species: Species, year: Int, edit rng: Rng) -> Int {
-  is_here = @pairs.any((_, pair) => pair.species == species and pair.is_alive(year))
-  if not is_here { prospectors } else if rng.chance(chance_of_a_stranger) { 1 } else { 0 }
+  if not @has_living(species, year) { return prospectors }
+  if rng.chance(chance_of_a_stranger) { 1 } else { 0 }
+}
+
+fn RingBook.has_living(self, species: Species, year: Int) -> Bool {
+  @pairs.any((_, pair) => pair.species == species and pair.is_alive(year))
 }
 
 // Enters a newcomer that has found a nest. Strangers get a family of their own.

@@ -30,7 +30,7 @@ spec fn Sites.is_vacant(self, airways: Airways, space: Nest) -> Bool {
   suits(airways, space) and @is_free(space)
 }
 
-spec fn Sites.fits(self, airways: Airways, species: Species, space: Nest) -> Bool {
+pub spec fn Sites.fits(self, airways: Airways, species: Species, space: Nest) -> Bool {
   space.species == species and @is_vacant(airways, space)
 }
 
@@ -72,21 +72,109 @@ pub fn Sites.after_spring(self, airways: Airways, seekers: [Seeker]) -> Sites {
       or every space: Nest { not result.fits(airways, seeker.species, space) }
   }
 
+  // Each pair that needed a site took the nearest to its kind, of those that were left by then.
+  claim if is_by_id(seekers) {
+    every seeker in seekers {
+      result.gave_a_fair_turn(self, airways, seeker.id, seeker.species)
+    }
+  }
+
   var sites = Sites {
     nests: @nests.filter((id, nest) => suits(airways, nest) and seekers.any(it => it.id == id)),
   }
 
   var vacancies = sites.vacancies(airways)
-  for seeker in seekers {
+  for i, seeker in seekers {
     invariant every space: Nest { vacancies.has(space) == sites.is_vacant(airways, space) }
+    invariant every it in seekers {
+      if @nests.get(it.id) is some(old_site) and suits(airways, old_site) {
+        sites.nests.get(it.id) == old_site
+      }
+    }
+
+    invariant every id, nest in sites.nests {
+      @nests.get(id) == nest or any j in 0..i { seekers[j].id == id }
+    }
+
+    invariant if is_by_id(seekers) {
+      every j in 0..i {
+        sites.gave_a_fair_turn(self, airways, seekers[j].id, seekers[j].species)
+      }
+    }
 
     if sites.nests.has(seeker.id) { continue }
+    prove if is_by_id(seekers) {
+      every id, _ in sites.nests { sites.was_there(self, id, seeker.id) }
+    }
+
     chosen = sites.choose(airways, vacancies, seeker) else continue
+    spec so_far = sites
+    prove @nests.get(seeker.id) != chosen
     sites.nests[seeker.id] = chosen
+    prove if is_by_id(seekers) {
+      every j in 0..i {
+        sites.gave_a_fair_turn(self, airways, seekers[j].id, seekers[j].species)
+      }
+    }
+
+    prove if is_by_id(seekers) {
+      sites.gave_a_fair_turn(self, airways, seeker.id, seeker.species)
+    }
+
     vacancies.retain(space => not chosen.overlaps(space))
   }
 
   sites
+}
+
+spec fn is_by_id(seekers: [Seeker]) -> Bool {
+  every j in 0..seekers.size {
+    every i in 0..j { seekers[i].id < seekers[j].id }
+  }
+}
+
+// Judges a whole spring, in which `earlier` became these sites, for one pair. Unless the pair kept
+// its site, no space that fitted it at its turn was nearer to its kind than the one that it has.
+// If it has none, then none fitted.
+pub spec fn Sites.gave_a_fair_turn(
+  self,
+  earlier: Sites,
+  airways: Airways,
+  id: Int,
+  species: Species,
+) -> Bool {
+  match @nests.get(id) {
+    some(chosen) => earlier.nests.get(id) == chosen or every space: Nest {
+      if space.species == species and @was_vacant(earlier, airways, space, id) {
+        @was_no_nearer(earlier, space, chosen, id)
+      }
+    }
+    none => every space: Nest {
+      space.species != species or not @was_vacant(earlier, airways, space, id)
+    }
+  }
+}
+
+// Pairs take their turns in the order of their ids, and a site that's kept is there all along.
+spec fn Sites.was_there(self, earlier: Sites, id: Int, turn: Int) -> Bool {
+  id < turn or @nests.get(id) == earlier.nests.get(id)
+}
+
+spec fn Sites.was_vacant(self, earlier: Sites, airways: Airways, space: Nest, turn: Int) -> Bool {
+  suits(airways, space)
+    and every id, nest in @nests { not (@was_there(earlier, id, turn) and nest.overlaps(space)) }
+}
+
+spec fn Sites.was_no_nearer(self, earlier: Sites, space: Nest, chosen: Nest, turn: Int) -> Bool {
+  every id, nest in @nests {
+    if @was_there(earlier, id, turn) and nest.species == chosen.species {
+      any neighbor_id, neighbor in @nests {
+        @was_there(earlier, neighbor_id, turn)
+          and neighbor.species == chosen.species
+          and chosen.distance(neighbor) <= space.distance(nest)
+      }
+    }
+  }
 }
 
 // Newcomers choose the fitting space that's nearest to their own kind.
