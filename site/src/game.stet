@@ -4,6 +4,7 @@ import extra/undo { History }
 import ./rules/approach { Airways }
 import ./rules/cliff { Cliff, Place }
 import ./rules/colony { Colony }
+import ./rules/saves { read_colony }
 import ./rules/stacks { Stack }
 import ./rules/stroke { Stroke }
 import ./tools { Tool }
@@ -13,7 +14,7 @@ const year_length = 9s
 // Any colony is valid on any cliff, so the two can be saved apart, and a stroke writes only the
 // cliff.
 live saved_cliff = storage.slot("cliff", Stack.arch.cliff(), on.outside_change: forget_edits())
-live saved_colony = storage.slot("colony", opening_colony())
+live saved_colony = storage.slot("colony", opening_colony(), from_text: read_colony)
 
 live built = @saved_cliff.value
 pub live colony = @saved_colony.value

@@ -85,6 +85,7 @@ test "a save whose ring book is wrong is refused, and is kept aside when the nex
   damaged = each(
     saved.replace(`"species":"guillemot","family"`, `"species":"puffin","family"`),
     saved.replace(`"next_id":`, `"next_id":-`),
+    saved.replace(`"next_id":`, `"next_id":9000000000000000`),
   )
   tab.store(:local, "colony", damaged)
   tab.reload()

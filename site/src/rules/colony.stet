@@ -27,6 +27,9 @@ pub type Colony {
   claim every id, pair in @book.pairs {
     not pair.is_alive(@year) or pair.is_at(@sites.nests.get(id))
   }
+  // Nothing is dated before the first spring, or in a year that hasn't come.
+  claim @year >= 0 and every census in @censuses { 1 <= census.year <= @year }
+  claim every _, pair in @book.pairs { pair.is_dated_by(@year) }
   claim every method { @book.follows(old @book) }
 
 pub Colony is Json
@@ -145,6 +148,10 @@ pub fn Colony.next_spring(edit self, airways: Airways) {
 
   comers = @book.comers(@year, edit rng)
   sites = @sites.after_spring(airways, comers.map(pair => seeker(@book, pair)))
+  prove every id, nest in sites.nests {
+    any it in comers { it.id == id and it.species == nest.species }
+  }
+
   record_all(edit @book, edit census, edit rng, airways, comers, @sites, sites)
   prove every id, pair in @book.pairs {
     if pair.is_alive(@year) {
@@ -154,6 +161,10 @@ pub fn Colony.next_spring(edit self, airways: Airways) {
 
   prove every id, pair in @book.pairs {
     not pair.is_alive(@year) or pair.is_at(sites.nests.get(id))
+  }
+
+  prove every id, nest in sites.nests {
+    @book.pairs.get(id) is some(pair) and pair.species == nest.species and pair.is_alive(@year)
   }
 
   @sites = sites
@@ -182,19 +193,31 @@ fn record_all(
   before: Sites,
   after: Sites,
 ) {
-  proved require is_in_order_of_arrival(comers) and every pair in comers { book.expects(pair) }
+  proved require is_in_order_of_arrival(comers)
+    and every pair in comers { is_due(book, pair, census.year) }
+  proved require every _, pair in book.pairs { pair.is_dated_by(census.year) }
   claim census.year == old census.year
   claim is_recorded(old book, book, comers, after)
+  claim every _, pair in book.pairs { pair.is_dated_by(census.year) }
 
   for i, pair in comers {
     invariant census.year == old census.year
-    invariant every j in i..comers.size { book.expects(comers[j]) }
+    invariant every j in i..comers.size { is_due(book, comers[j], census.year) }
+    invariant every _, it in book.pairs { it.is_dated_by(census.year) }
     invariant is_recorded(old book, book, comers[..i], after)
 
     site = after.nests.get(pair.id)
     has_chick =
       site is some(nest) and rng.chance(chance_of_a_chick(airways, nest, census.is_stormy))
     record(edit book, edit census, pair, before.nests.get(pair.id), site, has_chick)
+  }
+}
+
+// The pair is alive this year, and nothing has been written down for it yet.
+spec fn is_due(book: RingBook, pair: Pair, year: Int) -> Bool {
+  book.expects(pair) and pair.is_alive(year) and match book.pairs.get(pair.id) {
+    some(it) => it.is_dated_by(year - 1)
+    none => pair.first_year == year and year >= 1
   }
 }
 
@@ -221,13 +244,19 @@ fn record(
   after: Nest?,
   has_chick: Bool,
 ) {
-  proved require book.expects(pair)
+  proved require is_due(book, pair, census.year)
+  proved require every _, it in book.pairs { it.is_dated_by(census.year) }
+  claim every _, it in book.pairs { it.is_dated_by(census.year) }
   claim census.year == old census.year
   claim book.follows(old book) and book.next_id <= max(old book.next_id, pair.id + 1)
   claim book.pairs.has(pair.id) == ((old book).pairs.has(pair.id) or after is not none)
   claim if book.pairs.get(pair.id) is some(it) { it.has_the_life_of(pair) and it.is_at(after) }
+
   claim every id: Int {
-    if id != pair.id { book.pairs.get(id)?.stays == (old book).pairs.get(id)?.stays }
+    if id != pair.id {
+      book.pairs.get(id)?.stays == (old book).pairs.get(id)?.stays
+        and book.pairs.get(id)?.chick_years == (old book).pairs.get(id)?.chick_years
+    }
   }
 
   how_it_went = outcome(not book.pairs.has(pair.id), before, after)

@@ -45,6 +45,20 @@ pub spec fn Pair.is_at(self, nest: Nest?) -> Bool {
   @stays.last() is some(stay) and stay.nest == nest
 }
 
+pub spec fn Pair.has_no_history(self) -> Bool {
+  @stays.is_empty() and @chick_years.is_empty() and @recruits == 0
+}
+
+// All that has happened to the pair lies between its arrival and this year, in order. So it has
+// raised at most one chick a year.
+pub spec fn Pair.is_dated_by(self, year: Int) -> Bool {
+  1 <= @first_year <= min(year, @last_year)
+    and (every stay in @stays { @first_year <= stay.year <= min(year, @last_year) })
+    and (every it in @chick_years { @first_year <= it <= min(year, @last_year) })
+    and (every i in 1..@stays.size { @stays[i - 1].year < @stays[i].year })
+    and (every i in 1..@chick_years.size { @chick_years[i - 1] < @chick_years[i] })
+}
+
 pub spec fn Pair.is_offspring_of(self, parent: Pair) -> Bool {
   @parent == parent.id
     and @species == parent.species

@@ -28,6 +28,8 @@ pub type RingBook {
   claim every id, pair in @pairs {
     pair.id == id and 0 <= id < @next_id and 0 <= pair.family < @next_family
   }
+  // Each recruit was given a later id.
+  claim every id, pair in @pairs { pair.recruits < @next_id - id }
   // The pairs are in the order of arrival, so parents come before their offspring.
   claim every i in 1..@pairs.size { @pairs.key_at(i - 1) < @pairs.key_at(i) }
   // No line is broken, and no two families share a number.
@@ -86,14 +88,21 @@ pub spec fn is_in_order_of_arrival(pairs: [Pair]) -> Bool {
 pub spec fn RingBook.expects(self, pair: Pair) -> Bool {
   match @pairs.get(pair.id) {
     some(it) => it.is_same_pair(pair)
-    none => pair.id >= @next_id and has_its_origin(@pairs, pair)
+    none => @could_enter(pair)
   }
+}
+
+spec fn RingBook.could_enter(self, pair: Pair) -> Bool {
+  pair.id >= @next_id and has_its_origin(@pairs, pair) and pair.has_no_history()
 }
 
 // Every pair that wants a nest this year. The newcomers are last, since their ids are the highest.
 pub fn RingBook.comers(self, year: Int, edit rng: Rng) -> List<Pair> {
   claim is_in_order_of_arrival(result)
-  claim every pair in result { @expects(pair) and pair.is_alive(year) }
+  claim every pair in result {
+    @expects(pair) and pair.is_alive(year) and (@pairs.has(pair.id) or pair.first_year == year)
+  }
+
   claim every _, pair in @pairs {
     if pair.is_alive(year) { result.has(pair) }
   }
@@ -126,6 +135,7 @@ fn RingBook.newcomers(self, year: Int, edit rng: Rng) -> List<Pair> {
       and pair.first_year == year
       and pair.is_alive(year)
       and has_its_origin(@pairs, pair)
+      and pair.has_no_history()
   }
 
   claim every species: Species {
@@ -171,6 +181,7 @@ fn RingBook.newcomers(self, year: Int, edit rng: Rng) -> List<Pair> {
         and pair.first_year == year
         and pair.is_alive(year)
         and has_its_origin(@pairs, pair)
+        and pair.has_no_history()
     }
 
     found.push(Pair {
@@ -202,7 +213,7 @@ fn RingBook.has_living(self, species: Species, year: Int) -> Bool {
 
 // Enters a newcomer that has found a nest. Strangers get a family of their own.
 pub fn RingBook.enter(edit self, take pair: Pair) {
-  proved require pair.id >= @next_id and has_its_origin(@pairs, pair)
+  proved require @could_enter(pair)
 
   if pair.parent is some(parent) {
     @pairs[parent].recruits += 1

@@ -1,12 +1,16 @@
-// What a saved colony has to be like for the page to take it.
-import json
-import ./colony { Colony }
+import ../journal/story
+import ../scene/kinship { family_hue }
+import ../words
+import ./approach { Airways }
+import ./families { close_kin, living_families }
+import ./names { full_name }
+import ./nests { Species, dry }
 
 // The first release wrote this, before a save was checked against its ring book. It has pairs that
 // have moved, waited and died, ancestors that are long dead, and families that are forgotten.
 const sample: Str = embed "golden/year_50.json"
 
-fn is_accepted(text: Str) -> Bool { json.try_decode<Colony>(text) is not none }
+fn is_accepted(text: Str) -> Bool { read_colony(text) is not none }
 
 fn is_refused_with(from: Str, to: Str) -> Bool {
   expect sample.contains(from)
@@ -14,7 +18,7 @@ fn is_refused_with(from: Str, to: Str) -> Bool {
 }
 
 test "a colony that the first release saved is read as it was" {
-  expect json.encode(json.decode<Colony>(sample)) == sample.trim()
+  expect read_colony(sample).map(it => json.encode(it)) == sample.trim()
 }
 
 test "a save whose counters would give a number twice is refused" {
@@ -65,4 +69,64 @@ test "a save whose book has a pair somewhere else than at its nest is refused" {
   nest = `[23,{"species":"kittiwake","row":2,"start":3}],`
   expect is_refused_with(nest, "[23,{a_far_nest}],")
   expect is_refused_with(nest, "")
+}
+
+test "a save with a count that a spring would overflow is refused" {
+  expect is_refused_with(`"next_id":33`, "\"next_id\":{Int.max_value()}")
+  expect is_refused_with(`"recruits":0`, `"recruits":72057594037927936`)
+
+  empty = json.encode(Colony(1))
+  expect is_accepted(empty.replace(`"year":0`, `"year":1000000000000000`))
+  expect not is_accepted(empty.replace(`"year":0`, "\"year\":{Int.max_value()}"))
+}
+
+test "a save with impossible dates is refused" {
+  expect is_refused_with(`"year":50,"sites"`, `"year":49,"sites"`)
+  expect is_refused_with(`"first_year":50`, `"first_year":51`)
+  expect is_refused_with(`"stays":[{"year":50`, `"stays":[{"year":-9223372036854775807`)
+  expect is_refused_with(`"chick_years":[47,`, `"chick_years":[47,47,`)
+  expect is_refused_with(`{"year":50,"is_stormy"`, `{"year":51,"is_stormy"`)
+  expect not is_accepted(json.encode(Colony(1)).replace(`"year":0`, `"year":-1`))
+}
+
+const odd_numbers = [Int.min_value(), -1, 0, 1, 50, 51, 72_057_594_037_927_936, Int.max_value()]
+
+test "whichever number in a save is damaged, it's refused or the colony can go on" {
+  set_time_limit(2m)
+  airways = dry("_._.\"\"\"\".______")
+  var accepted = 0
+  for (from, to) in numbers_in(sample) {
+    for number in odd_numbers {
+      var colony = read_colony("{sample[..from]}{number}{sample[to..]}") else continue
+      accepted += 1
+      for _ in 0..2 {
+        tell_everything(colony, airways)
+        colony.next_spring(airways)
+      }
+    }
+  }
+
+  expect accepted > 1000
+}
+
+// Where each number starts and ends.
+fn numbers_in(text: Str) -> List<(Int, Int)> {
+  var spans = List<(Int, Int)>()
+  for at, byte in text.bytes {
+    if byte.is_digit() and not text[at - 1].is_digit() {
+      spans.push((at, text.skip(at, ascii_set("0123456789"))))
+    }
+  }
+
+  spans
+}
+
+// Works out what the journal would show, any of which could overflow.
+fn tell_everything(colony: Colony, airways: Airways) {
+  _ = (colony.residents(airways), Species.all.map(it => colony.offshore(airways, it)))
+  _ = living_families(colony).map(family => family_hue(family.number))
+  _ = colony.censuses.map(census => words.describe_year(census))
+  for _, pair in colony.book.pairs {
+    _ = (full_name(pair), story.life_story(pair, colony.year), close_kin(colony.book, pair))
+  }
 }

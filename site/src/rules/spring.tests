@@ -1,10 +1,12 @@
 // Replays the spring that the page calls, one pair at a time, by the README's words alone.
+import json
 import random
 import ./approach { Airways }
 import ./cliff { Cliff, Place, Tile }
 import ./colony { Colony }
 import ./nests { Nest, Species, suitable_nests, suits }
 import ./pairs { Pair }
+import ./saves { read_colony }
 
 // Every kind of perch is here, and so few of each that birds soon have to compete.
 const crowded = "_.__.\"\".._\n#___.##:::\n##########\n##########\n##########"
@@ -45,6 +47,7 @@ fn replay_years(seed: u32, years: [Edits]) -> Colony {
     before = copy colony
     colony.next_spring(airways)
     replay_spring(airways, before, colony)
+    expect read_colony(json.encode(colony)) == colony
   }
 
   colony
