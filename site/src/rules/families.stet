@@ -2,7 +2,7 @@
 import ./colony { Colony }
 import ./nests { Species }
 import ./pairs { Pair }
-import ./ring_book { RingBook }
+import ./ring_book { RingBook, ids_ascend }
 
 // The pair's parents, their parents and so on, back to the founders.
 pub fn ancestors(book: RingBook, pair: Pair) -> List<Pair> {
@@ -53,10 +53,28 @@ pub data Family { number: Int, species: Species, founder: Int, nests: Int = 0 }
 
 // The families that have a living pair.
 pub fn living_families(colony: Colony) -> List<Family> {
+  claim every family in result { is_founded_so(colony.book, family) }
+  claim every _, pair in colony.book.pairs {
+    if pair.is_alive(colony.year) {
+      any family in result { family.number == pair.family }
+    }
+  }
+
   var families = Map<Int, Family>(), living = Set<Int>()
 
   // A founder comes before its descendants in the book.
+  proof ids_ascend(colony.book)
   for id, pair in colony.book.pairs {
+    invariant every number, it in families {
+      it.number == number and is_founded_so(colony.book, it)
+    }
+
+    invariant every other_id, other in colony.book.pairs {
+      _rest.has(other_id)
+        or (families.has(other.family)
+          and (not other.is_alive(colony.year) or living.has(other.family)))
+    }
+
     founded = Family { number: pair.family, species: pair.species, founder: id }
     edit family = families.get_or_insert(pair.family, founded)
     if colony.sites.nests.has(id) { family.nests += 1 }
@@ -64,4 +82,18 @@ pub fn living_families(colony: Colony) -> List<Family> {
   }
 
   families.values().filter(family => living.has(family.number))
+}
+
+spec fn is_founded_so(book: RingBook, family: Family) -> Bool {
+  book.pairs.get(family.founder) is some(founder)
+    and founder.parent is none
+    and founder.family == family.number
+    and founder.species == family.species
+}
+
+// So the founders that a pair is traced to are those that the list of families names.
+pub proof fn a_family_has_one_founder(book: RingBook, one: Pair, other: Pair) {
+  require book.pairs.get(one.id) == one and book.pairs.get(other.id) == other
+  require one.parent is none and other.parent is none and one.family == other.family
+  claim one.id == other.id
 }

@@ -72,7 +72,7 @@ pub fn RingBook.new() -> RingBook { RingBook { pairs: Map(), next_id: 0, next_fa
 
 pub fn RingBook.parent_of(self, pair: Pair) -> read Pair? { @pairs.get(try pair.parent) }
 
-proof fn ids_ascend(book: RingBook) {
+pub proof fn ids_ascend(book: RingBook) {
   claim every j in 0..book.pairs.size {
     every i in 0..j { book.pairs.key_at(i) < book.pairs.key_at(j) }
   }
