@@ -112,9 +112,11 @@ pub fn Colony.next_spring(edit self, airways: Airways) {
     }
   }
 
-  // No living pair is dropped from the book, and a newcomer is entered only if it has a nest.
+  // The book forgets just the lines that died out long ago, and gains only pairs that have a nest.
   claim every id, pair in old @book.pairs {
-    if pair.is_alive(@year) { @book.pairs.has(id) }
+    @book.pairs.has(id)
+      == (pair.last_year >= @year - years_remembered
+        or any _, other in @book.pairs { other.parent == id })
   }
 
   claim every id, _ in @book.pairs { (old @book).pairs.has(id) or @sites.nests.has(id) }
@@ -166,6 +168,8 @@ pub fn Colony.next_spring(edit self, airways: Airways) {
   prove every id, nest in sites.nests {
     @book.pairs.get(id) is some(pair) and pair.species == nest.species and pair.is_alive(@year)
   }
+
+  prove every id, pair in old @book.pairs { @book.pairs.get(id)?.last_year == pair.last_year }
 
   @sites = sites
   @book.forget_dead_ends(@year)

@@ -54,6 +54,10 @@ pub data Family { number: Int, species: Species, founder: Int, nests: Int = 0 }
 // The families that have a living pair.
 pub fn living_families(colony: Colony) -> List<Family> {
   claim every family in result { is_founded_so(colony.book, family) }
+  claim every family in result {
+    any _, pair in colony.book.pairs { pair.family == family.number and pair.is_alive(colony.year) }
+  }
+
   claim every _, pair in colony.book.pairs {
     if pair.is_alive(colony.year) {
       any family in result { family.number == pair.family }
@@ -67,6 +71,10 @@ pub fn living_families(colony: Colony) -> List<Family> {
   for id, pair in colony.book.pairs {
     invariant every number, it in families {
       it.number == number and is_founded_so(colony.book, it)
+    }
+
+    invariant every number in living {
+      any _, it in colony.book.pairs { it.family == number and it.is_alive(colony.year) }
     }
 
     invariant every other_id, other in colony.book.pairs {
