@@ -1,3 +1,5 @@
+import ./cliff { Tile }
+
 fn is_reached(picture: Str, column: Int, row: Int) -> Bool {
   Airways(Cliff.from_picture(picture)).reaches(Place { column, row })
 }
@@ -22,3 +24,14 @@ test "birds don't dive into a pit" {
 }
 
 test "birds don't squeeze between two corners" { expect not is_reached(".###\n.#_#\n..##", 2, 1) }
+
+test "birds come in from either side of the scene, over a wall that runs right across it" {
+  wall = "#".repeat(columns)
+  expect is_reached("_#\n{wall}", 0, 1)
+  expect is_reached("{"#".repeat(columns - 1)}_\n{wall}", columns - 1, 1)
+  expect not is_reached("#_#\n{wall}", 1, 1)
+}
+
+test "birds fly through air, ledges and cracks, and not through rock or turf" {
+  expect Tile.all.filter(tile => is_reached("#_#\n#{tile.letter}#", 1, 1)) == [:air, :ledge, :crack]
+}

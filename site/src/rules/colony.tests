@@ -23,6 +23,7 @@ test "pairs whose ledge has gone wait offshore, and settle when there's a new on
   var colony = grown("___", 1)
   colony.next_spring(dry(""))
   expect colony.latest_census().of(:guillemot).waiting == 3 and colony.sites.nests.is_empty()
+  expect colony.latest_census().of(:guillemot).chicks == 0
   colony.next_spring(dry("....___"))
   expect colony.latest_census().of(:guillemot).moved == 3
 
@@ -37,15 +38,40 @@ test "the colony fills its stack, and outlives its founders" {
   expect colony.book.returning(30).all(pair => pair.first_year > 1)
 }
 
-test "a gale costs chicks on open ledges, and not in hollows" {
-  expect percent_fledged_in_gales("______") < 30
-  expect percent_fledged_in_gales("::::::\n######") > 65
+test "a gale costs chicks on open ledges, and not in hollows or burrows" {
+  expect percent_fledged_in_gales("______", :guillemot) < 30
+  expect percent_fledged_in_gales("::::::\n######", :guillemot) > 65
+  expect percent_fledged_in_gales("\"".repeat(12), :puffin) > 65
 }
 
-fn percent_fledged_in_gales(picture: Str) -> Int {
-  gales =
-    grown(picture, 40).censuses.filter(census => census.is_stormy).map(it => it.of(:guillemot))
+fn percent_fledged_in_gales(picture: Str, species: Species) -> Int {
+  gales = grown(picture, 40).censuses.filter(census => census.is_stormy).map(it => it.of(species))
   100 * gales.sum(it => it.chicks) / gales.sum(it => it.nesting())
+}
+
+// The pairs of forty years on a shelf that has room for many.
+fn many_pairs() -> List<Pair> { grown("_".repeat(20), 40).book.pairs.values() }
+
+test "a pair comes for 8 to 19 springs" {
+  springs = Set.of(many_pairs().map(pair => pair.last_year - pair.first_year + 1))
+  expect springs == Set.of(List.filled_by(12, i => 8 + i))
+}
+
+test "a chick can come back after its parents have gone, and strangers go on coming" {
+  pairs = many_pairs()
+  expect pairs.any(pair => pairs.any(it => it.id == pair.parent and it.last_year < pair.first_year))
+  expect pairs.any(pair => pair.parent is none and pair.first_year > 1)
+}
+
+test "the oldest pairs' chicks don't always get the first choice" {
+  chicks = many_pairs().filter(pair => pair.parent is not none)
+  expect chicks.any(
+    pair => chicks.any(
+      it => it.first_year == pair.first_year
+        and it.id > pair.id
+        and (it.parent else 0) < (pair.parent else 0)
+    )
+  )
 }
 
 type Near = Int where 0 <= it < 10
@@ -84,6 +110,10 @@ fn expect_agreement(before: Colony, colony: Colony) {
     }
   }
 
+  for id, pair in colony.book.pairs {
+    if pair.chick_years.has(colony.year) { expect colony.sites.nests.has(id) }
+  }
+
   for species in Species.all {
     (was, now) = (before.latest_census().of(species), colony.latest_census().of(species))
     expect now.nesting() == colony.sites.nests.count((_, nest) => nest.species == species)
@@ -101,6 +131,31 @@ test "a pair is off the cliff while its site is spoiled" {
   colony = grown("_._", 2)
   expect colony.residents(dry("_._")).map(it => (it.nest.start, it.years)) == [(0, 2), (6, 2)]
   expect colony.residents(dry(".._")).map(it => it.nest.start) == [6]
+}
+
+test "a resident counts its years at this site, and has only this year's chick" {
+  var colony = grown("___", 3)
+  moved = dry("....______")
+  for _ in 0..2 { colony.next_spring(moved) }
+
+  residents = colony.residents(moved)
+  for it in residents {
+    first_year = colony.book.pairs[it.id].first_year
+    expect (it.years, it.is_newcomer) == if first_year == 5 { (1, true) } else { (2, false) }
+    expect it.has_chick == (colony.book.pairs[it.id].chick_years.last() == 5)
+  }
+
+  expect residents.any(it => it.is_newcomer) and residents.any(it => not it.has_chick)
+}
+
+test "those offshore are the waiting, the turned away and the spoiled of one species" {
+  var colony = grown("_._.___", 1)
+  colony.next_spring(dry("_...___"))
+  kittiwakes = colony.latest_census().of(:kittiwake)
+  expect kittiwakes.waiting == 1 and kittiwakes.nesting() == 1
+  expect colony.offshore(dry("_...___"), :kittiwake) == 1 + kittiwakes.turned_away
+  expect colony.offshore(dry(""), :kittiwake) == 2 + kittiwakes.turned_away
+  expect colony.offshore(dry(""), :puffin) == 3
 }
 
 test "room is counted in whole nests, and a spoiled site takes none of it" {

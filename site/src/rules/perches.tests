@@ -24,3 +24,23 @@ test "a perch can run from one side of the grid to the other" {
 }
 
 test "the open sea has no perch" { expect shapes("").is_empty() }
+
+test "every tile, on every other, makes the floor that the README says" {
+  floors = Tile.all.map(
+    tile => Tile.all
+      .map(below => {
+        cliff = Cliff.from_picture("{tile.letter}\n{below.letter}")
+        footing_at(cliff, Place { column: 0, row: 1 })?.name else "-"
+      })
+      .join(" ")
+  )
+
+  // Each line is a tile, on air, rock, ledge, crack and turf. The lines are in that order too.
+  expect floors == [
+    "- stone - - soil",
+    "- - - - -",
+    "stone stone stone stone stone",
+    "- cave - - soil",
+    "- - - - -",
+  ]
+}
