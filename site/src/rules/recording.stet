@@ -26,9 +26,7 @@ pub fn record_all(
   claim every _, pair in book.pairs { pair.is_dated_by(census.year) }
 
   for i, pair in comers {
-    invariant census.year == old census.year
     invariant every j in i..comers.size { is_due(book, comers[j], census.year) }
-    invariant every _, it in book.pairs { it.is_dated_by(census.year) }
     invariant is_recorded(old book, book, comers[..i], after)
 
     site = after.nests.get(pair.id)

@@ -144,8 +144,6 @@ fn RingBook.newcomers(self, year: Int, edit rng: Rng) -> List<Pair> {
 
   var origins = List<(Species, Pair?)>()
   for _, pair in @pairs {
-    invariant every origin in origins { @is_origin(origin.0, origin.1) }
-
     if pair.chick_years.has(year - years_at_sea) and rng.chance(chance_of_coming_back) {
       origins.push((pair.species, pair))
     }
@@ -159,30 +157,18 @@ fn RingBook.newcomers(self, year: Int, edit rng: Rng) -> List<Pair> {
     origins.grow_by(@stranger_count(species, year, edit rng), (species, none))
   }
 
-  // Otherwise the oldest families would take every space that comes free.
   prove every origin in origins { @is_origin(origin.0, origin.1) }
-  prove every species: Species {
-    @has_living(species, year) or any origin in origins { origin.0 == species }
-  }
 
+  // Otherwise the oldest families would take every space that comes free.
   rng.shuffle(edit origins)
   prove every species: Species {
     @has_living(species, year) or any origin in origins { origin.0 == species }
   }
 
-  prove every origin in origins { @is_origin(origin.0, origin.1) }
-
   var found = List<Pair>()
   for i, (species, parent) in origins {
     invariant found.size == i
     invariant every j in 0..i { found[j].species == origins[j].0 }
-    invariant every j, pair in found {
-      pair.id == @next_id + j
-        and pair.first_year == year
-        and pair.is_alive(year)
-        and has_its_origin(@pairs, pair)
-        and pair.has_no_history()
-    }
 
     found.push(Pair {
       id: @next_id + i,

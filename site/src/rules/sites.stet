@@ -108,7 +108,6 @@ pub fn Sites.after_spring(self, airways: Airways, seekers: [Seeker]) -> Sites {
     }
 
     chosen = sites.choose(airways, vacancies, seeker) else continue
-    spec so_far = sites
     prove @nests.get(seeker.id) != chosen
     sites.nests[seeker.id] = chosen
     prove if is_by_id(seekers) {
