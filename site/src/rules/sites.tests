@@ -73,8 +73,8 @@ test "of two spaces beside its kind, a newcomer takes the one nearer home" {
 type Column = Int where 0 <= it < 9
 type Level = Int where 2 <= it < 5
 
-// `choose` is proved for one pair. This replays whole springs one pair at a time, to see that each
-// was really asked in its turn, among the nests that were there by then.
+// Fair turns are proved for pairs that come in the order of their ids, as a colony's do. These come
+// in the opposite order.
 test "each pair's new site was the nearest to its kind when its turn came" (
   edits: List<(Column, Level, Tile)>,
   kinds: List<Species>,

@@ -47,6 +47,7 @@ fn replay_years(seed: u32, years: [Edits]) -> Colony {
     before = copy colony
     colony.next_spring(airways)
     replay_spring(airways, before, colony)
+    expect_the_past_to_stand(before, colony)
     expect read_colony(json.encode(colony)) == colony
   }
 
@@ -79,6 +80,14 @@ fn replay_spring(airways: Airways, before: Colony, after: Colony) {
     if after.latest_census().of(species).turned_away > 0 {
       expect free_spaces(airways, species, present.values()).is_empty()
     }
+  }
+}
+
+fn expect_the_past_to_stand(before: Colony, after: Colony) {
+  for id, pair in after.book.pairs {
+    was = before.book.pairs.get(id) else continue
+    expect pair.stays.filter(stay => stay.year < after.year) == was.stays
+    expect pair.chick_years.filter(year => year < after.year) == was.chick_years
   }
 }
 
