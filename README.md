@@ -28,30 +28,51 @@ Where the brief is silent, the page decides:
 - **Species.** A guillemot takes 1 unit of a shelf or a broad hollow, a kittiwake takes 3 of a bracket or a narrow hollow, and a puffin takes 2 of a cap.
 - **A clear approach** starts at the water or at either side of the scene. It goes level or upward through air, cracks and ledges, and never down.
 - **Nearest** is in a straight line to the closest nest of the same species. A tie goes to the space nearest the pair's last nest or its parents', and then to the highest.
-- **A spoiled site** is still its pair's if it's mended before spring. Otherwise the pair chooses again, ahead of the newcomers, or waits offshore. Newcomers that find no room go away.
+- **A spoiled site** is still its pair's if it's mended before spring. Otherwise the pair chooses again, or waits offshore. Such pairs choose in the order that they first arrived, and ahead of the newcomers. Newcomers that find no room go away.
 - **Families.** A pair comes for 8 to 19 springs, and raises at most one chick a year. Some chicks return two years later with a mate. Gales cost chicks on open ledges, but not in hollows or burrows. The diary keeps 30 years, and a line that died out longer ago than that is forgotten.
 - **Building.** A tile that's let go in the air drops until it touches something, and whatever is undercut falls into the sea. Undo takes back building, but not years.
+- **A damaged save** is refused whole, and the page shows the opening colony in its place. The next save puts the refused text aside in the browser's storage, as `colony.unread`. A save is also refused if its year or its next id is over 10^15, which play can't reach.
 
 ## What's proved, and what's tested
 
-These are proved for every cliff and colony, of calls that return:
+The proofs are for every cliff and colony, and cover the calls that return.
 
-- No two nests overlap, and a saved colony in which they do is refused.
-- After a spring, every living pair whose old site is still suitable has that same site.
-- After a spring, every nest is on a suitable site, and so is every nest that's handed to the painter in between. A site is suitable exactly when it's dry, a bird can fly to it, and all of its units are on one floor of its species' kind and breadth.
+**Proved of every colony,** and checked of a saved one each time that it's read:
+
+- No two nests overlap.
+- Every nest belongs to a living pair of its species, and the ring book has each living pair at the nest that's theirs, or at none.
+- Every pair's parents are in the book, in the same family and species and one generation back, unless the pair founded its family. No family has two founders.
+- Every id and family number is below the book's counter for it, and the pairs are in the order of their ids.
+- A pair's moves and chicks are in order, at most one of each to a year, within its life and not in the future.
+
+**Proved of a whole spring,** which is `Colony.next_spring`:
+
+- Every living pair whose old site is still suitable has that same site.
+- Every other pair with a nest took the space nearest to its kind, of those that fitted it when its turn came. Displaced and waiting pairs have their turns before any newcomer.
+- No living pair waits while a space would fit it, or would but for this year's newcomers. No species is missing from a cliff that has room for it.
+- Every nest is on a suitable site.
+- An id or a family number is never given twice, even after its owner is forgotten. No pair's species, parents or family ever changes.
+- The book forgets exactly the pairs that were last seen over 30 years ago and have no offspring left in it.
+
+**Proved of the cliff and the journal:**
+
+- A site is suitable exactly when it's dry, a bird can fly to it, and all of its units are on one floor of its species' kind and breadth.
 - A tile counts as having an approach exactly when a flight, as described above, reaches it.
-- The space that's chosen for a pair is free and suitable, and no other such space is nearer to a nest of its kind. No pair that seeks a site is left without one while a space would fit it.
+- Between springs, the nests that are handed to the painter are exactly those whose sites are still suitable.
+- Tracing a pair in the book always ends, at the founders of its family, and skips no generation. The list of families has exactly the living ones, each with its founders.
 
-These are only tested:
+**Only tested:**
 
-- What those proofs take as given: which tiles make which floor, how wide each nest is, and how distance is measured.
-- That a spring asks for each pair's choice in its turn, and that the ring book gives each pair the right species and home.
-- Tie-breaks, births and deaths, family trees, falling rock, saving and undo, and every count and sentence.
+- What the proofs take as given: which tiles make which floor or let a bird through, where the sea is, how wide each nest is, how distance is measured, when a pair counts as living, and that 30 years are remembered.
+- That the page calls the spring on the cliff as it's built, and reads its save through those checks.
+- Which newcomers come, and tie-breaks. That a newcomer is turned away only when no space fits is proved where the sites are given out, but only tested of the spring around that.
+- That a spring doesn't panic on a save that was accepted. A test damages each number of one save in turn. A save's diary is checked only for its dates, so made-up counts in it are shown as they are.
+- Lifespans, chicks, that a pair's earlier moves and chicks stay as they were written, the family tree that's shown, falling rock, saving and undo, and every count and sentence.
 - The drawing, which tests sample at a few pixels. Sound is tested only to start and stop without an error, and nobody has listened to it.
 
 ## The code
 
-- site/src/rules/ has the cliff and the colony, with no vars or views. Start at sites.stet.
+- site/src/rules/ has the cliff and the colony, with no vars or views. Start at colony.stet and sites.stet. golden/ has a save from the first release, which every later one has to read.
 - site/src/scene/ paints the canvas, and stages the flights.
 - site/src/journal/ has the side panel.
 - The rest of site/src/ is the state (game.stet, watching.stet and pointer.stet) and the frame of the page.
