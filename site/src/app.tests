@@ -1,4 +1,4 @@
-import test_tabs { becomes_true, css, wait }
+import test_tabs { BrowserTab, becomes_true, css, wait }
 import ./visitor { canvas, drag, open_page, pixel_of, point_to, shows_rock }
 
 with test_tabs
@@ -82,6 +82,20 @@ test "the shortcuts pick tools, undo and call the spring, but not behind a dialo
   tab.click("Close")
   tab.press("n")
   expect tab.texts(css("h2")) == ["Year 9"]
+}
+
+fn hold(tab: BrowserTab, key: Str, repeats: Int) {
+  tab.key_down(key)
+  for _ in 0..repeats { tab.key_repeat(key) }
+
+  tab.key_up(key)
+}
+
+test "holding P sets the years going, and spends only the first of them" {
+  tab = open_page()
+  hold(tab, "p", 9)
+  expect tab.texts(css("h2")) == ["Year 9"]
+  expect tab.attribute("Let years pass", "aria-pressed") == "true"
 }
 
 test "the sound is off at first, and can be turned on and off while the birds call" {
