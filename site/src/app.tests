@@ -98,6 +98,31 @@ test "holding P sets the years going, and spends only the first of them" {
   expect tab.attribute("Let years pass", "aria-pressed") == "true"
 }
 
+test "however a switch is worked from the keyboard, the key's repeats change nothing" {
+  set_time_limit(2m)
+  tab = open_page()
+  switches = tab.texts(css("[aria-pressed]"))
+  expect switches.has("Let years pass") and switches.has("Sound")
+  for label in switches {
+    tab.focus(label)
+    for key in ["enter", "space"] { expect_idle_repeats(tab, key) }
+  }
+
+  for key in ["p", "1", "2", "3", "4", "5", "6"] { expect_idle_repeats(tab, key) }
+}
+
+fn expect_idle_repeats(tab: BrowserTab, key: Str) {
+  year_and_switches = css("h2, [aria-pressed=true]")
+  tab.key_down(key)
+  pressed = tab.texts(year_and_switches)
+  for _ in 0..2 {
+    tab.key_repeat(key)
+    expect tab.texts(year_and_switches) == pressed
+  }
+
+  tab.key_up(key)
+}
+
 test "the sound is off at first, and can be turned on and off while the birds call" {
   tab = open_page()
   for is_on in [false, true, false, true] {
