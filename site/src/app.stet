@@ -51,5 +51,6 @@ view Page() {
 
 fn press_key(event: KeyEvent) {
   if event.key == "Escape" { return pointer.abandon() }
-  if @listener.press(event, commands.commands) is some(action) { commands.run(action) }
+  action = @listener.press(event, commands.commands) else return
+  if not event.repeat or action.repeats() { commands.run(action) }
 }

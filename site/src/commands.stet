@@ -5,6 +5,14 @@ import ./tools { Tool }
 
 pub type Action = take_up(Tool) | undo | redo | next_spring | toggle_years
 
+// Whether a key that's held goes on acting. A switch would flip at each repeat.
+pub fn Action.repeats(self) -> Bool {
+  match self {
+    :undo | :redo | :next_spring => true
+    :take_up(_) | :toggle_years => false
+  }
+}
+
 pub live commands = Tool.all.map(tool => command(:take_up(tool), tool.label, "{Int(tool) + 1}")) + [
   command(:next_spring, "Next spring", "n"),
   command(:toggle_years, "Let the years pass, or pause", "p"),
