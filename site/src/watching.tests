@@ -62,6 +62,14 @@ test "the list of families accounts for every nest, with the largest first" {
   expect tab.is_visible("Noss")
 }
 
+test "the list of families leaves out the nests that building has spoiled" {
+  tab = open_page()
+  tab.click("Families")
+  drag(tab, "Rock", (11, 10), (11, 10))
+  expect tab.is_visible("70 pairs nesting")
+  expect tab.texts(css(".families td:last-child")).sum(text => text.to_int() else 0) == 70
+}
+
 test "only the followed family's nests have its color" {
   tab = follow_pearl()
 
