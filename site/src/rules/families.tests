@@ -1,3 +1,5 @@
+import ./approach { Airways }
+import ./cliff { Cliff, Place, Tile }
 import ./colony { grown, mixed }
 
 // Each pair is given by its parent and its last year.
@@ -50,6 +52,24 @@ test "after a century, every pair still goes back to the founders of its family"
   expect families.sum(family => family.nests) == colony.sites.nests.size
   expect families.all(family => colony.book.pairs[family.founder].parent is none)
   expect colony.book.pairs.size < 200 and colony.censuses.size == 30
+}
+
+type Column = Int where 0 <= it < 10
+type Level = Int where 2 <= it < 5
+
+test "however the cliff has changed since the spring, the families' nests are those on it" (
+  seed: u32,
+  edits: List<(Column, Level, Tile)>,
+) {
+  set_time_limit(2m)
+  colony = grown(mixed, 6, seed)
+  var cliff = Cliff.from_picture("{mixed}\n##########\n##########")
+  for (column, row, tile) in edits { cliff.lay(Place { column, row }, tile) }
+
+  airways = Airways(cliff)
+  on_the_cliff = colony.residents(airways).map(it => colony.book.pairs[it.id].family)
+  listed = living_families(colony).flat_map(family => List.filled(family.nests, family.number))
+  expect listed.sorted() == on_the_cliff.sorted()
 }
 
 test "close kin stop at the great-grandparents" {
