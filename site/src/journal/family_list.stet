@@ -12,7 +12,7 @@ data Row { name: Text, bird: Text, nests: Int, founder: Int, hue: Int }
 pub Row is fields.Fields
 
 pub view FamilyList() {
-  live rows = living_families(game.colony).map(family => Row {
+  live rows = living_families(game.colony, game.airways).map(family => Row {
     name: family_name(family.number),
     bird: family.species.name,
     nests: family.nests,

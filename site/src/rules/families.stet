@@ -1,6 +1,7 @@
 // Tracing families through the ring book.
+import ./approach { Airways }
 import ./colony { Colony }
-import ./nests { Species }
+import ./nests { Species, suits }
 import ./pairs { Pair }
 import ./ring_book { RingBook, ids_ascend }
 
@@ -51,8 +52,8 @@ pub fn close_kin(book: RingBook, pair: Pair) -> List<Pair> {
 
 pub data Family { number: Int, species: Species, founder: Int, nests: Int = 0 }
 
-// The families that have a living pair.
-pub fn living_families(colony: Colony) -> List<Family> {
+// The families that have a living pair. A nest isn't counted while its site is spoiled.
+pub fn living_families(colony: Colony, airways: Airways) -> List<Family> {
   claim every family in result { is_founded_so(colony.book, family) }
   claim every family in result {
     any _, pair in colony.book.pairs { pair.family == family.number and pair.is_alive(colony.year) }
@@ -85,7 +86,7 @@ pub fn living_families(colony: Colony) -> List<Family> {
 
     founded = Family { number: pair.family, species: pair.species, founder: id }
     edit family = families.get_or_insert(pair.family, founded)
-    if colony.sites.nests.has(id) { family.nests += 1 }
+    if colony.sites.nests.get(id) is some(nest) and suits(airways, nest) { family.nests += 1 }
     if pair.is_alive(colony.year) { living.add(pair.family) }
   }
 

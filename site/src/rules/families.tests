@@ -1,6 +1,7 @@
 import ./approach { Airways }
 import ./cliff { Cliff, Place, Tile }
 import ./colony { grown, mixed }
+import ./nests { dry }
 
 // Each pair is given by its parent and its last year.
 fn book_of(lives: [(Int?, Int)]) -> RingBook {
@@ -48,7 +49,7 @@ test "after a century, every pair still goes back to the founders of its family"
     expect line.size == it.generation and line.all(other => other.family == it.family)
   }
 
-  families = living_families(colony)
+  families = living_families(colony, dry(mixed))
   expect families.sum(family => family.nests) == colony.sites.nests.size
   expect families.all(family => colony.book.pairs[family.founder].parent is none)
   expect colony.book.pairs.size < 200 and colony.censuses.size == 30
@@ -68,7 +69,8 @@ test "however the cliff has changed since the spring, the families' nests are th
 
   airways = Airways(cliff)
   on_the_cliff = colony.residents(airways).map(it => colony.book.pairs[it.id].family)
-  listed = living_families(colony).flat_map(family => List.filled(family.nests, family.number))
+  listed =
+    living_families(colony, airways).flat_map(family => List.filled(family.nests, family.number))
   expect listed.sorted() == on_the_cliff.sorted()
 }
 

@@ -124,7 +124,7 @@ fn numbers_in(text: Str) -> List<(Int, Int)> {
 // Works out what the journal would show, any of which could overflow.
 fn tell_everything(colony: Colony, airways: Airways) {
   _ = (colony.residents(airways), Species.all.map(it => colony.offshore(airways, it)))
-  _ = living_families(colony).map(family => family_hue(family.number))
+  _ = living_families(colony, airways).map(family => family_hue(family.number))
   _ = colony.censuses.map(census => words.describe_year(census))
   for _, pair in colony.book.pairs {
     _ = (full_name(pair), story.life_story(pair, colony.year), close_kin(colony.book, pair))
