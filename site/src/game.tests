@@ -94,6 +94,15 @@ test "a save whose ring book is wrong is refused, and is kept aside when the nex
   expect tab.is_visible("Year 9") and tab.stored(:local, "colony.unread") == damaged
 }
 
+test "someone whose cliff can't be read is told before a spring moves their birds" {
+  tab = open_skerry()
+  tab.click("Next spring")
+  tab.store(:local, "cliff", `{"tiles":["rock"]}`)
+  tab.reload()
+  expect tab.has_text(css("body"), "Your saved cliff couldn't be read")
+  expect tab.is_visible("Year 1")
+}
+
 test "a shelf that's walled at both ends stays empty until a crack is cut up to it" {
   tab = open_skerry()
   for end in [11, 16] { drag(tab, "Rock", (end, 2), (end, 2)) }
