@@ -103,6 +103,31 @@ test "someone whose cliff can't be read is told before a spring moves their bird
   expect tab.is_visible("Year 1")
 }
 
+test "whichever save is refused, and whenever, the page says so and changes nothing unasked" {
+  set_time_limit(3m)
+  key = each("cliff", "colony")
+  is_met_on_opening = each(true, false)
+  tab = open_skerry()
+  tab.set_frame_rate(1)
+  tab.click("Let years pass")
+  expect tab.count(css(".toast")) == 0
+
+  whole = tab.stored(:local, key) else panic("nothing was saved")
+  damaged = each(whole[..whole.size / 2], "\{}")
+  tab.store(:local, key, damaged)
+  saves = ["cliff", "colony"].map(it => tab.stored(:local, it))
+  if is_met_on_opening { tab.reload() }
+  wait(11s)
+  expect tab.count(css(".toast")) == 1
+    and tab.has_text(css(".toast"), "Your saved {key} couldn't be read")
+  expect ["cliff", "colony"].map(it => tab.stored(:local, it)) == saves
+
+  // The notice says that the old save is kept.
+  drag(tab, "Turf", (27, 0), (27, 0))
+  tab.click("Next spring")
+  expect tab.stored(:local, "{key}.unread") == damaged
+}
+
 test "a shelf that's walled at both ends stays empty until a crack is cut up to it" {
   tab = open_skerry()
   for end in [11, 16] { drag(tab, "Rock", (end, 2), (end, 2)) }
