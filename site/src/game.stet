@@ -1,6 +1,7 @@
 // The page's state: one cliff, and the colony that lives on it.
 import storage
 import extra/undo { History }
+import widgets/toasts
 import ./rules/approach { Airways }
 import ./rules/cliff { Cliff, Place }
 import ./rules/colony { Colony }
@@ -39,6 +40,28 @@ fn opening_colony() -> Colony {
   for _ in 0..8 { settled.next_spring(arch) }
 
   settled
+}
+
+task report_unreadable_cliff {
+  run while @saved_cliff.is_unreadable
+
+  report_unreadable("cliff", "the Great Arch, and a spring would move your birds onto it")
+}
+
+task report_unreadable_colony {
+  run while @saved_colony.is_unreadable
+
+  report_unreadable("colony", "the opening one")
+}
+
+// The years stop, since a spring can't be taken back. The notice stays until it's dismissed.
+fn report_unreadable(what: Str, stand_in: Str) {
+  @are_years_passing = false
+  toasts.show(
+    "Your saved {what} couldn't be read, so this is {stand_in}. The old save is kept in this browser.",
+    kind: :error,
+    duration: 0s,
+  )
 }
 
 pub fn take_up(chosen: Tool) {
