@@ -175,3 +175,13 @@ test "the page goes on when the browser can't save" {
   tab.click("Next spring")
   expect counts(tab) == ["3", "0", "3"]
 }
+
+test "turf that was laid while the browser couldn't save is saved with the next spring" {
+  tab = open_skerry()
+  tab.set_storage_full(true)
+  drag(tab, "Turf", (11, 2), (12, 2))
+  tab.set_storage_full(false)
+  tab.click("Next spring")
+  tab.reload()
+  expect counts(tab) == ["3", "0", "3"]
+}
