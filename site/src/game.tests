@@ -1,5 +1,5 @@
 import json
-import test_tabs { css, wait }
+import test_tabs { BrowserTab, css, wait }
 import ./visitor { caption_at, counts, drag, open_page, open_skerry, point_to }
 
 with test_tabs
@@ -184,4 +184,36 @@ test "turf that was laid while the browser couldn't save is saved with the next 
   tab.click("Next spring")
   tab.reload()
   expect counts(tab) == ["3", "0", "3"]
+}
+
+type Change = build | undo | spring | new_stack
+
+test "whatever couldn't be saved, the next change of any kind saves all that's shown" {
+  set_time_limit(3m)
+  unsaved = each(Change.build, Change.undo, Change.spring, Change.new_stack)
+  later = each(Change.build, Change.spring, Change.new_stack)
+  tab = open_skerry()
+  make_change(tab, :build, 11)
+  tab.set_storage_full(true)
+  make_change(tab, unsaved, 12)
+  tab.set_storage_full(false)
+  make_change(tab, later, 13)
+
+  figures = css("h2, .nesting, .room, .offshore")
+  shown = tab.texts(figures)
+  tab.reload()
+  expect tab.texts(figures) == shown
+}
+
+// Each of these changes the year, or the room that's left.
+fn make_change(tab: BrowserTab, change: Change, column: Int) {
+  match change {
+    :build => drag(tab, "Turf", (column, 17), (column, 17))
+    :undo => tab.click("Undo")
+    :spring => tab.click("Next spring")
+    :new_stack => {
+      tab.click("New stack")
+      tab.click("The Three Sisters")
+    }
+  }
 }
