@@ -31,6 +31,7 @@ Where the brief is silent, the page decides:
 - **A spoiled site** is still its pair's if it's mended before spring. Otherwise the pair chooses again, or waits offshore. Such pairs choose in the order that they first arrived, and ahead of the newcomers. Newcomers that find no room go away.
 - **Families.** A pair comes for 8 to 19 springs, and raises at most one chick a year. Some chicks return two years later with a mate. Gales cost chicks on open ledges, but not in hollows or burrows. The diary keeps 30 years, and a line that died out longer ago than that is forgotten.
 - **Building.** A tile that's let go in the air drops until it touches something, and whatever is undercut falls into the sea. Undo takes back building, but not years.
+- **When the browser can't save,** the page says so and goes on. What wasn't saved is tried again at the next stroke or spring.
 - **A damaged save** is refused whole. The page says so, stops the years, and shows the opening colony or the Great Arch in its place. Saving over it first puts its text aside in the browser's storage, as `colony.unread` or `cliff.unread`, with `.2` and so on for later ones. A save is also refused if its year or its next id is over 10^15, which play can't reach.
 
 ## What's proved, and what's tested

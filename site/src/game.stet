@@ -42,6 +42,21 @@ fn opening_colony() -> Colony {
   settled
 }
 
+// A slot is written only when its own value changes. So one that couldn't be saved is tried again
+// at any change, or the next visit would find the birds on an older cliff. Unlike `set`, `change`
+// won't erase what another tab has saved meanwhile.
+task retry_failed_saves {
+  restart on @built, @colony
+
+  if @saved_cliff.has_failed {
+    @saved_cliff.change(_ => {})
+  }
+
+  if @saved_colony.has_failed {
+    @saved_colony.change(_ => {})
+  }
+}
+
 task report_unreadable_cliff {
   run while @saved_cliff.is_unreadable
 

@@ -186,6 +186,20 @@ test "turf that was laid while the browser couldn't save is saved with the next 
   expect counts(tab) == ["3", "0", "3"]
 }
 
+test "a save that's tried again doesn't erase what another tab has saved since" {
+  set_time_limit(2m)
+  first = open_skerry()
+  second = open_page()
+  first.set_storage_full(true)
+  drag(first, "Turf", (11, 2), (12, 2))
+  first.set_storage_full(false)
+  drag(second, "Rock", (13, 2), (13, 2))
+  first.click("Next spring")
+  second.reload()
+  expect second.is_visible("Year 1")
+  expect caption_at(second, 13, 3) == "A tiny bracket for kittiwakes, with 0 of its 3 units taken."
+}
+
 type Change = build | undo | spring | new_stack
 
 test "whatever couldn't be saved, the next change of any kind saves all that's shown" {
