@@ -27,7 +27,8 @@ live perch = if @spotted is none and @aimed_at is some(place) {
   none
 }
 
-pub live caption = if @spotted is some(it) and game.colony.book.pairs.get(it.id) is some(pair) {
+pub live caption = if @spotted is some(it) {
+  pair = game.colony.book.pairs[it.id]
   "{full_name(pair)}, {pair.species.name}s, at this site since year {game.colony.year + 1 - it.years}."
 } else {
   @perch.map(it => words.describe_perch(game.airways, it, game.residents)) else game.tool.hint
@@ -57,7 +58,7 @@ pub live kinship = if watching.section == :families {
 fn kinship_of(followed: Pair?) -> Kinship {
   var marks = Kinship {}
   for resident in game.residents {
-    pair = game.colony.book.pairs.get(resident.id) else continue
+    pair = game.colony.book.pairs[resident.id]
     if followed is none or followed?.family == pair.family {
       marks.bands.push(Band { nest: resident.nest, family: pair.family })
     }

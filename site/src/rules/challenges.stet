@@ -20,7 +20,7 @@ pub fn Challenge.progress(self, cliff: Cliff, book: RingBook, residents: [Reside
     :tenements => residents.count(it => it.nest.species == :kittiwake)
     :meadow => residents.count(it => it.nest.species == :puffin)
     :shelter => residents.count(it => footing_at(cliff, it.nest.place()) == :cave)
-    :dynasty => residents.filter_map(it => book.pairs.get(it.id)?.generation).max() else 0
+    :dynasty => residents.map(it => book.pairs[it.id].generation).max() else 0
     :faithful => residents.map(it => it.years).max() else 0
     :city => residents.size
   }

@@ -60,10 +60,11 @@ pub fn Colony.residents(self, airways: Airways) -> List<Resident> {
   for id, nest in @sites.nests {
     if not suits(airways, nest) { continue }
     pair = @book.pairs.get(id) else never
+    stay = pair.stays.last() else never
     found.push(Resident {
       id,
       nest,
-      years: @year + 1 - (pair.stays.last()?.year else @year),
+      years: @year + 1 - stay.year,
       has_chick: pair.chick_years.has(@year),
       is_newcomer: pair.first_year == @year,
     })

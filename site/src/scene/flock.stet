@@ -32,7 +32,8 @@ pub fn Flock.follow(edit self, airways: Airways, year: Int, residents: [Resident
   for resident in residents {
     staying = if is_new_year { none } else { present.swap_remove(resident.id) }
     lands_at = staying?.lands_at else now + delay(resident, is_opening, is_new_year)
-    @birds.push(Bird { resident, route: route_of(airways, resident) else continue, lands_at })
+    route = route_of(airways, resident) else panic("a resident's site has an approach")
+    @birds.push(Bird { resident, route, lands_at })
   }
 
   @leavers.retain(leaver => now < leaver.leaves_at + flight_out)
