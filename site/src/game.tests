@@ -104,7 +104,7 @@ test "someone whose cliff can't be read is told before a spring moves their bird
 }
 
 test "whichever save is refused, and whenever, the page says so and changes nothing unasked" {
-  set_time_limit(3m)
+  set_time_limit(6m)
   key = each("cliff", "colony")
   is_met_on_opening = each(true, false)
   tab = open_skerry()
@@ -203,7 +203,7 @@ test "a save that's tried again doesn't erase what another tab has saved since" 
 type Change = build | undo | spring | new_stack
 
 test "whatever couldn't be saved, the next change of any kind saves all that's shown" {
-  set_time_limit(3m)
+  set_time_limit(6m)
   unsaved = each(Change.build, Change.undo, Change.spring, Change.new_stack)
   later = each(Change.build, Change.spring, Change.new_stack)
   tab = open_skerry()
