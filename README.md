@@ -9,6 +9,13 @@ It's a web page, written in Stet, whose pages are experimental. It has been trie
     stet test           # runs the tests, many of them in Chromium
     stet release        # writes the site to site/dist
 
+## Open questions for the owner
+
+- **Should a pair that has waited offshore get its old site back?** Today its claim lapses at the first spring that finds the site spoiled. If the ledge is rebuilt later, the pair chooses like a newcomer, even when its old site is free and suitable again. It could take that site first.
+- **Should holding N pass a year at each repeat of the key?** It does, which is a quick way through the years, but they can't be taken back.
+- **Should a save be refused for an odd diary or lifespan?** One that was edited by hand is accepted with made-up counts, diary years that repeat or are out of order, or a pair that lives for centuries. Refusing it would cost the whole colony.
+- **Should there be a way to export and import a stack?** Today the browser has the only copy, a browser that's killed can lose its last minute, and nothing in the page brings back a save that was put aside.
+
 ## How to use it
 
 Pick a tool and drag on the cliff, then press **Next spring** or **Let years pass**. Point at a perch to see who it suits and how birds reach it. With **Watch**, pick any bird for its life story and its family tree. The journal has the counts, a diary, the families and some challenges, and the **Field guide** lists the keys. Zoom with the wheel, a pinch or the buttons. The stack and its colony are saved in the browser.
@@ -32,7 +39,7 @@ Where the brief is silent, the page decides:
 - **Families.** A pair comes for 8 to 19 springs, and raises at most one chick a year. Some chicks return two years later with a mate. Gales cost chicks on open ledges, but not in hollows or burrows. The diary keeps 30 years, and a line that died out longer ago than that is forgotten.
 - **Building.** A tile that's let go in the air drops until it touches something, and whatever is undercut falls into the sea. Undo takes back building, but not years.
 - **When the browser can't save,** the page says so and goes on. What wasn't saved is tried again at the next stroke or spring.
-- **A damaged save** is refused whole. The page says so, stops the years, and shows the opening colony or the Great Arch in its place. Saving over it first puts its text aside in the browser's storage, as `colony.unread` or `cliff.unread`, with `.2` and so on for later ones. A save is also refused if its year or its next id is over 10^15, which play can't reach.
+- **A damaged save** is refused whole. The page says so, stops the years, and shows the opening colony or the Great Arch in its place. Saving over it first puts its text aside in the browser's storage, as `colony.unread` or `cliff.unread`, with `.2` and so on for later ones. If there's no room for that copy, the text stays where it is, and saving fails. A save is also refused if its year or its next id is over 10^15, which play can't reach.
 
 ## What's proved, and what's tested
 
@@ -59,15 +66,15 @@ The proofs are for every cliff and colony, and cover the calls that return.
 
 - A site is suitable exactly when it's dry, a bird can fly to it, and all of its units are on one floor of its species' kind and breadth.
 - A tile counts as having an approach exactly when a flight, as described above, reaches it.
-- Between springs, the nests that are handed to the painter are exactly those whose sites are still suitable.
+- Between springs, the colony's residents are exactly the pairs whose sites are still suitable.
 - Tracing a pair in the book always ends, at the founders of its family, and skips no generation. The list of families has exactly the living ones, each with its founders.
 
 **Only tested:**
 
 - What the proofs take as given: which tiles make which floor or let a bird through, where the sea is, how wide each nest is, how distance is measured, when a pair counts as living, and that 30 years are remembered.
-- That the page calls the spring on the cliff as it's built, and reads its save through those checks.
-- Which newcomers come, and tie-breaks. That a newcomer is turned away only when no space fits is proved where the sites are given out, but only tested of the spring around that.
-- That a spring doesn't panic on a save that was accepted. A test damages each number of one save in turn. A save's diary is checked only for its dates, so made-up counts in it are shown as they are.
+- That the page calls the spring on the cliff as it's built, and reads its save through those checks. That it paints and counts the residents, each of them once, and lists each family once.
+- Which newcomers come, and tie-breaks. The proofs would allow a colony that never grew. That a newcomer is turned away only when no space fits is proved where the sites are given out, but only tested of the spring around that.
+- That a spring doesn't panic on a save that was accepted. A test damages each number of one save in turn. A save's diary is checked only for years before the first or in the future.
 - Lifespans, chicks, that a pair's earlier moves and chicks stay as they were written, the family tree that's shown, falling rock, saving and undo, and every count and sentence.
 - The drawing, which tests sample at a few pixels. Sound is tested only to start and stop without an error, and nobody has listened to it.
 
