@@ -9,13 +9,6 @@ It's a web page, written in Stet, whose pages are experimental. It has been trie
     stet test           # runs the tests, many of them in Chromium
     stet release        # writes the site to site/dist
 
-## Open questions for the owner
-
-- **Should a pair that has waited offshore get its old site back?** Today its claim lapses at the first spring that finds the site spoiled. If the ledge is rebuilt later, the pair chooses like a newcomer, even when its old site is free and suitable again. It could take that site first.
-- **Should holding N pass a year at each repeat of the key?** It does, which is a quick way through the years, but they can't be taken back.
-- **Should a save be refused for an odd diary or lifespan?** One that was edited by hand is accepted with made-up counts, diary years that repeat or are out of order, or a pair that lives for centuries. Refusing it would cost the whole colony.
-- **Should there be a way to export and import a stack?** Today the browser has the only copy, a browser that's killed can lose its last minute, and nothing in the page brings back a save that was put aside.
-
 ## How to use it
 
 Pick a tool and drag on the cliff, then press **Next spring** or **Let years pass**. Point at a perch to see who it suits and how birds reach it. With **Watch**, pick any bird for its life story and its family tree. The journal has the counts, a diary, the families and some challenges, and the **Field guide** lists the keys. Zoom with the wheel, a pinch or the buttons. The stack and its colony are saved in the browser.
@@ -35,11 +28,17 @@ Where the brief is silent, the page decides:
 - **Species.** A guillemot takes 1 unit of a shelf or a broad hollow, a kittiwake takes 3 of a bracket or a narrow hollow, and a puffin takes 2 of a cap.
 - **A clear approach** starts at the water or at either side of the scene. It goes level or upward through air, cracks and ledges, and never down.
 - **Nearest** is in a straight line to the closest nest of the same species. A tie goes to the space nearest the pair's last nest or its parents', and then to the highest.
-- **A spoiled site** is still its pair's if it's mended before spring. Otherwise the pair chooses again, or waits offshore. Such pairs choose in the order that they first arrived, and ahead of the newcomers. Newcomers that find no room go away.
+- **A spoiled site** is still its pair's if it's mended before spring. Otherwise the pair chooses again, or waits offshore if no space fits. Such pairs choose in the order that they first arrived, and ahead of the newcomers. Newcomers that find no room go away.
+- **Homecomings.** A waiting pair's old site is the last one that it nested on. It takes that very site in any spring when the site suits it and overlaps no nest that another pair keeps, before anyone else chooses. Where two old sites overlap, the pair that first arrived earlier gets its own. The diary counts a homecoming among those that came back to their old sites, the pair's story tells of it, and its springs running start again at 1.
 - **Families.** A pair comes for 8 to 19 springs, and raises at most one chick a year. Some chicks return two years later with a mate. Gales cost chicks on open ledges, but not in hollows or burrows. The diary keeps 30 years, and a line that died out longer ago than that is forgotten.
 - **Building.** A tile that's let go in the air drops until it touches something, and whatever is undercut falls into the sea. Undo takes back building, but not years.
 - **When the browser can't save,** the page says so and goes on. What wasn't saved is tried again at the next stroke or spring.
 - **A damaged save** is refused whole. The page says so, stops the years, and shows the opening colony or the Great Arch in its place. Saving over it first puts its text aside in the browser's storage, as `colony.unread` or `cliff.unread`, with `.2` and so on for later ones. If there's no room for that copy, the text stays where it is, and saving fails. A save is also refused if its year or its next id is over 10^15, which play can't reach.
+
+## Limits
+
+- A save whose diary or lifespans were edited by hand is accepted, even with made-up counts, diary years that repeat or are out of order, or a pair that lives for centuries.
+- There's no export or import. The browser has the only copy, a browser that's killed can lose its last minute, and nothing in the page brings back a save that was put aside.
 
 ## What's proved, and what's tested
 
