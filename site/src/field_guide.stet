@@ -61,6 +61,7 @@ view Rules() {
     <h3>"The colony"</h3>
     <ul>
       <li>"A returning pair keeps its old site for as long as that suits it."</li>
+      <li>"A pair that's waiting offshore comes home if its old site is mended and free."</li>
       <li>
         "Newcomers take the fitting space nearest their own kind. Most are chicks that hatched here two years before."
       </li>

@@ -2,16 +2,16 @@
 import json { Json }
 import ./nests { Nest, Species }
 
-// How a spring went for a pair.
+// How a spring went for a pair. One that comes home after a wait has kept its site too.
 pub type Outcome = kept | moved | arrived | waiting | turned_away
 
-// `before` and `after` are the pair's nests last year and this.
-pub fn outcome(is_newcomer: Bool, before: Nest?, after: Nest?) -> Outcome {
+// `old_site` is the last nest that the pair had, however long ago, and `site` is this year's.
+pub fn outcome(is_newcomer: Bool, old_site: Nest?, site: Nest?) -> Outcome {
   if is_newcomer {
-    return if after is none { :turned_away } else { :arrived }
+    return if site is none { :turned_away } else { :arrived }
   }
 
-  if after is none { :waiting } else if after == before { :kept } else { :moved }
+  if site is none { :waiting } else if site == old_site { :kept } else { :moved }
 }
 
 // All but the chicks are counted in pairs.

@@ -104,12 +104,19 @@ pub fn Colony.next_spring(edit self, airways: Airways) {
     }
   }
 
+  // A waiting pair gets its old site back whenever that's suitable and free.
+  claim every id, pair in old @book.pairs {
+    if pair.is_alive(@year) {
+      @sites.let_come_home(old @sites, (old @book).old_sites(), airways, id, pair.species)
+    }
+  }
+
   claim every _, nest in @sites.nests { suits(airways, nest) and meets_needs(airways, nest) }
 
   // Newcomers choose the fitting space nearest their own kind, and so do displaced pairs.
   claim every id, pair in @book.pairs {
     if pair.is_alive(@year) {
-      @sites.gave_a_fair_turn(old @sites, airways, id, pair.species)
+      @sites.gave_a_fair_turn((old @book).old_sites(), airways, id, pair.species)
     }
   }
 
@@ -150,12 +157,12 @@ pub fn Colony.next_spring(edit self, airways: Airways) {
   }
 
   comers = @book.comers(@year, edit rng)
-  sites = @sites.after_spring(airways, comers.map(pair => seeker(@book, pair)))
+  sites = @sites.after_spring(airways, comers.map(pair => seeker(@book, pair)), @book.old_sites())
   prove every id, nest in sites.nests {
     any it in comers { it.id == id and it.species == nest.species }
   }
 
-  record_all(edit @book, edit census, edit rng, airways, comers, @sites, sites)
+  record_all(edit @book, edit census, edit rng, airways, comers, sites)
   prove every id, pair in @book.pairs {
     if pair.is_alive(@year) {
       any it in comers { it.id == id }

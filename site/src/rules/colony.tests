@@ -1,5 +1,6 @@
 import ./cliff { Cliff, Place, Tile }
 import ./nests { dry }
+import ./stacks { Stack }
 
 pub const mixed = "\"\"\"..._.__\n###.______"
 
@@ -29,6 +30,48 @@ test "pairs whose ledge has gone wait offshore, and settle when there's a new on
 
   stays = colony.book.pairs.value_at(0).stays
   expect stays.map(stay => (stay.year, stay.nest?.start)) == [(1, 0), (2, none), (3, 12)]
+}
+
+// The colony of a first visit in year 10, and after the gully has been blocked for some springs.
+fn with_the_gully_blocked(springs: Int) -> (Colony, Colony) {
+  var colony = Colony(7), cliff = Stack.arch.cliff()
+  for _ in 0..10 { colony.next_spring(Airways(cliff)) }
+
+  in_year_10 = copy colony
+  cliff.lay(Place { column: 11, row: 4 }, :rock)
+  for _ in 0..springs { colony.next_spring(Airways(cliff)) }
+
+  (in_year_10, colony)
+}
+
+fn waiting_pairs(colony: Colony) -> List<Int> {
+  colony.book.returning(colony.year).map(it => it.id).filter(id => not colony.sites.nests.has(id))
+}
+
+test "all that waited while the gully was blocked come home, and count their springs afresh" {
+  (in_year_10, blocked) = with_the_gully_blocked(1)
+  expect Species.all.map(it => blocked.latest_census().of(it).waiting) == [15, 1, 0]
+
+  arch = Airways(Stack.arch.cliff())
+  var colony = copy blocked
+  colony.next_spring(arch)
+  waited = waiting_pairs(blocked)
+  expect waited.all(id => colony.sites.nests.get(id) == in_year_10.sites.nests[id])
+  expect colony.residents(arch).count(it => waited.has(it.id) and it.years == 1) == 16
+  census = colony.latest_census()
+  expect (census.total(it => it.kept), census.total(it => it.moved)) == (101, 0)
+}
+
+test "a pair that has nested elsewhere since its wait keeps the new site" {
+  (in_year_10, blocked) = with_the_gully_blocked(3)
+  waited = waiting_pairs(with_the_gully_blocked(1).1)
+  expect waited.size == 16 and waited.count(id => blocked.sites.nests.has(id)) == 4
+
+  var colony = copy blocked
+  colony.next_spring(Airways(Stack.arch.cliff()))
+  for id in waited {
+    expect colony.sites.nests[id] == (blocked.sites.nests.get(id) else in_year_10.sites.nests[id])
+  }
 }
 
 test "the colony fills its stack, and outlives its founders" {
@@ -118,7 +161,7 @@ fn expect_agreement(before: Colony, colony: Colony) {
     (was, now) = (before.latest_census().of(species), colony.latest_census().of(species))
     expect now.nesting() == colony.sites.nests.count((_, nest) => nest.species == species)
     expect now.kept == colony.sites.nests.count(
-      (id, nest) => nest.species == species and before.sites.nests.get(id) == nest
+      (id, nest) => nest.species == species and before.book.pairs.get(id)?.last_nest() == nest
     )
     expect was.nesting() + was.waiting == now.kept + now.moved + now.waiting + now.gone
     expect now.chicks == colony.book.pairs.count(

@@ -15,24 +15,23 @@ pub fn record_all(
   edit rng: Rng,
   airways: Airways,
   comers: [Pair],
-  before: Sites,
-  after: Sites,
+  sites: Sites,
 ) {
   proved require is_in_order_of_arrival(comers)
     and every pair in comers { is_due(book, pair, census.year) }
   proved require every _, pair in book.pairs { pair.is_dated_by(census.year) }
   claim census.year == old census.year
-  claim is_recorded(old book, book, comers, after)
+  claim is_recorded(old book, book, comers, sites)
   claim every _, pair in book.pairs { pair.is_dated_by(census.year) }
 
   for i, pair in comers {
     invariant every j in i..comers.size { is_due(book, comers[j], census.year) }
-    invariant is_recorded(old book, book, comers[..i], after)
+    invariant is_recorded(old book, book, comers[..i], sites)
 
-    site = after.nests.get(pair.id)
+    site = sites.nests.get(pair.id)
     has_chick =
       site is some(nest) and rng.chance(chance_of_a_chick(airways, nest, census.is_stormy))
-    record(edit book, edit census, pair, before.nests.get(pair.id), site, has_chick)
+    record(edit book, edit census, pair, site, has_chick)
   }
 }
 
@@ -59,21 +58,14 @@ spec fn is_recorded(earlier: RingBook, book: RingBook, comers: [Pair], sites: Si
     })
 }
 
-fn record(
-  edit book: RingBook,
-  edit census: Census,
-  pair: Pair,
-  before: Nest?,
-  after: Nest?,
-  has_chick: Bool,
-) {
+fn record(edit book: RingBook, edit census: Census, pair: Pair, site: Nest?, has_chick: Bool) {
   proved require is_due(book, pair, census.year)
   proved require every _, it in book.pairs { it.is_dated_by(census.year) }
   claim every _, it in book.pairs { it.is_dated_by(census.year) }
   claim census.year == old census.year
   claim book.follows(old book) and book.next_id <= max(old book.next_id, pair.id + 1)
-  claim book.pairs.has(pair.id) == ((old book).pairs.has(pair.id) or after is not none)
-  claim if book.pairs.get(pair.id) is some(it) { it.has_the_life_of(pair) and it.is_at(after) }
+  claim book.pairs.has(pair.id) == ((old book).pairs.has(pair.id) or site is not none)
+  claim if book.pairs.get(pair.id) is some(it) { it.has_the_life_of(pair) and it.is_at(site) }
 
   claim every id: Int {
     if id != pair.id {
@@ -82,12 +74,12 @@ fn record(
     }
   }
 
-  how_it_went = outcome(not book.pairs.has(pair.id), before, after)
+  how_it_went = outcome(not book.pairs.has(pair.id), pair.last_nest(), site)
   census.tally(pair.species).add(how_it_went)
   if how_it_went == :turned_away { return }
 
   if how_it_went == :arrived { book.enter(pair) }
-  book.record_year(pair.id, census.year, after, has_chick)
+  book.record_year(pair.id, census.year, site, has_chick)
   if has_chick { census.tally(pair.species).chicks += 1 }
 }
 

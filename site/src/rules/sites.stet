@@ -1,4 +1,4 @@
-// Who nests where. The colony's three rules are the claims in this file.
+// Who nests where. The colony's rules are the claims in this file.
 import json { Json }
 import ./approach { Airways }
 import ./nests { Nest, Species, meets_needs, suitable_nests, suits }
@@ -44,12 +44,27 @@ fn Sites.vacancies(self, airways: Airways) -> List<Nest> {
   suitable.filter(space => @is_free(space))
 }
 
-// The sites after these pairs have come in. Those that need a new site choose in the order given.
-pub fn Sites.after_spring(self, airways: Airways, seekers: [Seeker]) -> Sites {
+// The sites after these pairs have come in. `old_sites` has the last nest of each pair that has had
+// one. Those that can go back to theirs do that first, and the rest choose in the order given.
+pub fn Sites.after_spring(
+  self,
+  airways: Airways,
+  seekers: [Seeker],
+  old_sites: Map<Int, Nest>,
+) -> Sites {
+  proved require every id, nest in @nests { old_sites.get(id) == nest }
+
   // A returning pair keeps its old site if that site is still suitable.
   claim every seeker in seekers {
     if @nests.get(seeker.id) is some(old_site) and suits(airways, old_site) {
       result.nests.get(seeker.id) == old_site
+    }
+  }
+
+  // A waiting pair gets its old site back whenever that's suitable and free.
+  claim if is_by_id(seekers) {
+    every seeker in seekers {
+      result.let_come_home(self, old_sites, airways, seeker.id, seeker.species)
     }
   }
 
@@ -75,7 +90,74 @@ pub fn Sites.after_spring(self, airways: Airways, seekers: [Seeker]) -> Sites {
   // Each pair that needed a site took the nearest to its kind, of those that were left by then.
   claim if is_by_id(seekers) {
     every seeker in seekers {
-      result.gave_a_fair_turn(self, airways, seeker.id, seeker.species)
+      result.gave_a_fair_turn(old_sites, airways, seeker.id, seeker.species)
+    }
+  }
+
+  var sites = @after_returns(airways, seekers, old_sites)
+  spec returned = sites
+  var vacancies = sites.vacancies(airways)
+  for i, seeker in seekers {
+    invariant every space: Nest { vacancies.has(space) == sites.is_vacant(airways, space) }
+    invariant every id, nest in returned.nests { sites.nests.get(id) == nest }
+    invariant every id, nest in sites.nests {
+      returned.nests.get(id) == nest or any j in 0..i { seekers[j].id == id }
+    }
+
+    invariant if is_by_id(seekers) {
+      every j in 0..i {
+        sites.gave_a_fair_turn(old_sites, airways, seekers[j].id, seekers[j].species)
+      }
+    }
+
+    if sites.nests.has(seeker.id) { continue }
+    prove if is_by_id(seekers) {
+      every id, _ in sites.nests { sites.was_there(old_sites, id, seeker.id) }
+    }
+
+    chosen = sites.choose(airways, vacancies, seeker) else continue
+    prove if is_by_id(seekers) { old_sites.get(seeker.id) != chosen }
+    sites.nests[seeker.id] = chosen
+    prove if is_by_id(seekers) {
+      every j in 0..i {
+        sites.gave_a_fair_turn(old_sites, airways, seekers[j].id, seekers[j].species)
+      }
+    }
+
+    prove if is_by_id(seekers) {
+      sites.gave_a_fair_turn(old_sites, airways, seeker.id, seeker.species)
+    }
+
+    vacancies.retain(space => not chosen.overlaps(space))
+  }
+
+  sites
+}
+
+// The sites of just those pairs that go back to where they last nested. The ones that were there
+// last year come first, and then the ones that have been waiting, in the order given.
+fn Sites.after_returns(
+  self,
+  airways: Airways,
+  seekers: [Seeker],
+  old_sites: Map<Int, Nest>,
+) -> Sites {
+  proved require every id, nest in @nests { old_sites.get(id) == nest }
+  claim every seeker in seekers {
+    if @nests.get(seeker.id) is some(nest) and suits(airways, nest) {
+      result.nests.get(seeker.id) == nest
+    }
+  }
+
+  claim every id, nest in result.nests {
+    old_sites.get(id) == nest and suits(airways, nest) and any seeker in seekers {
+      seeker.id == id and (@nests.get(id) == nest or seeker.species == nest.species)
+    }
+  }
+
+  claim if is_by_id(seekers) {
+    every seeker in seekers {
+      result.let_come_home(self, old_sites, airways, seeker.id, seeker.species)
     }
   }
 
@@ -83,44 +165,14 @@ pub fn Sites.after_spring(self, airways: Airways, seekers: [Seeker]) -> Sites {
     nests: @nests.filter((id, nest) => suits(airways, nest) and seekers.any(it => it.id == id)),
   }
 
-  var vacancies = sites.vacancies(airways)
-  for i, seeker in seekers {
-    invariant every space: Nest { vacancies.has(space) == sites.is_vacant(airways, space) }
-    invariant every it in seekers {
-      if @nests.get(it.id) is some(old_site) and suits(airways, old_site) {
-        sites.nests.get(it.id) == old_site
-      }
-    }
-
-    invariant every id, nest in sites.nests {
-      @nests.get(id) == nest or any j in 0..i { seekers[j].id == id }
-    }
-
-    invariant if is_by_id(seekers) {
-      every j in 0..i {
-        sites.gave_a_fair_turn(self, airways, seekers[j].id, seekers[j].species)
-      }
-    }
-
+  for seeker in seekers {
     if sites.nests.has(seeker.id) { continue }
-    prove if is_by_id(seekers) {
-      every id, _ in sites.nests { sites.was_there(self, id, seeker.id) }
-    }
+    site = old_sites.get(seeker.id) else continue
 
-    chosen = sites.choose(airways, vacancies, seeker) else continue
-    prove @nests.get(seeker.id) != chosen
-    sites.nests[seeker.id] = chosen
-    prove if is_by_id(seekers) {
-      every j in 0..i {
-        sites.gave_a_fair_turn(self, airways, seekers[j].id, seekers[j].species)
-      }
+    // A save that was edited by hand may have another species' nest in a pair's past.
+    if site.species == seeker.species and suits(airways, site) and sites.is_free(site) {
+      sites.nests[seeker.id] = site
     }
-
-    prove if is_by_id(seekers) {
-      sites.gave_a_fair_turn(self, airways, seeker.id, seeker.species)
-    }
-
-    vacancies.retain(space => not chosen.overlaps(space))
   }
 
   sites
@@ -132,43 +184,76 @@ spec fn is_by_id(seekers: [Seeker]) -> Bool {
   }
 }
 
-// Judges a whole spring, in which `earlier` became these sites, for one pair. Unless the pair kept
-// its site, no space that fitted it at its turn was nearer to its kind than the one that it has.
-// If it has none, then none fitted.
-pub spec fn Sites.gave_a_fair_turn(
+// Judges a whole spring, in which `earlier` became these sites, for one pair. If its old site suits
+// it, then it has that very site, unless a nest that was kept is in the way, or the homecoming of a
+// pair that arrived before it.
+pub spec fn Sites.let_come_home(
   self,
   earlier: Sites,
+  old_sites: Map<Int, Nest>,
+  airways: Airways,
+  id: Int,
+  species: Species,
+) -> Bool {
+  site = old_sites.get(id) else return true
+  if site.species == species and suits(airways, site) {
+    @nests.get(id) == site or any other_id, nest in @nests {
+      nest.overlaps(site)
+        and (earlier.nests.get(other_id) == nest
+          or (other_id < id and old_sites.get(other_id) == nest))
+    }
+  }
+}
+
+// Judges a whole spring for one pair. Unless the pair is at its old site, no space that fitted it
+// at its turn was nearer to its kind than the one that it has. If it has none, then none fitted.
+pub spec fn Sites.gave_a_fair_turn(
+  self,
+  old_sites: Map<Int, Nest>,
   airways: Airways,
   id: Int,
   species: Species,
 ) -> Bool {
   match @nests.get(id) {
-    some(chosen) => earlier.nests.get(id) == chosen or every space: Nest {
-      if space.species == species and @was_vacant(earlier, airways, space, id) {
-        @was_no_nearer(earlier, space, chosen, id)
+    some(chosen) => old_sites.get(id) == chosen or every space: Nest {
+      if space.species == species and @was_vacant(old_sites, airways, space, id) {
+        @was_no_nearer(old_sites, space, chosen, id)
       }
     }
     none => every space: Nest {
-      space.species != species or not @was_vacant(earlier, airways, space, id)
+      space.species != species or not @was_vacant(old_sites, airways, space, id)
     }
   }
 }
 
-// Pairs take their turns in the order of their ids, and a site that's kept is there all along.
-spec fn Sites.was_there(self, earlier: Sites, id: Int, turn: Int) -> Bool {
-  id < turn or @nests.get(id) == earlier.nests.get(id)
+// Pairs take their turns in the order of their ids, and one at its old site is there all along.
+spec fn Sites.was_there(self, old_sites: Map<Int, Nest>, id: Int, turn: Int) -> Bool {
+  id < turn or @nests.get(id) == old_sites.get(id)
 }
 
-spec fn Sites.was_vacant(self, earlier: Sites, airways: Airways, space: Nest, turn: Int) -> Bool {
-  suits(airways, space)
-    and every id, nest in @nests { not (@was_there(earlier, id, turn) and nest.overlaps(space)) }
+spec fn Sites.was_vacant(
+  self,
+  old_sites: Map<Int, Nest>,
+  airways: Airways,
+  space: Nest,
+  turn: Int,
+) -> Bool {
+  suits(airways, space) and every id, nest in @nests {
+    not (@was_there(old_sites, id, turn) and nest.overlaps(space))
+  }
 }
 
-spec fn Sites.was_no_nearer(self, earlier: Sites, space: Nest, chosen: Nest, turn: Int) -> Bool {
+spec fn Sites.was_no_nearer(
+  self,
+  old_sites: Map<Int, Nest>,
+  space: Nest,
+  chosen: Nest,
+  turn: Int,
+) -> Bool {
   every id, nest in @nests {
-    if @was_there(earlier, id, turn) and nest.species == chosen.species {
+    if @was_there(old_sites, id, turn) and nest.species == chosen.species {
       any neighbor_id, neighbor in @nests {
-        @was_there(earlier, neighbor_id, turn)
+        @was_there(old_sites, neighbor_id, turn)
           and neighbor.species == chosen.species
           and chosen.distance(neighbor) <= space.distance(nest)
       }

@@ -38,20 +38,48 @@ test "a long history goes as the README says, with moves, waits and refusals in 
   }
 }
 
+// Edits at random seldom mend a site. Here each spring finds the first cliff with a few new flaws.
+test "homecomings go as the README says, among moves and newcomers" {
+  set_time_limit(2m)
+  whole = Cliff.from_picture(crowded)
+  var homecomings = 0
+  for seed in 0..6 {
+    var rng = random.new(seed), colony = Colony(u32(seed))
+    for _ in 0..40 {
+      var cliff = copy whole
+      for _ in 0..rng.below(4) {
+        cliff.lay(Place { column: rng.below(10), row: rng.between(3, 4) }, :rock)
+      }
+
+      before = copy colony
+      replay_year(edit colony, Airways(cliff))
+      homecomings += colony.sites.nests.count(
+        (id, nest) => not before.sites.nests.has(id)
+          and before.book.pairs.get(id)?.last_nest() == nest
+      )
+    }
+  }
+
+  expect homecomings > 100
+}
+
 fn replay_years(seed: u32, years: [Edits]) -> Colony {
   var colony = Colony(seed), cliff = Cliff.from_picture(crowded)
   for edits in years {
     for (column, row, tile) in edits { cliff.lay(Place { column, row }, tile) }
 
-    airways = Airways(cliff)
-    before = copy colony
-    colony.next_spring(airways)
-    replay_spring(airways, before, colony)
-    expect_the_past_to_stand(before, colony)
-    expect read_colony(json.encode(colony)) == colony
+    replay_year(edit colony, Airways(cliff))
   }
 
   colony
+}
+
+fn replay_year(edit colony: Colony, airways: Airways) {
+  before = copy colony
+  colony.next_spring(airways)
+  replay_spring(airways, before, colony)
+  expect_the_past_to_stand(before, colony)
+  expect read_colony(json.encode(colony)) == colony
 }
 
 fn replay_spring(airways: Airways, before: Colony, after: Colony) {
@@ -62,6 +90,18 @@ fn replay_spring(airways: Airways, before: Colony, after: Colony) {
   var present = before.sites.nests.filter(
     (id, nest) => suits(airways, nest) and returning.any(pair => pair.id == id)
   )
+
+  // Homecomings come before every other choice, and the pair that arrived earliest is first.
+  for pair in returning.sorted_by(it => it.first_year) {
+    if before.sites.nests.has(pair.id) { continue }
+    old_site = home_of(before, pair) else panic("a pair is in the book only once it has nested")
+    if free_spaces(airways, pair.species, present.values()).has(old_site) {
+      present[pair.id] = old_site
+    }
+  }
+
+  expect after.latest_census().total(it => it.kept) == present.size
+
   for pair in returning + arrived {
     if present.has(pair.id) { continue }
     taken = present.values()
