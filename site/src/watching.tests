@@ -102,3 +102,21 @@ test "a followed pair is tied to its offspring, and not to the rest of its famil
   ends = [15.33, 12.33].map(column => color(tab, column, 7.3))
   expect ends.map(seen => seen.r > 220 and seen.b < 160) == [true, false]
 }
+
+test "the diary and a pair's story tell of the homecomings once the gully is open again" {
+  set_time_limit(2m)
+  tab = open_page()
+  for _ in 0..2 { tab.click("Next spring") }
+
+  drag(tab, "Watch", (14, 7), (14, 7))
+  drag(tab, "Rock", (11, 4), (11, 4))
+  tab.click("Next spring")
+  expect situation(tab) == "Waiting offshore for a site."
+  tab.click("Undo")
+  tab.click("Next spring")
+  expect tab.texts(css(".pair .diary li")).last() == "Year 12 Came back to their old site."
+  expect situation(tab) == "In their first spring at this site."
+  tab.click("Diary")
+  expect tab.texts(css(".diary p"))[0]
+    .starts_with("101 pairs came back to their old sites, 1 nested for the first time")
+}

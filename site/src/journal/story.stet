@@ -6,14 +6,16 @@ import ../rules/pairs { Pair }
 pub data Event { year: Int, text: Text }
 
 pub fn life_story(pair: Pair, this_year: Int) -> List<Event> {
-  var events = List<Event>()
+  var events = List<Event>(), old_site: Nest? = none
   for i, stay in pair.stays {
     text = match stay.nest {
+      some(nest) if nest == old_site => "Came back to their old site."
       some(nest) => "{if i == 0 { "Settled" } else { "Moved to a site" }} {whereabouts(nest)}."
       none => "Lost their site, and found no other."
     }
 
     events.push(Event { year: stay.year, text })
+    if stay.nest is not none { old_site = stay.nest }
   }
 
   if not pair.is_alive(this_year) {

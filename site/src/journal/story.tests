@@ -17,3 +17,13 @@ test "a life is told in order, and its end isn't given away early" {
   expect life_story(pair, 9).size == 3
   expect years(pair, 9) == "since 2" and years(pair, 10) == "2–9"
 }
+
+test "only a return to the last site is a homecoming" {
+  first = Nest { species: :puffin, row: 4, start: 7 }
+  second = Nest { ..first, row: 9 }
+  nests: List<Nest?> = [first, none, first, second, none, first, second, none, second]
+  stays = List.filled_by(nests.size, i => Stay { year: i + 1, nest: nests[i] })
+  pair = Pair { id: 0, species: :puffin, family: 0, first_year: 1, last_year: 9, stays }
+  homecomings = life_story(pair, 9).filter(it => it.text == "Came back to their old site.")
+  expect homecomings.map(it => it.year) == [3, 9]
+}

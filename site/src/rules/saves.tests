@@ -21,6 +21,14 @@ test "a colony that the first release saved is read as it was" {
   expect read_colony(sample).map(it => json.encode(it)) == sample.trim()
 }
 
+test "a homecoming that happened by chance in the first release is told as one" {
+  colony = read_colony(sample) else panic("the sample was refused")
+  in_year_45 = [17, 23].flat_map(
+    id => story.life_story(colony.book.pairs[id], 50).filter(it => it.year == 45).map(it => it.text)
+  )
+  expect in_year_45 == ["Came back to their old site.", "Moved to a site 2 tiles up and 2 across."]
+}
+
 test "a save whose counters would give a number twice is refused" {
   for next_id in [-1, 0, 32] {
     expect is_refused_with(`"next_id":33`, "\"next_id\":{next_id}")
