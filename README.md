@@ -55,7 +55,8 @@ The proofs are for every cliff and colony, and cover the calls that return.
 **Proved of a whole spring,** which is `Colony.next_spring`:
 
 - Every living pair whose old site is still suitable has that same site.
-- Every other pair with a nest took the space nearest to its kind, of those that fitted it when its turn came. Displaced and waiting pairs have their turns before any newcomer.
+- Every waiting pair whose old site suits it has that very site, unless it overlaps a nest that another pair kept, or the homecoming of a pair that arrived earlier.
+- Every other pair with a nest took the space nearest to its kind, of those that fitted it when its turn came. The turns follow the homecomings, and displaced and waiting pairs have theirs before any newcomer.
 - No living pair waits while a space would fit it, or would but for this year's newcomers. No species is missing from a cliff that has room for it.
 - Every nest is on a suitable site.
 - An id or a family number is never given twice, even after its owner is forgotten. No pair's species, parents or family ever changes.
@@ -70,7 +71,7 @@ The proofs are for every cliff and colony, and cover the calls that return.
 
 **Only tested:**
 
-- What the proofs take as given: which tiles make which floor or let a bird through, where the sea is, how wide each nest is, how distance is measured, when a pair counts as living, and that 30 years are remembered.
+- What the proofs take as given: which tiles make which floor or let a bird through, where the sea is, how wide each nest is, how distance is measured, when a pair counts as living, which nest in a pair's story is its last, and that 30 years are remembered.
 - That the page calls the spring on the cliff as it's built, and reads its save through those checks. That it paints and counts the residents, each of them once, and lists each family once.
 - Which newcomers come, and tie-breaks. The proofs would allow a colony that never grew. That a newcomer is turned away only when no space fits is proved where the sites are given out, but only tested of the spring around that.
 - That a spring doesn't panic on a save that was accepted. A test damages each number of one save in turn. A save's diary is checked only for years before the first or in the future.

@@ -100,6 +100,11 @@ pub fn Sites.after_spring(
   for i, seeker in seekers {
     invariant every space: Nest { vacancies.has(space) == sites.is_vacant(airways, space) }
     invariant every id, nest in returned.nests { sites.nests.get(id) == nest }
+    invariant every j in 0..i {
+      sites.nests.has(seekers[j].id)
+        or every space: Nest { not sites.fits(airways, seekers[j].species, space) }
+    }
+
     invariant every id, nest in sites.nests {
       returned.nests.get(id) == nest or any j in 0..i { seekers[j].id == id }
     }
@@ -117,7 +122,36 @@ pub fn Sites.after_spring(
 
     chosen = sites.choose(airways, vacancies, seeker) else continue
     prove if is_by_id(seekers) { old_sites.get(seeker.id) != chosen }
+    spec before = sites
     sites.nests[seeker.id] = chosen
+    prove if is_by_id(seekers) {
+      every id, _ in sites.nests {
+        sites.was_there(old_sites, id, seeker.id) == (id != seeker.id)
+      }
+    }
+
+    prove if is_by_id(seekers) {
+      every id, nest in before.nests {
+        sites.nests.get(id) == nest and sites.was_there(old_sites, id, seeker.id)
+      }
+    }
+
+    prove if is_by_id(seekers) {
+      every space: Nest {
+        if sites.was_vacant(old_sites, airways, space, seeker.id) {
+          before.is_vacant(airways, space)
+        }
+      }
+    }
+
+    prove if is_by_id(seekers) {
+      every space: Nest {
+        if before.is_no_nearer(space, chosen) {
+          sites.was_no_nearer(old_sites, space, chosen, seeker.id)
+        }
+      }
+    }
+
     prove if is_by_id(seekers) {
       every j in 0..i {
         sites.gave_a_fair_turn(old_sites, airways, seekers[j].id, seekers[j].species)
@@ -165,9 +199,24 @@ fn Sites.after_returns(
     nests: @nests.filter((id, nest) => suits(airways, nest) and seekers.any(it => it.id == id)),
   }
 
-  for seeker in seekers {
+  for i, seeker in seekers {
+    invariant every id, nest in sites.nests {
+      @nests.get(id) == nest or any j in 0..i { seekers[j].id == id }
+    }
+
+    invariant if is_by_id(seekers) {
+      every j in 0..i {
+        sites.let_come_home(self, old_sites, airways, seekers[j].id, seekers[j].species)
+      }
+    }
+
     if sites.nests.has(seeker.id) { continue }
     site = old_sites.get(seeker.id) else continue
+    prove if is_by_id(seekers) {
+      every id, nest in sites.nests {
+        @nests.get(id) == nest or (id < seeker.id and old_sites.get(id) == nest)
+      }
+    }
 
     // A save that was edited by hand may have another species' nest in a pair's past.
     if site.species == seeker.species and suits(airways, site) and sites.is_free(site) {
