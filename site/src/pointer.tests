@@ -1,5 +1,7 @@
-import test_tabs { css, wait }
-import ./visitor { canvas, caption_at, drag, open_page, pixel_of, point_to }
+import json
+import test_tabs { BrowserTab, css, wait }
+import ./rules/cliff { Cliff, Place }
+import ./visitor { canvas, caption_at, counts, drag, open_page, pixel_of, point_to }
 
 with test_tabs
 
@@ -57,4 +59,21 @@ test "a long caption doesn't move the cliff" {
   expect caption_at(tab, 14, 11).contains("no way in")
   with_long = tab.bounding_box(canvas)
   expect caption_at(tab, 6, 9).starts_with("A long shelf") and tab.bounding_box(canvas) == with_long
+}
+
+fn saved_cliff(tab: BrowserTab) -> Cliff {
+  json.decode<Cliff>(tab.stored(:local, "cliff") else panic("nothing was saved"))
+}
+
+test "a drag that runs past the canvas's edge leaves the small stack's turf, which is out of view" {
+  tab = open_page()
+  tab.click("Zoom in")
+  tab.click("Chisel")
+  box = tab.bounding_box(canvas)
+  tab.point_at(canvas, box.width - 60.0, box.height / 2.0)
+  tab.pointer_down()
+  tab.point_at(canvas, box.width + 300.0, box.height / 2.0)
+  tab.pointer_up()
+  expect counts(tab) == ["36", "17", "19"]
+  expect [23, 24].all(column => saved_cliff(tab).at(Place { column, row: 8 }) == :turf)
 }
