@@ -1,6 +1,6 @@
 import json
-import test_tabs { BrowserTab, css, wait }
-import ./rules/cliff { Cliff, Place }
+import test_tabs { BoundingBox, BrowserTab, css, wait }
+import ./rules/cliff { Cliff, Place, every_place }
 import ./visitor { canvas, caption_at, counts, drag, open_page, pixel_of, point_to }
 
 with test_tabs
@@ -76,4 +76,99 @@ test "a drag that runs past the canvas's edge leaves the small stack's turf, whi
   tab.pointer_up()
   expect counts(tab) == ["36", "17", "19"]
   expect [23, 24].all(column => saved_cliff(tab).at(Place { column, row: 8 }) == :turf)
+}
+
+// Nothing can drop or fall on this, so a tool changes just the tiles that it works on.
+const solid = Cliff.from_picture("{"#".repeat(28)}\n".repeat(18))
+
+fn changed_places(tab: BrowserTab) -> List<Place> {
+  built = saved_cliff(tab)
+  every_place().filter(place => built.at(place) != solid.at(place))
+}
+
+fn open_solid(width: Int, height: Int) -> BrowserTab {
+  tab = open_page()
+  tab.resize(width, height)
+  tab.store(:local, "cliff", json.encode(solid))
+  wait(500ms)
+  tab
+}
+
+// The tiles that reach into a box on the canvas, when the scene is magnified about its middle.
+fn tiles_in(tab: BrowserTab, zoom: F64, area: BoundingBox) -> List<Place> {
+  box = tab.bounding_box(canvas)
+  (left, floor) = pixel_of(tab, -0.5, -0.5)
+  size = (pixel_of(tab, 0.5, -0.5).0 - left) * zoom
+  every_place().filter(place => area.overlaps(BoundingBox {
+    x: box.width / 2.0 + (left - box.width / 2.0) * zoom + F64(place.column) * size,
+    y: box.height / 2.0 + (floor - box.height / 2.0) * zoom - F64(place.row + 1) * size,
+    width: size,
+    height: size,
+  }))
+}
+
+test "wherever a drag goes, it works on exactly the tiles on its way that are in view" {
+  set_time_limit(4m)
+  (width, height) = each((1280, 800), (1100, 500), (390, 800))
+  zoom_presses = each(0, 1, 2)
+  tab = open_solid(width, height)
+  tab.click("Turf")
+  for _ in 0..zoom_presses { tab.click("Zoom in") }
+
+  // The drag goes to each edge of the window, and comes back by another row or column.
+  box = tab.bounding_box(canvas)
+  (right, top, bottom) = (F64(width - 2), 2.0 - box.y, F64(height - 2) - box.y)
+  tour = [
+    (101.0, 101.0), (right, 101.0), (right, 221.0), (2.0, 221.0), (2.0, top), (161.0, top),
+    (161.0, bottom), (301.0, bottom), (301.0, 151.0),
+  ]
+  for i, (x, y) in tour {
+    tab.point_at(canvas, x, y)
+    if i == 0 { tab.pointer_down() }
+  }
+
+  tab.pointer_up()
+
+  zoom = F64(2.pow(zoom_presses))
+  passed = List
+    .filled_by(tour.size - 1, i => box_round(tour[i], tour[i + 1]))
+    .flat_map(leg => tiles_in(tab, zoom, leg))
+  shown = tiles_in(tab, zoom, box_round((0.5, 0.5), (box.width - 0.5, box.height - 0.5)))
+  expect changed_places(tab) == shown.filter(place => place.is_buildable() and passed.has(place))
+}
+
+fn box_round(a: (F64, F64), b: (F64, F64)) -> BoundingBox {
+  BoundingBox {
+    x: min(a.0, b.0),
+    y: min(a.1, b.1),
+    width: max((a.0 - b.0).abs(), 0.01),
+    height: max((a.1 - b.1).abs(), 0.01),
+  }
+}
+
+test "a ledge goes no further once its row has been scrolled out of the window" {
+  tab = open_solid(800, 600)
+  point_to(tab, 13, 16)
+  tab.pointer_down()
+  point_to(tab, 14, 16)
+  tab.scroll_by(css(".caption"), 0.0, 180.0)
+  wait(1s)
+  expect tab.bounding_box(canvas).y < -100.0
+  point_to(tab, 20, 0)
+  tab.pointer_up()
+  expect changed_places(tab) == [13, 14].map(column => Place { column, row: 16 })
+}
+
+test "Enter does nothing to a tile that a zoom has put out of view" {
+  tab = open_page()
+  tab.press("6")
+  tab.focus(canvas)
+  for key in ["right", "down"] + List.filled(10, "right") { tab.press(key) }
+
+  tab.press_in("Zoom in", "enter")
+  tab.press_in(canvas, "enter")
+  expect tab.is_disabled("Undo")
+  tab.press_in("Show all", "enter")
+  tab.press_in(canvas, "enter")
+  expect saved_cliff(tab).at(Place { column: 24, row: 8 }) == :air
 }
