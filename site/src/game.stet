@@ -91,13 +91,13 @@ pub fn target(pointed: Place) -> Place? {
   if @is_building { none } else { @cliff.target(pointed, try @tool.lays) }
 }
 
-pub fn begin_stroke(place: Place) {
+pub fn begin_stroke(place: Place, in_view: [Place]) {
   finish_stroke()
-  @stroke = Stroke(@built, @tool.lays else return, place)
+  @stroke = Stroke(@built, @tool.lays else return, place, in_view)
 }
 
-pub fn extend_stroke(place: Place) {
-  if edit @stroke is some(stroke) { stroke.extend(place) }
+pub fn extend_stroke(place: Place, in_view: [Place]) {
+  if edit @stroke is some(stroke) { stroke.extend(place, in_view) }
 }
 
 pub fn finish_stroke() {

@@ -1,7 +1,8 @@
 // What the pointer and the arrow keys do on the canvas.
+import page
 import extra/gestures { Motion, Pointers }
 import ./game
-import ./rules/cliff { Place, columns, rows }
+import ./rules/cliff { Place, columns, every_place, rows }
 import ./scene/camera { Camera }
 import ./scene/geometry { Point, center_of, place_under, point, tile_size, unit_size }
 import ./watching
@@ -27,6 +28,15 @@ fn track(event: PointerEvent) -> Point {
   at
 }
 
+// The canvas may show only part of the scene, and a page that's scrolled only part of the canvas.
+fn places_in_view() -> List<Place> {
+  canvas = page.rect("#cliff") else panic("the canvas is always on the page")
+  (width, height) = Window.size()
+  window_from = point(-canvas.x, -canvas.y)
+  window_to = window_from + point(F64(width), F64(height))
+  every_place().filter(place => @camera.shows(place, window_from, window_to))
+}
+
 pub fn press(event: PointerEvent) {
   if event.button != 0 { return }
   @pointers.press(event)
@@ -37,7 +47,7 @@ pub fn press(event: PointerEvent) {
   at = track(event)
   if game.tool == :watch { return }
   @drawing_pointer = event.id
-  game.begin_stroke(place_under(at))
+  game.begin_stroke(place_under(at), places_in_view())
 }
 
 pub fn move(event: PointerEvent) {
@@ -45,7 +55,7 @@ pub fn move(event: PointerEvent) {
   if motion is some(it) and (game.tool == :watch or it.pointer_count > 1) { @camera.follow(it) }
 
   at = track(event)
-  if @drawing_pointer == event.id { game.extend_stroke(place_under(at)) }
+  if @drawing_pointer == event.id { game.extend_stroke(place_under(at), places_in_view()) }
 }
 
 pub fn lift(event: PointerEvent) {
@@ -127,6 +137,6 @@ fn nearest_inside(place: Place) -> Place {
 fn use_tool() {
   at = @cursor else return
   if game.tool == :watch { return watching.look_at(at) }
-  game.begin_stroke(place_under(at))
+  game.begin_stroke(place_under(at), places_in_view())
   game.finish_stroke()
 }

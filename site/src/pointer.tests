@@ -75,7 +75,10 @@ test "a drag that runs past the canvas's edge leaves the small stack's turf, whi
   tab.point_at(canvas, box.width + 300.0, box.height / 2.0)
   tab.pointer_up()
   expect counts(tab) == ["36", "17", "19"]
-  expect [23, 24].all(column => saved_cliff(tab).at(Place { column, row: 8 }) == :turf)
+  tab.click("Show all")
+  for column in [23, 24] {
+    expect caption_at(tab, column, 9) == "A grassy cap for puffins, with 6 of its 6 units taken."
+  }
 }
 
 // Nothing can drop or fall on this, so a tool changes just the tiles that it works on.

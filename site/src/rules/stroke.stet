@@ -1,10 +1,13 @@
 // One drag of a building tool. It works on a copy of the cliff, so it can be abandoned.
-import ./cliff { Cliff, Place, Tile }
+// It follows the pointer anywhere, but the tool works only on the places that are in view.
+import ./cliff { Cliff, Place, Tile, every_place }
 
 pub type Stroke { pub readonly cliff: Cliff, tile: Tile, reached: Place }
 
-pub fn Stroke.new(take cliff: Cliff, tile: Tile, start: Place) -> Stroke {
-  cliff.lay(start, tile)
+pub fn Stroke.new(take cliff: Cliff, tile: Tile, start: Place, in_view: [Place]) -> Stroke {
+  claim before Cliff.lay(place: worked) { in_view.has(worked) }
+
+  if in_view.has(start) { cliff.lay(start, tile) }
   Stroke { cliff, tile, reached: start }
 }
 
@@ -15,7 +18,9 @@ pub fn Stroke.aim(self, pointed: Place) -> Place {
 
 // A quick drag skips tiles, so this fills them in. It never steps diagonally, because tiles that
 // meet only at a corner don't hold each other up or let a bird through.
-pub fn Stroke.extend(edit self, pointed: Place) {
+pub fn Stroke.extend(edit self, pointed: Place, in_view: [Place]) {
+  claim before Cliff.lay(place: worked) { in_view.has(worked) }
+
   goal = @aim(pointed)
   (across, up) = (goal.column - @reached.column, goal.row - @reached.row)
   while @reached != goal {
@@ -27,13 +32,21 @@ pub fn Stroke.extend(edit self, pointed: Place) {
       @reached.row += up.clamp(-1, 1)
     }
 
-    @cliff.lay(@reached, @tile)
+    if in_view.has(@reached) { @cliff.lay(@reached, @tile) }
   }
 }
 
-fn dragged(picture: Str, tile: Tile, from: (Int, Int), to: (Int, Int)) -> Cliff {
-  var stroke = Stroke(Cliff.from_picture(picture), tile, Place { column: from.0, row: from.1 })
-  stroke.extend(Place { column: to.0, row: to.1 })
+fn dragged(
+  picture: Str,
+  tile: Tile,
+  from: (Int, Int),
+  to: (Int, Int),
+  lowest_row_in_view: Int = 0,
+) -> Cliff {
+  in_view = every_place().filter(place => place.row >= lowest_row_in_view)
+  var stroke =
+    Stroke(Cliff.from_picture(picture), tile, Place { column: from.0, row: from.1 }, in_view)
+  stroke.extend(Place { column: to.0, row: to.1 }, in_view)
   stroke.cliff
 }
 
@@ -44,4 +57,10 @@ test "a quick drag leaves no gaps" {
 
 test "a ledge stays on the row where it began" {
   expect dragged("###\n###", :ledge, (2, 1), (-5, 0)) == Cliff.from_picture("___\n###")
+}
+
+test "rock that drops or is undercut falls, in view or not" {
+  expect dragged("", :rock, (0, 5), (1, 5), lowest_row_in_view: 5) == Cliff.from_picture("##")
+  expect dragged("###\n#.#\n#.#\n#", :air, (1, 3), (1, 3), lowest_row_in_view: 3)
+    == Cliff.from_picture("#\n#\n#\n#")
 }

@@ -1,7 +1,8 @@
 // Which part of the scene the canvas shows.
 import extra/gestures { Motion }
 import extra/zoomable/zoom { Extent, Zoom, drawn_at }
-import ./geometry { Point, point, scene_height, scene_width }
+import ../rules/cliff { Place }
+import ./geometry { Point, floor_of, left_of, point, scene_height, scene_width }
 
 pub const closest_zoom = 4.0
 
@@ -29,6 +30,16 @@ pub fn Camera.to_scene(self, pixel: Point) -> Point { (pixel - @origin()) / @sca
 // The corners of what's in view.
 pub fn Camera.top_left(self) -> Point { @to_scene(Point {}) }
 pub fn Camera.bottom_right(self) -> Point { @to_scene(point(@width, @height)) }
+
+// Whether some of a tile is drawn on the canvas, between these two pixels. It takes half a pixel,
+// so that rounding can't bring in a tile that only touches the edge.
+pub fn Camera.shows(self, place: Place, from: Point, to: Point) -> Bool {
+  start = @origin() + point(left_of(place.column), floor_of(place.row + 1)) * @scale()
+  end = @origin() + point(left_of(place.column + 1), floor_of(place.row)) * @scale()
+  width = min(min(end.x, to.x), @width) - max(max(start.x, from.x), 0.0)
+  height = min(min(end.y, to.y), @height) - max(max(start.y, from.y), 0.0)
+  min(width, height) >= 0.5
+}
 
 pub fn Camera.follow(edit self, motion: Motion) {
   (across, down) = (@across(), @down())
