@@ -98,6 +98,15 @@ test "holding P sets the years going, and spends only the first of them" {
   expect tab.attribute("Let years pass", "aria-pressed") == "true"
 }
 
+test "holding N passes one year, and another press passes the next" {
+  set_time_limit(2m)
+  tab = open_page()
+  hold(tab, "n", 30)
+  expect tab.texts(css("h2")) == ["Year 9"]
+  tab.press("n")
+  expect tab.texts(css("h2")) == ["Year 10"]
+}
+
 test "however a switch is worked from the keyboard, the key's repeats change nothing" {
   set_time_limit(2m)
   tab = open_page()
