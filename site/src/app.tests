@@ -1,5 +1,5 @@
 import test_tabs { BrowserTab, becomes_true, css, wait }
-import ./visitor { canvas, drag, open_page, pixel_of, point_to, shows_rock }
+import ./visitor { canvas, drag, open_page, open_skerry, pixel_of, point_to, shows_rock }
 
 with test_tabs
 
@@ -130,6 +130,31 @@ fn expect_idle_repeats(tab: BrowserTab, key: Str) {
   }
 
   tab.key_up(key)
+}
+
+test "whichever key is held, on whichever control, its repeats pass no year" {
+  set_time_limit(3m)
+  tab = open_skerry()
+  tab.set_frame_rate(1)
+  for control in tab.texts(css(".calendar button")) + [canvas] {
+    tab.focus(control)
+    for key in ["enter", "space"] { expect_idle_repeats(tab, key) }
+  }
+
+  for letter in "abcdefghijklmnopqrstuvwxyz".chars { expect_idle_repeats(tab, "{letter}") }
+}
+
+test "undo and redo go on while their keys are held" {
+  set_time_limit(2m)
+  tab = open_page()
+  for row in 0..3 { drag(tab, "Rock", (0, row), (0, row)) }
+
+  tab.key_down("control")
+  hold(tab, "z", 2)
+  expect tab.is_disabled("Undo")
+  tab.key_down("shift")
+  hold(tab, "z", 2)
+  expect tab.is_disabled("Redo")
 }
 
 test "the sound is off at first, and can be turned on and off while the birds call" {
