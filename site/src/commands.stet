@@ -5,11 +5,12 @@ import ./tools { Tool }
 
 pub type Action = take_up(Tool) | undo | redo | next_spring | toggle_years
 
-// Whether a key that's held goes on acting. A switch would flip at each repeat.
+// Whether a key that's held goes on acting. A switch would flip at each repeat, and a year can't
+// be taken back.
 pub fn Action.repeats(self) -> Bool {
   match self {
-    :undo | :redo | :next_spring => true
-    :take_up(_) | :toggle_years => false
+    :undo | :redo => true
+    :take_up(_) | :next_spring | :toggle_years => false
   }
 }
 
