@@ -68,6 +68,23 @@ test "two tabs share one stack, and neither can undo the other's work" {
   expect first.is_visible("Year 2")
 }
 
+fn is_letting_years_pass(tab: BrowserTab) -> Bool {
+  tab.attribute("Let years pass", "aria-pressed") == "true"
+}
+
+test "starting a new stack stops the years in another tab" {
+  set_time_limit(2m)
+  first = open_page()
+  first.set_frame_rate(1)
+  first.click("Let years pass")
+  second = open_skerry()
+  second.set_frame_rate(1)
+  wait(20s)
+  for tab in [first, second] {
+    expect tab.texts(css("h2")) == ["Before the birds"] and not is_letting_years_pass(tab)
+  }
+}
+
 test "a save in which two nests overlap is refused" {
   tab = open_skerry()
   tab.click("Next spring")
