@@ -85,6 +85,41 @@ test "starting a new stack stops the years in another tab" {
   }
 }
 
+// A tab that's frozen misses another's write, and any tab hears of one a moment late.
+test "a spring that was asked of one stack never falls on the next, heard of or not" {
+  set_time_limit(6m)
+  (control, is_heard) =
+    each(("Let years pass", true), ("Let years pass", false), ("Next spring", false))
+  years_played_there = each(0, 1)
+  tab = open_skerry()
+  tab.set_frame_rate(1)
+  tab.click(control)
+
+  var other = Colony(99)
+  for _ in 0..years_played_there { other.next_spring(Airways(Stack.skerry.cliff())) }
+
+  tab.store(:local, "colony", json.encode(other), is_heard: is_heard)
+  if control == "Next spring" { tab.click(control) }
+  wait(20s)
+  expect tab.stored(:local, "colony") == json.encode(other) and not is_letting_years_pass(tab)
+
+  tab.click(control)
+  expect tab.texts(css("h2")) == ["Year {years_played_there + 1}"]
+}
+
+test "another tab's building and springs leave the years passing" {
+  set_time_limit(2m)
+  first = open_skerry()
+  second = open_page()
+  for tab in [first, second] { tab.set_frame_rate(1) }
+
+  first.click("Let years pass")
+  drag(second, "Turf", (11, 2), (12, 2))
+  second.click("Next spring")
+  wait(11s)
+  expect second.texts(css("h2")) == ["Year 3"] and is_letting_years_pass(first)
+}
+
 test "a save in which two nests overlap is refused" {
   tab = open_skerry()
   tab.click("Next spring")
