@@ -32,7 +32,7 @@ Where the brief is silent, the page decides:
 - **Homecomings.** A waiting pair's old site is the last one that it nested on. It takes that very site in any spring when the site suits it and overlaps no nest that another pair keeps, before anyone else chooses. Where two old sites overlap, the pair that first arrived earlier gets its own. The diary counts a homecoming among those that came back to their old sites, the pair's story tells of it, and its springs running start again at 1.
 - **Families.** A pair comes for 8 to 19 springs, and raises at most one chick a year. Some chicks return two years later with a mate. Gales cost chicks on open ledges, but not in hollows or burrows. The diary keeps 30 years, and a line that died out longer ago than that is forgotten.
 - **Building.** A tool works only on tiles that are at least partly in view, and a drag that leaves the view carries on when it comes back. A tile that's let go in the air drops until it touches something, and whatever is undercut falls into the sea, in view or not. Undo takes back building, but not years.
-- **Years.** A press of N passes one year, however long it's held, while Undo and Redo repeat.
+- **Years.** No year passes on a stack unless someone asked for it on that stack, so starting a new one stops the years in every tab. A press of N passes one year, however long it's held, while Undo and Redo repeat.
 - **When the browser can't save,** the page says so and goes on. What wasn't saved is tried again at the next stroke or spring.
 - **A damaged save** is refused whole. The page says so, stops the years, and shows the opening colony or the Great Arch in its place. Saving over it first puts its text aside in the browser's storage, as `colony.unread` or `cliff.unread`, with `.2` and so on for later ones. If there's no room for that copy, the text stays where it is, and saving fails. A save is also refused if its year or its next id is over 10^15, which play can't reach.
 

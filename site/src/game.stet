@@ -128,15 +128,24 @@ fn forget_edits() {
   @history.clear()
 }
 
+// The newest save may be a new stack that this tab hasn't yet heard of, and the spring wasn't asked
+// of that one. The seed tells one stack's colony from another's.
 pub fn next_spring() {
   finish_stroke()
-  current = copy @airways
-  @saved_colony.change(it => it.next_spring(current))
+  (current, seed) = (copy @airways, @colony.seed)
+  @saved_colony.change(it => if it.seed == seed { it.next_spring(current) })
 }
 
 pub fn toggle_years() {
   @are_years_passing = not @are_years_passing
   if @are_years_passing { next_spring() }
+}
+
+// Whichever tab started it, nobody has asked for years on a new stack.
+task stop_the_years {
+  restart on @colony.seed
+
+  @are_years_passing = false
 }
 
 task pass_the_year {
@@ -156,7 +165,6 @@ task pass_the_year {
 }
 
 pub fn start_over(stack: Stack) {
-  @are_years_passing = false
   forget_edits()
   @saved_cliff.set(stack.cliff())
   @saved_colony.set(Colony(u32(Random.below(1_000_000_000))))

@@ -107,6 +107,15 @@ test "a spring that was asked of one stack never falls on the next, heard of or 
   expect tab.texts(css("h2")) == ["Year {years_played_there + 1}"]
 }
 
+test "starting a new stack stops the years in its own tab" {
+  tab = open_page()
+  tab.set_frame_rate(1)
+  tab.click("Let years pass")
+  make_change(tab, :new_stack, 0)
+  wait(11s)
+  expect tab.texts(css("h2")) == ["Before the birds"] and not is_letting_years_pass(tab)
+}
+
 test "another tab's building and springs leave the years passing" {
   set_time_limit(2m)
   first = open_skerry()
