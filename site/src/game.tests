@@ -155,6 +155,23 @@ test "a save whose ring book is wrong is refused, and is kept aside when the nex
   expect tab.is_visible("Year 9") and tab.stored(:local, "colony.unread") == damaged
 }
 
+test "a skerry whose colony can't be read is kept, and a new colony begins on it" {
+  set_time_limit(2m)
+  tab = open_skerry()
+  tab.click("Next spring")
+  saved = tab.stored(:local, "colony") else panic("nothing was saved")
+  damaged = saved[..saved.size / 2]
+  tab.store(:local, "colony", damaged)
+  tab.reload()
+  expect tab.texts(css("h2")) == ["Before the birds"]
+  expect counts(tab) == ["0", "0", "0"] and tab.count(css(".offshore")) == 0
+  expect tab.texts(css(".room")) == ["Room for up to 18", "No room", "No room"]
+  expect tab.has_text(css(".toast"), "Your saved colony couldn't be read, so a new one begins")
+  tab.click("Next spring")
+  expect tab.texts(css("h2")) == ["Year 1"] and counts(tab) == ["3", "0", "0"]
+  expect tab.stored(:local, "colony.unread") == damaged
+}
+
 test "someone whose cliff can't be read is told before a spring moves their birds" {
   tab = open_skerry()
   tab.click("Next spring")
