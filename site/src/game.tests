@@ -172,6 +172,47 @@ test "a skerry whose colony can't be read is kept, and a new colony begins on it
   expect tab.stored(:local, "colony.unread") == damaged
 }
 
+type Meeting = on_opening | while_open | with_storage_full
+
+test "on any cliff, a refused colony gives way to one with no past, whenever it's met" {
+  set_time_limit(6m)
+  is_first_visit = each(true, false)
+  meeting = each(Meeting.on_opening, Meeting.while_open, Meeting.with_storage_full)
+  (tab, stack) = if is_first_visit {
+    (open_page(), Stack.arch)
+  } else {
+    (open_skerry(), Stack.skerry)
+  }
+
+  tab.click("Next spring")
+  cliff_text = tab.stored(:local, "cliff")
+  tab.store(:local, "colony", "\{}")
+  if meeting == :on_opening { tab.reload() }
+  expect tab.texts(css("h2")) == ["Before the birds"] and tab.count(css(".diary, .offshore")) == 0
+
+  tab.set_storage_full(meeting == :with_storage_full)
+  tab.click("Next spring")
+  expect tab.texts(css("h2")) == ["Year 1"]
+  tab.set_storage_full(false)
+  tab.click("Next spring")
+
+  saved = json.decode<Colony>(tab.stored(:local, "colony") else panic("nothing was saved"))
+  var expected = Colony(saved.seed)
+  for _ in 0..2 { expected.next_spring(Airways(stack.cliff())) }
+
+  expect saved == expected
+  expect tab.stored(:local, "cliff") == cliff_text and tab.stored(:local, "colony.unread") == "\{}"
+}
+
+test "a spring that finds the save damaged is given to the colony that's shown" {
+  tab = open_skerry()
+  tab.click("Next spring")
+  tab.store(:local, "colony", "\{}", is_heard: false)
+  tab.click("Next spring")
+  tab.reload()
+  expect tab.texts(css("h2")) == ["Year 2"] and tab.stored(:local, "colony.unread") == "\{}"
+}
+
 test "someone whose cliff can't be read is told before a spring moves their birds" {
   tab = open_skerry()
   tab.click("Next spring")
