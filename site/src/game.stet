@@ -12,10 +12,14 @@ import ./tools { Tool }
 
 const year_length = 9s
 
+// The colony for a first visit, or for a page that opens on a save that can't be read. A page
+// that's already open keeps the colony that it has.
+var stand_in = if Storage.get(:local, "colony") is none { opening_colony() } else { empty_colony() }
+
 // Any colony is valid on any cliff, so the two can be saved apart, and a stroke writes only the
 // cliff.
 live saved_cliff = storage.slot("cliff", Stack.arch.cliff(), on.outside_change: forget_edits())
-live saved_colony = storage.slot("colony", opening_colony(), from_text: read_colony)
+live saved_colony = storage.slot("colony", @stand_in, from_text: read_colony)
 
 live built = @saved_cliff.value
 pub live colony = @saved_colony.value
@@ -42,6 +46,8 @@ fn opening_colony() -> Colony {
   settled
 }
 
+fn empty_colony() -> Colony { Colony(u32(Random.below(1_000_000_000))) }
+
 // A slot is written only when its own value changes. So one that couldn't be saved is tried again
 // at any change, or the next visit would find the birds on an older cliff. Unlike `set`, `change`
 // won't erase what another tab has saved meanwhile.
@@ -57,23 +63,28 @@ task retry_failed_saves {
   }
 }
 
+const carries_on = "this tab carries on with the one that it had"
+
 task report_unreadable_cliff {
   run while @saved_cliff.is_unreadable
 
-  report_unreadable("cliff", "the Great Arch, and a spring would move your birds onto it")
+  report_unreadable("cliff", "this is the Great Arch, and a spring would move your birds onto it")
 }
 
 task report_unreadable_colony {
   run while @saved_colony.is_unreadable
 
-  report_unreadable("colony", "the opening one")
+  report_unreadable(
+    "colony",
+    if @colony.year == 0 { "a new one begins on the same cliff" } else { carries_on },
+  )
 }
 
 // The years stop, since a spring can't be taken back. The notice stays until it's dismissed.
-fn report_unreadable(what: Str, stand_in: Str) {
+fn report_unreadable(what: Str, consequence: Str) {
   @are_years_passing = false
   toasts.show(
-    "Your saved {what} couldn't be read, so this is {stand_in}. The old save is kept in this browser.",
+    "Your saved {what} couldn't be read, so {consequence}. The old save is kept in this browser.",
     kind: :error,
     duration: 0s,
   )
@@ -167,5 +178,5 @@ task pass_the_year {
 pub fn start_over(stack: Stack) {
   forget_edits()
   @saved_cliff.set(stack.cliff())
-  @saved_colony.set(Colony(u32(Random.below(1_000_000_000))))
+  @saved_colony.set(empty_colony())
 }

@@ -135,7 +135,7 @@ test "a save in which two nests overlap is refused" {
   saved = tab.stored(:local, "colony") else panic("nothing was saved")
   tab.store(:local, "colony", saved.replace(`"start":34`, `"start":33`))
   tab.reload()
-  expect tab.is_visible("Year 8")
+  expect tab.is_visible("Before the birds")
 }
 
 test "a save whose ring book is wrong is refused, and is kept aside when the next spring is saved" {
@@ -150,9 +150,9 @@ test "a save whose ring book is wrong is refused, and is kept aside when the nex
   )
   tab.store(:local, "colony", damaged)
   tab.reload()
-  expect tab.is_visible("Year 8")
+  expect tab.is_visible("Before the birds")
   tab.click("Next spring")
-  expect tab.is_visible("Year 9") and tab.stored(:local, "colony.unread") == damaged
+  expect tab.is_visible("Year 1") and tab.stored(:local, "colony.unread") == damaged
 }
 
 test "a skerry whose colony can't be read is kept, and a new colony begins on it" {
@@ -172,12 +172,10 @@ test "a skerry whose colony can't be read is kept, and a new colony begins on it
   expect tab.stored(:local, "colony.unread") == damaged
 }
 
-type Meeting = on_opening | while_open | with_storage_full
-
-test "on any cliff, a refused colony gives way to one with no past, whenever it's met" {
+test "on any cliff, a refused colony gives way to one with no past" {
   set_time_limit(6m)
   is_first_visit = each(true, false)
-  meeting = each(Meeting.on_opening, Meeting.while_open, Meeting.with_storage_full)
+  is_storage_full = each(true, false)
   (tab, stack) = if is_first_visit {
     (open_page(), Stack.arch)
   } else {
@@ -187,10 +185,10 @@ test "on any cliff, a refused colony gives way to one with no past, whenever it'
   tab.click("Next spring")
   cliff_text = tab.stored(:local, "cliff")
   tab.store(:local, "colony", "\{}")
-  if meeting == :on_opening { tab.reload() }
+  tab.reload()
   expect tab.texts(css("h2")) == ["Before the birds"] and tab.count(css(".diary, .offshore")) == 0
 
-  tab.set_storage_full(meeting == :with_storage_full)
+  tab.set_storage_full(is_storage_full)
   tab.click("Next spring")
   expect tab.texts(css("h2")) == ["Year 1"]
   tab.set_storage_full(false)
@@ -204,10 +202,16 @@ test "on any cliff, a refused colony gives way to one with no past, whenever it'
   expect tab.stored(:local, "cliff") == cliff_text and tab.stored(:local, "colony.unread") == "\{}"
 }
 
-test "a spring that finds the save damaged is given to the colony that's shown" {
+test "a tab that's open when the save is damaged keeps its own colony, and says so" {
+  set_time_limit(2m)
+  is_heard = each(true, false)
   tab = open_skerry()
   tab.click("Next spring")
-  tab.store(:local, "colony", "\{}", is_heard: false)
+  tab.store(:local, "colony", "\{}", is_heard: is_heard)
+  if is_heard {
+    expect tab.has_text(css(".toast"), "so this tab carries on with the one that it had.")
+  }
+
   tab.click("Next spring")
   tab.reload()
   expect tab.texts(css("h2")) == ["Year 2"] and tab.stored(:local, "colony.unread") == "\{}"
