@@ -226,6 +226,13 @@ test "someone whose cliff can't be read is told before a spring moves their bird
   expect tab.is_visible("Year 1")
 }
 
+test "a tab that still has its skerry isn't told that it has the Great Arch" {
+  tab = open_skerry()
+  tab.store(:local, "cliff", "\{}")
+  expect tab.texts(css(".room")) == ["Room for up to 18", "No room", "No room"]
+  expect tab.has_text(css(".toast"), "so this tab carries on with the one that it had.")
+}
+
 test "whichever save is refused, and whenever, the page says so and changes nothing unasked" {
   set_time_limit(6m)
   key = each("cliff", "colony")
