@@ -4,6 +4,8 @@ import ./visitor { caption_at, counts, drag, open_page, open_skerry, point_to }
 
 with test_tabs
 
+const figures = css("h2, .nesting, .room, .offshore")
+
 test "a new stack starts empty, and each species comes to what's built for it" {
   tab = open_skerry()
   expect tab.is_visible("Before the birds") and counts(tab) == ["0", "0", "0"]
@@ -242,6 +244,7 @@ test "whichever save is refused, and whenever, the page says so and changes noth
   tab.click("Let years pass")
   expect tab.count(css(".toast")) == 0
 
+  shown = tab.texts(figures)
   whole = tab.stored(:local, key) else panic("nothing was saved")
   damaged = each(whole[..whole.size / 2], "\{}")
   tab.store(:local, key, damaged)
@@ -251,6 +254,10 @@ test "whichever save is refused, and whenever, the page says so and changes noth
   expect tab.count(css(".toast")) == 1
     and tab.has_text(css(".toast"), "Your saved {key} couldn't be read")
   expect ["cliff", "colony"].map(it => tab.stored(:local, it)) == saves
+
+  // The notice says truly whether the page still has what it showed.
+  is_kept = tab.texts(figures) == shown
+  expect is_kept == not is_met_on_opening and tab.has_text(css(".toast"), "carries on") == is_kept
 
   // The notice says that the old save is kept.
   drag(tab, "Turf", (27, 0), (27, 0))
@@ -343,7 +350,6 @@ test "whatever couldn't be saved, the next change of any kind saves all that's s
   tab.set_storage_full(false)
   make_change(tab, later, 13)
 
-  figures = css("h2, .nesting, .room, .offshore")
   shown = tab.texts(figures)
   tab.reload()
   expect tab.texts(figures) == shown
