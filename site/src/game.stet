@@ -68,16 +68,15 @@ const carries_on = "this tab carries on with the one that it had"
 task report_unreadable_cliff {
   run while @saved_cliff.is_unreadable
 
-  report_unreadable("cliff", "this is the Great Arch, and a spring would move your birds onto it")
+  replaced = "this is the Great Arch, and a spring would move your birds onto it"
+  report_unreadable("cliff", if @saved_cliff.found is none { replaced } else { carries_on })
 }
 
 task report_unreadable_colony {
   run while @saved_colony.is_unreadable
 
-  report_unreadable(
-    "colony",
-    if @colony.year == 0 { "a new one begins on the same cliff" } else { carries_on },
-  )
+  replaced = "a new one begins on the same cliff"
+  report_unreadable("colony", if @colony.year == 0 { replaced } else { carries_on })
 }
 
 // The years stop, since a spring can't be taken back. The notice stays until it's dismissed.
