@@ -61,6 +61,21 @@ test "a long caption doesn't move the cliff" {
   expect caption_at(tab, 6, 9).starts_with("A long shelf") and tab.bounding_box(canvas) == with_long
 }
 
+test "the longest caption doesn't move the cliff, in a window of any width" {
+  set_time_limit(3m)
+  tab = open_page()
+  drag(tab, "Rock", (11, 4), (11, 4))
+  drag(tab, "Rock", (11, 8), (11, 8))
+  for width in [360, 390, 641, 961, 1201, 1280] {
+    tab.resize(width, 800)
+    wait(500ms)
+    expect caption_at(tab, 6, 9).starts_with("A long shelf")
+    with_short = tab.bounding_boxes(css("canvas, .dock"))
+    expect caption_at(tab, 14, 7).starts_with("This sheltered hollow has no way in.")
+    expect (width, tab.bounding_boxes(css("canvas, .dock"))) == (width, with_short)
+  }
+}
+
 fn saved_cliff(tab: BrowserTab) -> Cliff {
   json.decode<Cliff>(tab.stored(:local, "cliff") else panic("nothing was saved"))
 }

@@ -31,7 +31,7 @@ pub fn describe_perch(airways: Airways, perch: Perch, residents: [Resident]) -> 
   flaw = place_flaw(airways, perch.first_place())
   if flaw == :awash { return "This {shape} is too low: the waves wash over it." }
   if flaw == :no_approach {
-    return "This {shape} has no way in. Birds never dive, so open it from below or from the side."
+    return "This {shape} has no way in. Use Crack to cut up to it from the sea, or open it from the side."
   }
 
   tenants = Species.all.filter(species => species.likes(perch)).map(species => "{species.name}s")

@@ -15,7 +15,7 @@ test "blocking the gully puts its birds offshore, and Undo brings them home" {
   tab = open_page()
   drag(tab, "Rock", (11, 10), (11, 10))
   expect counts(tab) == ["36", "15", "19"] and tab.texts(css(".offshore")) == ["12 offshore"]
-  expect caption_at(tab, 10, 12).starts_with("This tiny bracket has no way in.")
+  expect caption_at(tab, 10, 12) == "This tiny bracket has no way in. {way_in}"
   tab.click("Undo")
   expect counts(tab) == ["36", "17", "19"]
 }
@@ -28,6 +28,18 @@ test "the caption describes the perch under the pointer, or else the tool" {
   drag(tab, "Ledge", (1, 1), (1, 1))
   expect caption_at(tab, 1, 1) == "This tiny bracket is too low: the waves wash over it."
   expect caption_at(tab, 1, 15).starts_with("Drag along the rock")
+}
+
+const way_in = "Use Crack to cut up to it from the sea, or open it from the side."
+
+test "the caption says how to open a ledge in the middle of the face, and that works" {
+  tab = open_page()
+  tab.click("New stack")
+  tab.click("The Three Sisters")
+  drag(tab, "Ledge", (12, 6), (14, 6))
+  expect caption_at(tab, 13, 6) == "This long shelf has no way in. {way_in}"
+  drag(tab, "Crack", (13, 0), (13, 5))
+  expect caption_at(tab, 13, 6) == "A long shelf for guillemots, with 0 of its 9 units taken."
 }
 
 test "the diary and its chart show each year" {
