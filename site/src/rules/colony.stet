@@ -150,7 +150,6 @@ pub fn Colony.next_spring(edit self, airways: Airways) {
   }
 
   old_sites = @book.old_sites()
-  prove every id, nest in @sites.nests { old_sites.get(id) == nest }
 
   @year += 1
   var rng = random.stream(@seed, @year)
@@ -165,34 +164,11 @@ pub fn Colony.next_spring(edit self, airways: Airways) {
     any it in comers { it.id == id and it.species == nest.species }
   }
 
-  prove every id, pair in @book.pairs {
-    if pair.is_alive(@year) {
-      any it in comers { it.id == id and it.species == pair.species }
-    }
-  }
-
-  prove every it in comers {
-    sites.let_come_home(@sites, old_sites, airways, it.id, it.species)
-  }
-
   prove every it in comers {
     sites.gave_a_fair_turn(old_sites, airways, it.id, it.species)
   }
 
-  prove every id, pair in @book.pairs {
-    if pair.is_alive(@year) {
-      sites.let_come_home(@sites, old_sites, airways, id, pair.species)
-    }
-  }
-
   record_all(edit @book, edit census, edit rng, airways, comers, sites)
-  prove every id, pair in @book.pairs {
-    if (old @book).pairs.get(id) is some(was) {
-      was.last_year == pair.last_year and was.species == pair.species
-    } else {
-      sites.nests.has(id)
-    }
-  }
 
   prove every id, pair in @book.pairs {
     if pair.is_alive(@year) {

@@ -124,6 +124,8 @@ pub fn Sites.after_spring(
     prove if is_by_id(seekers) { old_sites.get(seeker.id) != chosen }
     spec before = sites
     sites.nests[seeker.id] = chosen
+
+    // The nests that were there at this pair's turn are just those that it chose among.
     prove if is_by_id(seekers) {
       every id, _ in sites.nests {
         sites.was_there(old_sites, id, seeker.id) == (id != seeker.id)
