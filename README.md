@@ -11,7 +11,7 @@ It's a web page, written in Stet, whose pages are experimental. It has been trie
 
 ## How to use it
 
-Pick a tool and drag on the cliff, then press **Next spring** or **Let years pass**. Point at a perch to see who it suits and how birds reach it. With **Watch**, pick any bird for its life story and its family tree. The journal has the counts, a diary, the families and some challenges, and the **Field guide** lists the keys. Zoom with the wheel, a pinch or the buttons. The stack and its colony are saved in the browser.
+Pick a tool and drag on the cliff, then press **Next spring** or **Let years pass**. Point at a perch to see who it suits and how birds reach it. With **Watch**, pick any bird for its life story and its family tree. The journal has the counts, a diary, the families and some challenges, and the **Field guide** lists the keys. Zoom with the wheel, a pinch or the buttons. A first visit opens at year 8 on the Great Arch, and the stack and its colony are saved in the browser.
 
 ## The rules
 
@@ -34,12 +34,14 @@ Where the brief is silent, the page decides:
 - **Building.** A tool works only on tiles that are at least partly in view, and a drag that leaves the view carries on when it comes back. A tile that's let go in the air drops until it touches something, and whatever is undercut falls into the sea, in view or not. Undo takes back building, but not years.
 - **Years.** No year passes on a stack unless someone asked for it on that stack, so starting a new one stops the years in every tab. A press of N passes one year, however long it's held, while Undo and Redo repeat.
 - **When the browser can't save,** the page says so and goes on. What wasn't saved is tried again at the next stroke or spring.
-- **A damaged save** is refused whole. The page says so, and stops the years. A refused colony gives way to an empty one on the same cliff, at "Before the birds", and a refused cliff to the Great Arch. A tab that was already open keeps what it had. Only a first visit opens at year 8. Saving over it first puts its text aside in the browser's storage, as `colony.unread` or `cliff.unread`, with `.2` and so on for later ones. If there's no room for that copy, the text stays where it is, and saving fails. A save is also refused if its year or its next id is over 10^15, which play can't reach.
+- **A damaged save** is refused whole. The page says so, and stops the years. A refused colony gives way to an empty one on the same cliff, at "Before the birds", and a refused cliff to the Great Arch. A tab that was already open keeps what it had. Saving over a refused save first puts its text aside in the browser's storage, as `colony.unread` or `cliff.unread`, with `.2` and so on for later ones. If there's no room for that copy, the text stays where it is, and saving fails. A save is also refused if its year or its next id is over 10^15, which play can't reach.
 
 ## Limits
 
 - A save whose diary or lifespans were edited by hand is accepted, even with made-up counts, diary years that repeat or are out of order, or a pair that lives for centuries.
 - There's no export or import. The browser has the only copy, a browser that's killed can lose its last minute, and nothing in the page brings back a save that was put aside.
+- Tabs share the stack through the browser's storage, which has no lock. If two save in the same instant, one's change may be lost, even a new stack's colony. A new stack that couldn't be saved doesn't reach the other tabs.
+- A diary that was written before there were homecomings keeps its counts, in which a pair that came back after a wait has moved house.
 
 ## What's proved, and what's tested
 
@@ -55,7 +57,7 @@ The proofs are for every cliff and colony, and cover the calls that return.
 
 **Proved of a whole spring,** which is `Colony.next_spring`:
 
-- Every living pair whose old site is still suitable has that same site.
+- Every living pair whose site of last spring is still suitable has that same site.
 - Every waiting pair whose old site suits it has that very site, unless it overlaps a nest that another pair kept, or the homecoming of a pair that arrived earlier.
 - Every other pair with a nest took the space nearest to its kind, of those that fitted it when its turn came. The turns follow the homecomings, and displaced and waiting pairs have theirs before any newcomer.
 - No living pair waits while a space would fit it, or would but for this year's newcomers. No species is missing from a cliff that has room for it.
@@ -75,6 +77,7 @@ The proofs are for every cliff and colony, and cover the calls that return.
 
 - What the proofs take as given: which tiles make which floor or let a bird through, where the sea is, how wide each nest is, how distance is measured, when a pair counts as living, which nest in a pair's story is its last, and that 30 years are remembered.
 - That the page calls the spring on the cliff as it's built, and reads its save through those checks. That it paints and counts the residents, each of them once, and lists each family once.
+- That no year passes unasked, whether from a held key or from another tab, and what takes the place of a refused save.
 - Which newcomers come, and tie-breaks. The proofs would allow a colony that never grew. That a newcomer is turned away only when no space fits is proved where the sites are given out, but only tested of the spring around that.
 - That a spring doesn't panic on a save that was accepted. A test damages each number of one save in turn. A save's diary is checked only for years before the first or in the future.
 - Lifespans, chicks, that a pair's earlier moves and chicks stay as they were written, the family tree that's shown, falling rock, saving and undo, and every count and sentence.
