@@ -11,7 +11,7 @@ It's a web page, written in Stet, whose pages are experimental. It has been trie
 
 ## How to use it
 
-Pick a tool and drag on the cliff, then press **Next spring** or **Let years pass**. Point at a perch to see who it suits and how birds reach it. With **Watch**, pick any bird for its life story and its family tree. The journal has the counts, a diary, the families and some challenges, and the **Field guide** lists the keys. Zoom with the wheel, a pinch or the buttons. A first visit opens at year 8 on the Great Arch, and the stack and its colony are saved in the browser.
+Pick a tool and drag on the cliff, then press **Next spring** or **Let years pass**. Point at a perch to see who it suits and how birds reach it. With **Watch**, pick any bird for its life story and its family tree. The journal has the counts, a diary, the families with their neighborhoods, and some challenges. **Look back** slides through the diary's years, and the **Field guide** explains it all and lists the keys. Zoom with the wheel, a pinch or the buttons. A first visit opens at year 8 on the Great Arch, and the stack and its colony are saved in the browser.
 
 ## The rules
 
@@ -27,10 +27,21 @@ Where the brief is silent, the page decides:
 - **Perches.** Floors of one kind that lie side by side make one perch, with 3 units to a tile. Ledges and flat rock make a bracket (1 or 2 tiles) or a shelf (3 or more). The floor of a crack is a hollow, and the top of turf is a cap. The two lowest rows are awash.
 - **Species.** A guillemot takes 1 unit of a shelf or a broad hollow, a kittiwake takes 3 of a bracket or a narrow hollow, and a puffin takes 2 of a cap.
 - **A clear approach** starts at the water or at either side of the scene. It goes level or upward through air, cracks and ledges, and never down.
-- **Nearest** is in a straight line to the closest nest of the same species. A tie goes to the space nearest the pair's last nest or its parents', and then to the highest.
+- **Nearest** is in a straight line to the closest nest of the same species. For a pair that has nested before, a tie goes to the space nearest its last nest, and then to the highest.
 - **A spoiled site** is still its pair's if it's mended before spring. Otherwise the pair chooses again, or waits offshore if no space fits. Such pairs choose in the order that they first arrived, and ahead of the newcomers. Newcomers that find no room go away.
-- **Homecomings.** A waiting pair's old site is the last one that it nested on. It takes that very site in any spring when the site suits it and overlaps no nest that another pair keeps, before anyone else chooses. Where two old sites overlap, the pair that first arrived earlier gets its own. The diary counts a homecoming among those that came back to their old sites, the pair's story tells of it, and its springs running start again at 1.
+- **Homecomings.** A waiting pair's old site is the last one that it nested on. It takes that very site in any spring when the site suits it and overlaps no nest that another pair keeps, before anyone else chooses. Where two old sites overlap, the pair that first arrived earlier gets its own. The diary counts a homecoming among those that came back to their old sites, the pair's card and story tell of it, and its springs running start again at 1.
+- **Newcomers** take turns after everyone else: the guillemots, then the kittiwakes, then the puffins. The order of turns is their order of arrival.
+  - At each turn, the spaces on offer are the fitting ones nearest that species.
+  - The returning chick whose family has a nest closest to an offered space takes that space. Nests just taken count. A family without nests measures from the parents' last nest before this spring.
+  - Ties go to the least distance from that parents' nest, the higher space, the leftmost, and then the parents that arrived first.
+  - Strangers go after the chicks, but before them while fewer than four families of their species have nests, counting strangers who have just settled. They take the highest offered space, then the leftmost.
 - **Families.** A pair comes for 8 to 19 springs, and raises at most one chick a year. Some chicks return two years later with a mate. Gales cost chicks on open ledges, but not in hollows or burrows. The diary keeps 30 years, and a line that died out longer ago than that is forgotten.
+- **Colors.** A family is given one of eight colors at its founding, and keeps it. It's one that no living family of its species has, if there is one, and otherwise the one that the fewest living pairs of its species have. The families of an older save are given theirs in the same way, in the order of their founding.
+- **Neighborhoods.** Two nests of one family are linked if they're at most three of their own widths apart. A whole linked group of three or more is a neighborhood, and a spoiled site drops out at once. They're listed largest first, and then by their earliest pair's arrival. The Families view outlines and labels each, and highlights the one that the followed pair is in. A label that would overlap one earlier in the list moves to the other side of its neighborhood, or else is left out.
+- **Looking back.** The slider offers each year of the diary whose cliff was kept, which an older save's weren't, and then Now.
+  - A year shows the cliff as that spring found it, and every pair at its nest of that year. The journal, the captions and the postcard are that year's, and tell of nothing later. A followed pair stays followed, and is "Not here yet." before its arrival.
+  - Looking changes nothing, and cheers no challenge. It stops this tab's years, ends a stroke that's under way, and disables building, Undo, Redo and the calendar. The pointer watches, and the tool and the undo history are there again at Now.
+  - The page returns to Now when its year leaves the diary, at a reload, and at a new stack in any tab.
 - **Building.** A tool works only on tiles that are at least partly in view, and a drag that leaves the view carries on when it comes back. A tile that's let go in the air drops until it touches something, and whatever is undercut falls into the sea, in view or not. Undo takes back building, but not years.
 - **Years.** No year passes on a stack unless someone asked for it on that stack, so starting a new one stops the years in every tab. A press of N passes one year, however long it's held, while Undo and Redo repeat.
 - **When the browser can't save,** the page says so and goes on. What wasn't saved is tried again at the next stroke or spring.
