@@ -115,7 +115,7 @@ test "the diary and a pair's story tell of the homecomings once the gully is ope
   tab.click("Undo")
   tab.click("Next spring")
   expect tab.texts(css(".pair .diary li")).last() == "Year 12 Came back to their old site."
-  expect situation(tab) == "In their first spring at this site."
+  expect situation(tab) == "Back at their old site this spring."
   tab.click("Diary")
   expect tab.texts(css(".diary p"))[0]
     .starts_with("101 pairs came back to their old sites, 1 nested for the first time")

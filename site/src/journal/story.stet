@@ -32,6 +32,7 @@ fn whereabouts(nest: Nest) -> Text {
 // `years_at_site` is none if the pair isn't on the cliff.
 pub fn status(colony: Colony, pair: Pair, years_at_site: Int?) -> Text {
   match years_at_site {
+    some(1) if has_come_home(pair) => "Back at their old site this spring."
     some(1) => "In their first spring at this site."
     some(years) => "At the same site for {years} springs running."
     none if not pair.is_alive(colony.year) => "Last seen in year {pair.last_year}."
@@ -39,6 +40,11 @@ pub fn status(colony: Colony, pair: Pair, years_at_site: Int?) -> Text {
       "Their site is spoiled. Mend it before spring, and they'll keep it."
     none => "Waiting offshore for a site."
   }
+}
+
+// A stay is written only when something changes, so the same nest twice has a wait in between.
+fn has_come_home(pair: Pair) -> Bool {
+  pair.stays.filter_map(stay => stay.nest) is [.., earlier, latest] and earlier == latest
 }
 
 pub fn brood(pair: Pair) -> Text {

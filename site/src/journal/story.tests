@@ -26,4 +26,13 @@ test "only a return to the last site is a homecoming" {
   pair = Pair { id: 0, species: :puffin, family: 0, first_year: 1, last_year: 9, stays }
   homecomings = life_story(pair, 9).filter(it => it.text == "Came back to their old site.")
   expect homecomings.map(it => it.year) == [3, 9]
+
+  for year in [1, 3, 4, 6, 7, 9] {
+    expect status(Colony(1), Pair { ..pair, stays: stays[..year] }, 1)
+      == if year is 3 | 9 {
+        "Back at their old site this spring."
+      } else {
+        "In their first spring at this site."
+      }
+  }
 }
