@@ -137,13 +137,19 @@ dialog h2 { font-family: var(--font-heading); font-size: 1.4rem }
 .families { min-height: 10rem; --background: var(--paper); --row-background: var(--paper) }
 .swatch { display: inline-block; width: 0.8rem; height: 0.8rem; margin-right: 0.4rem; border: 1px solid #2b2420; border-radius: 3px }
 
-.pair { display: grid; gap: 0.4rem }
-.pair > header { display: flex; align-items: center; gap: 0.75rem }
+.pair { display: flex; flex: 1 0 auto; flex-direction: column; gap: 0.4rem }
+.pair > header { position: sticky; top: 0; z-index: 1; display: flex; align-items: center; gap: 0.75rem; background: var(--paper) }
 .pair > header button { margin-left: auto }
 .pair h3 { font-size: 1.25rem }
 .pair .diary li { padding: 0.3rem 0 }
 .situation { font-weight: 600 }
 .family-tree { max-height: 24rem }
+
+/* The tree scrolls to the pair that's picked. If it takes just the room that's left, the card stays put. */
+
+@media (width > 60rem) {
+  .family-tree { flex: 1 0 auto; height: 7rem; max-height: none }
+}
 
 .field-guide { width: 54rem; max-width: calc(100vw - 2rem) }
 .field-guide > header { display: flex; flex-direction: row; align-items: center; justify-content: space-between }

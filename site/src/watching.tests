@@ -1,4 +1,4 @@
-import test_tabs { BrowserTab, css, role }
+import test_tabs { BrowserTab, css, role, wait }
 import ./visitor { caption_at, color, drag, open_page, open_skerry }
 
 with test_tabs
@@ -119,4 +119,24 @@ test "the diary and a pair's story tell of the homecomings once the gully is ope
   tab.click("Diary")
   expect tab.texts(css(".diary p"))[0]
     .starts_with("101 pairs came back to their old sites, 1 nested for the first time")
+}
+
+fn shows_the_name(tab: BrowserTab) -> Bool {
+  wait(500ms)
+  (name, panel) = (tab.bounding_box(css(".pair h3")), tab.bounding_box(role(:tabpanel)))
+  panel.y <= name.y and name.y + name.height <= panel.y + panel.height
+}
+
+test "a pair's name is in view, whether it's picked on the cliff or at the foot of a long tree" {
+  set_time_limit(2m)
+  tab = open_page()
+  for _ in 0..4 { tab.click("Next spring") }
+
+  for place in [(4, 9), (7, 9), (10, 9), (14, 7), (16, 7), (5, 4), (17, 4)] {
+    drag(tab, "Watch", place, place)
+    expect shows_the_name(tab)
+    tab.press_in("Family tree", "end")
+    tab.press("enter")
+    expect shows_the_name(tab)
+  }
 }
