@@ -89,7 +89,7 @@ test "a drag that runs past the canvas's edge leaves the small stack's turf, whi
   tab.pointer_down()
   tab.point_at(canvas, box.width + 300.0, box.height / 2.0)
   tab.pointer_up()
-  expect counts(tab) == ["36", "17", "19"]
+  expect counts(tab) == ["28", "17", "19"]
   tab.click("Show all")
   for column in [23, 24] {
     expect caption_at(tab, column, 9) == "A grassy cap for puffins, with 6 of its 6 units taken."

@@ -1,5 +1,5 @@
 import test_tabs { BrowserTab, TestColor, wait }
-import ./visitor { color, counts, drag, open_page, open_skerry, point_to }
+import ./visitor { color, counts, drag, open_old_save, open_page, open_skerry, point_to }
 
 with test_tabs
 
@@ -53,9 +53,9 @@ test "a perch with no way in has a red sign, until it's opened" {
 fn is_red(seen: TestColor) -> Bool { seen.r > 190 and seen.g < 90 }
 
 // The rafts are centered a fifth, a half and four fifths of the way across. Only kittiwakes are
-// offshore at first, and the sea has nothing else so white or so dark.
+// offshore in this save, and the sea has nothing else so white or so dark.
 test "only the species that are offshore have a raft" {
-  tab = open_page()
+  tab = open_old_save()
   tab.set_reduced_motion(true)
   expect [5.1, 13.5, 21.9].map(column => has_raft(tab, column)) == [false, true, false]
 }

@@ -12,6 +12,17 @@ pub fn open_page() -> BrowserTab {
   tab
 }
 
+// What a first visit found before families settled together, as that release saved it.
+const old_opening: Str = embed "rules/golden/year_8.json"
+
+pub fn open_old_save() -> BrowserTab {
+  tab = open_page()
+  tab.store(:local, "colony", old_opening)
+  tab.reload()
+  wait(500ms)
+  tab
+}
+
 // This is worked out apart from the page's camera. The scene is 28 tiles of 36 across, and 736
 // high. It's centered in the canvas, and its 19 rows begin at its top.
 pub fn pixel_of(tab: BrowserTab, column: F64, row: F64) -> (F64, F64) {

@@ -1,11 +1,11 @@
 import test_tabs { BrowserTab, css, role, wait }
-import ./visitor { caption_at, color, drag, open_page, open_skerry }
+import ./visitor { caption_at, color, drag, open_old_save, open_page, open_skerry }
 
 with test_tabs
 
 // Pearl & Sandy have the middle unit of this tile, on the arch's highest shelf.
 fn follow_pearl() -> BrowserTab {
-  tab = open_page()
+  tab = open_old_save()
   drag(tab, "Watch", (7, 9), (7, 9))
   tab
 }
@@ -52,7 +52,7 @@ test "a pair moves from a site that isn't mended, and Undo doesn't move it back"
 }
 
 test "the list of families accounts for every nest, with the largest first" {
-  tab = open_page()
+  tab = open_old_save()
   tab.click("Families")
   expect tab.texts(css(".families td"))[..3] == ["Skomer", "guillemot", "9"]
   expect tab.texts(css(".families td:last-child")).sum(text => text.to_int() else 0) == 72
@@ -63,7 +63,7 @@ test "the list of families accounts for every nest, with the largest first" {
 }
 
 test "the list of families leaves out the nests that building has spoiled" {
-  tab = open_page()
+  tab = open_old_save()
   tab.click("Families")
   drag(tab, "Rock", (11, 10), (11, 10))
   expect tab.is_visible("70 pairs nesting")
@@ -105,7 +105,7 @@ test "a followed pair is tied to its offspring, and not to the rest of its famil
 
 test "the diary and a pair's story tell of the homecomings once the gully is open again" {
   set_time_limit(2m)
-  tab = open_page()
+  tab = open_old_save()
   for _ in 0..2 { tab.click("Next spring") }
 
   drag(tab, "Watch", (14, 7), (14, 7))

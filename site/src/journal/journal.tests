@@ -6,18 +6,19 @@ with test_tabs
 // The arch has 22 tiles of broad rock, 17 of narrow rock, and caps of 2, 5, 4 and 2 tiles.
 test "the counts and the room add up to what the arch can hold" {
   tab = open_page()
-  expect counts(tab) == ["36", "17", "19"] and tab.is_visible("72 pairs nesting")
-  expect tab.texts(css(".room")) == ["Room for up to 30", "No room", "No room"]
-  expect tab.texts(css(".offshore")) == ["10 offshore"]
+  expect counts(tab) == ["28", "17", "19"] and tab.is_visible("64 pairs nesting")
+  expect tab.texts(css(".room")) == ["Room for up to 38", "No room", "No room"]
+  expect tab.texts(css(".offshore")) == ["2 offshore", "6 offshore"]
 }
 
 test "blocking the gully puts its birds offshore, and Undo brings them home" {
   tab = open_page()
   drag(tab, "Rock", (11, 10), (11, 10))
-  expect counts(tab) == ["36", "15", "19"] and tab.texts(css(".offshore")) == ["12 offshore"]
+  expect counts(tab) == ["28", "15", "19"]
+    and tab.texts(css(".offshore")) == ["4 offshore", "6 offshore"]
   expect caption_at(tab, 10, 12) == "This tiny bracket has no way in. {way_in}"
   tab.click("Undo")
-  expect counts(tab) == ["36", "17", "19"]
+  expect counts(tab) == ["28", "17", "19"]
 }
 
 test "the caption describes the perch under the pointer, or else the tool" {
@@ -45,12 +46,12 @@ test "the caption says how to open a ledge in the middle of the face, and that w
 test "the diary and its chart show each year" {
   tab = open_page()
   expect tab.texts(css(".diary b")) == List.filled_by(8, i => "Year {8 - i}")
-  expect tab.texts(css(".diary p")).last() == "9 pairs nested for the first time. 7 chicks fledged."
-  expect tab.is_visible("Nesting pairs since year 1. The peak is 72.")
+  expect tab.texts(css(".diary p")).last() == "9 pairs nested for the first time. 5 chicks fledged."
+  expect tab.is_visible("Nesting pairs since year 1. The peak is 64.")
 
-  // The 60 units of the tallest bar are shared among 72 pairs, and the puffins are on top.
-  expect tab.attribute(css(".bar.guillemot:nth-last-child(3)"), "height") == "30"
-  expect tab.attribute(css(".bar.guillemot:nth-last-child(3)"), "y") == "30"
+  // The 60 units of the tallest bar are shared among 64 pairs, and the puffins are on top.
+  expect tab.attribute(css(".bar.guillemot:nth-last-child(3)"), "height") == "26.25"
+  expect tab.attribute(css(".bar.guillemot:nth-last-child(3)"), "y") == "33.75"
   expect tab.attribute(css(".bar.puffin:last-child"), "y") == "0"
 }
 
@@ -61,10 +62,10 @@ test "the challenges measure the colony, and one that's met is cheered once" {
     "21 of 36 guillemot pairs on one perch",
     "17 of 40 kittiwake pairs",
     "19 of 40 puffin pairs",
-    "15 of 45 pairs in hollows",
+    "7 of 45 pairs in hollows",
     "4 of 7 generations of one family",
     "8 of 16 springs running at one site",
-    "72 of 300 pairs in all",
+    "64 of 300 pairs in all",
   ]
 
   // This takes the highest shelf right through the stack, across the gully.

@@ -4,6 +4,7 @@ import random
 import ./approach { Airways }
 import ./census { Census }
 import ./nests { Nest, Species, meets_needs, suitable_nests, suits }
+import ./newcomers { settle_newcomers }
 import ./pairs { Pair }
 import ./recording { record_all }
 import ./ring_book { RingBook, years_remembered }
@@ -158,8 +159,10 @@ pub fn Colony.next_spring(edit self, airways: Airways) {
     if pair.last_year == @year - 1 { census.tally(pair.species).gone += 1 }
   }
 
-  comers = @book.comers(@year, edit rng)
-  sites = @sites.after_spring(airways, comers.map(pair => seeker(@book, pair)), old_sites)
+  returning = @book.returning(@year)
+  var sites = @sites.after_spring(airways, returning.map(seeker), old_sites)
+  newcomers = settle_newcomers(edit sites, airways, @book, @book.newcomers(@year, edit rng))
+  comers = returning + newcomers
   prove every id, nest in sites.nests {
     any it in comers { it.id == id and it.species == nest.species }
   }
@@ -192,7 +195,6 @@ pub fn Colony.next_spring(edit self, airways: Airways) {
   @censuses.retain(it => it.year > @year - years_remembered)
 }
 
-fn seeker(book: RingBook, pair: Pair) -> Seeker {
-  home = if pair.stays.is_empty() { book.parent_of(pair)?.last_nest() } else { pair.last_nest() }
-  Seeker { id: pair.id, species: pair.species, home }
+fn seeker(pair: Pair) -> Seeker {
+  Seeker { id: pair.id, species: pair.species, home: pair.last_nest() }
 }

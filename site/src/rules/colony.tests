@@ -50,22 +50,22 @@ fn waiting_pairs(colony: Colony) -> List<Int> {
 
 test "all that waited while the gully was blocked come home, and count their springs afresh" {
   (in_year_10, blocked) = with_the_gully_blocked(1)
-  expect Species.all.map(it => blocked.latest_census().of(it).waiting) == [15, 1, 0]
+  expect Species.all.map(it => blocked.latest_census().of(it).waiting) == [6, 1, 0]
 
   arch = Airways(Stack.arch.cliff())
   var colony = copy blocked
   colony.next_spring(arch)
   waited = waiting_pairs(blocked)
   expect waited.all(id => colony.sites.nests.get(id) == in_year_10.sites.nests[id])
-  expect colony.residents(arch).count(it => waited.has(it.id) and it.years == 1) == 16
+  expect colony.residents(arch).count(it => waited.has(it.id) and it.years == 1) == 7
   census = colony.latest_census()
-  expect (census.total(it => it.kept), census.total(it => it.moved)) == (101, 0)
+  expect (census.total(it => it.kept), census.total(it => it.moved)) == (92, 0)
 }
 
 test "a pair that has nested elsewhere since its wait keeps the new site" {
   (in_year_10, blocked) = with_the_gully_blocked(3)
   waited = waiting_pairs(with_the_gully_blocked(1).1)
-  expect waited.size == 16 and waited.count(id => blocked.sites.nests.has(id)) == 4
+  expect waited.size == 7 and waited.count(id => blocked.sites.nests.has(id)) == 2
 
   var colony = copy blocked
   colony.next_spring(Airways(Stack.arch.cliff()))
@@ -208,11 +208,9 @@ test "room is counted in whole nests, and a spoiled site takes none of it" {
   expect colony.room(dry("___"), :guillemot) == 9
 }
 
-test "a newcomer's home is its parents' nest, and an older pair's is its own" {
+test "a returning pair's home is its own last nest, and not its parents'" {
   colony = grown("______", 4)
   pair = colony.book.pairs.values().first_where(it => it.parent is not none)
     else panic("no chick came back")
-  expect seeker(colony.book, pair).home == colony.sites.nests.get(pair.id)
-  expect seeker(colony.book, Pair { ..pair, stays: [] }).home
-    == colony.sites.nests.get(pair.parent else -1)
+  expect seeker(pair).home == colony.sites.nests.get(pair.id)
 }

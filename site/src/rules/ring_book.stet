@@ -104,26 +104,8 @@ pub spec fn RingBook.expects(self, pair: Pair) -> Bool {
   }
 }
 
-spec fn RingBook.could_enter(self, pair: Pair) -> Bool {
+pub spec fn RingBook.could_enter(self, pair: Pair) -> Bool {
   pair.id >= @next_id and has_its_origin(@pairs, pair) and pair.has_no_history()
-}
-
-// Every pair that wants a nest this year. The newcomers are last, since their ids are the highest.
-pub fn RingBook.comers(self, year: Int, edit rng: Rng) -> List<Pair> {
-  claim is_in_order_of_arrival(result)
-  claim every pair in result {
-    @expects(pair) and pair.is_alive(year) and (@pairs.has(pair.id) or pair.first_year == year)
-  }
-
-  claim every _, pair in @pairs {
-    if pair.is_alive(year) { result.has(pair) }
-  }
-
-  claim every species: Species {
-    any pair in result { pair.species == species }
-  }
-
-  @returning(year) + @newcomers(year, edit rng)
 }
 
 // The pairs that come back this year, with the longest established first.
@@ -141,63 +123,48 @@ pub fn RingBook.returning(self, year: Int) -> List<Pair> {
 }
 
 // The pairs that look for their first nest this year. They aren't in the book until they find one.
-fn RingBook.newcomers(self, year: Int, edit rng: Rng) -> List<Pair> {
-  claim every i, pair in result {
-    pair.id == @next_id + i
-      and pair.first_year == year
-      and pair.is_alive(year)
-      and has_its_origin(@pairs, pair)
-      and pair.has_no_history()
+pub fn RingBook.newcomers(self, year: Int, edit rng: Rng) -> List<Pair> {
+  claim every pair in result {
+    @could_enter(pair) and pair.first_year == year and pair.is_alive(year)
   }
 
   claim every species: Species {
     @has_living(species, year) or any pair in result { pair.species == species }
   }
 
-  var origins = List<(Species, Pair?)>()
+  var found = List<Pair>()
   for _, pair in @pairs {
     if pair.chick_years.has(year - years_at_sea) and rng.chance(chance_of_coming_back) {
-      origins.push((pair.species, pair))
+      found.push(@newcomer(pair.species, pair, year, edit rng))
     }
   }
 
-  for i, species in Species.all {
-    invariant every j in 0..i {
-      @has_living(Species.all[j], year) or any origin in origins { origin.0 == Species.all[j] }
+  for species in Species.all {
+    for _ in 0..@stranger_count(species, year, edit rng) {
+      found.push(@newcomer(species, none, year, edit rng))
     }
-
-    origins.grow_by(@stranger_count(species, year, edit rng), (species, none))
-  }
-
-  prove every origin in origins { @is_origin(origin.0, origin.1) }
-
-  // Otherwise the oldest families would take every space that comes free.
-  rng.shuffle(edit origins)
-  prove every species: Species {
-    @has_living(species, year) or any origin in origins { origin.0 == species }
-  }
-
-  var found = List<Pair>()
-  for i, (species, parent) in origins {
-    invariant found.size == i
-    invariant every j in 0..i { found[j].species == origins[j].0 }
-
-    found.push(Pair {
-      id: @next_id + i,
-      species,
-      family: parent?.family else @next_family,
-      parent: parent?.id,
-      generation: (parent?.generation else 0) + 1,
-      first_year: year,
-      last_year: year + rng.between(shortest_life, longest_life),
-    })
   }
 
   found
 }
 
-spec fn RingBook.is_origin(self, species: Species, parent: Pair?) -> Bool {
-  if parent is some(it) { @pairs.get(it.id) == it and it.species == species } else { true }
+// Its id is a stand-in, until its turn gives it a place in the order of arrival.
+pub fn RingBook.newcomer(
+  self,
+  species: Species,
+  parent: read Pair?,
+  year: Int,
+  edit rng: Rng,
+) -> Pair {
+  Pair {
+    id: @next_id,
+    species,
+    family: parent?.family else @next_family,
+    parent: parent?.id,
+    generation: (parent?.generation else 0) + 1,
+    first_year: year,
+    last_year: year + rng.between(shortest_life, longest_life),
+  }
 }
 
 fn RingBook.stranger_count(self, species: Species, year: Int, edit rng: Rng) -> Int {

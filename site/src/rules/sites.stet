@@ -15,7 +15,7 @@ pub Sites is Json
 
 pub fn Sites.new() -> Sites { Sites { nests: Map() } }
 
-// A pair that wants a nest. `home` is where it last nested, or else where it hatched.
+// A pair that wants a nest. `home` is where it last nested.
 pub data Seeker { id: Int, species: Species, home: Nest? = none }
 
 pub fn Sites.without_spoiled(self, airways: Airways) -> Sites {
@@ -26,7 +26,7 @@ pub fn Sites.is_free(self, space: Nest) -> Bool {
   @nests.all((_, nest) => not nest.overlaps(space))
 }
 
-spec fn Sites.is_vacant(self, airways: Airways, space: Nest) -> Bool {
+pub spec fn Sites.is_vacant(self, airways: Airways, space: Nest) -> Bool {
   suits(airways, space) and @is_free(space)
 }
 
@@ -35,7 +35,7 @@ pub spec fn Sites.fits(self, airways: Airways, species: Species, space: Nest) ->
 }
 
 // Every place where one more nest could go. They may overlap each other.
-fn Sites.vacancies(self, airways: Airways) -> List<Nest> {
+pub fn Sites.vacancies(self, airways: Airways) -> List<Nest> {
   claim every space: Nest { result.has(space) == @is_vacant(airways, space) }
 
   suitable = suitable_nests(airways, :guillemot)
@@ -120,7 +120,8 @@ pub fn Sites.after_spring(
       every id, _ in sites.nests { sites.was_there(old_sites, id, seeker.id) }
     }
 
-    chosen = sites.choose(airways, vacancies, seeker) else continue
+    offered = sites.on_offer(airways, vacancies, seeker.species)
+    chosen = offered.min_by(space => preference(space, seeker.home)) else continue
     prove if is_by_id(seekers) { old_sites.get(seeker.id) != chosen }
     spec before = sites
     sites.nests[seeker.id] = chosen
@@ -312,19 +313,28 @@ spec fn Sites.was_no_nearer(
   }
 }
 
-// Newcomers choose the fitting space that's nearest to their own kind.
-fn Sites.choose(self, airways: Airways, vacancies: [Nest], seeker: Seeker) -> Nest? {
-  proved require every space: Nest { vacancies.has(space) == @is_vacant(airways, space) }
-  claim (result is none) == every space: Nest { not @fits(airways, seeker.species, space) }
-  claim if result is some(chosen) {
-    @fits(airways, seeker.species, chosen) and every space: Nest {
-      if @fits(airways, seeker.species, space) { @is_no_nearer(space, chosen) }
-    }
-  }
+// Gives a pair a space that's free.
+pub fn Sites.settle(edit self, id: Int, space: Nest) {
+  proved require @is_free(space)
 
-  spaces = vacancies.filter(space => space.species == seeker.species)
-  kin = @nests.values().filter(nest => nest.species == seeker.species)
-  spaces.min_by(space => preference(space, kin, seeker.home))
+  @nests[id] = space
+}
+
+// The fitting spaces that are nearest to this species. Whoever needs a site takes one of these.
+pub fn Sites.on_offer(self, airways: Airways, vacancies: [Nest], species: Species) -> List<Nest> {
+  proved require every space: Nest { vacancies.has(space) == @is_vacant(airways, space) }
+  claim result.is_empty() == every space: Nest { not @fits(airways, species, space) }
+  claim every space in result { @offers(airways, species, space) }
+
+  spaces = vacancies.filter(space => space.species == species)
+  if spaces.is_empty() { return [] }
+  nearest_to(spaces, @nests.values().filter(nest => nest.species == species)).spaces
+}
+
+pub spec fn Sites.offers(self, airways: Airways, species: Species, chosen: Nest) -> Bool {
+  @fits(airways, species, chosen) and every space: Nest {
+    if @fits(airways, species, space) { @is_no_nearer(space, chosen) }
+  }
 }
 
 // However close `space` is to a nest of its kind, `chosen` is at least as close to one.
@@ -338,10 +348,33 @@ spec fn Sites.is_no_nearer(self, space: Nest, chosen: Nest) -> Bool {
   }
 }
 
-// The least is the best. Of the spaces that are equally near its kind, a pair takes the one that's
-// nearest home, and after that the highest.
-fn preference(space: Nest, kin: [Nest], home: Nest?) -> (Int, Int, Int) {
-  (distance_to_nearest(space, kin), home.map(it => space.distance(it)) else 0, -space.row)
+// The least is the best: the nearest to home, then the highest, and then the leftmost.
+pub fn preference(space: Nest, home: Nest?) -> (Int, Int, Int) {
+  (home.map(it => space.distance(it)) else 0, -space.row, space.start)
+}
+
+// The spaces that are closest to any of some nests, and how close that is.
+pub data Nearest { spaces: List<Nest>, distance: Int }
+
+pub fn nearest_to(spaces: [Nest], nests: [Nest]) -> Nearest {
+  claim result.spaces.is_empty() == spaces.is_empty()
+  claim every space in spaces { result.distance <= distance_to_nearest(space, nests) }
+  claim every space: Nest {
+    result.spaces.has(space)
+      == (spaces.has(space) and distance_to_nearest(space, nests) == result.distance)
+  }
+
+  var nearest = Nearest { spaces: [], distance: 0 }
+  for space in spaces {
+    distance = distance_to_nearest(space, nests)
+    if nearest.spaces.is_empty() or distance < nearest.distance {
+      nearest = Nearest { spaces: [space], distance }
+    } else if distance == nearest.distance {
+      nearest.spaces.push(space)
+    }
+  }
+
+  nearest
 }
 
 // The first of its kind has nobody to be near, so every space is as good as another.

@@ -102,7 +102,7 @@ fn replay_spring(airways: Airways, before: Colony, after: Colony) {
 
   expect after.latest_census().total(it => it.kept) == present.size
 
-  for pair in returning + arrived {
+  for pair in returning {
     if present.has(pair.id) { continue }
     taken = present.values()
     spaces = free_spaces(airways, pair.species, taken)
@@ -115,12 +115,61 @@ fn replay_spring(airways: Airways, before: Colony, after: Colony) {
     present[pair.id] = chosen
   }
 
+  replay_newcomers(airways, before, after, edit present)
   expect after.sites.nests == present
   for species in Species.all {
     if after.latest_census().of(species).turned_away > 0 {
       expect free_spaces(airways, species, present.values()).is_empty()
     }
   }
+}
+
+fn replay_newcomers(airways: Airways, before: Colony, after: Colony, edit present: Map<Int, Nest>) {
+  // Who comes is drawn as the spring draws it, after the weather.
+  var rng = random.stream(before.seed, after.year)
+  _ = rng.chance(0.2)
+  drawn = before.book.newcomers(after.year, edit rng)
+
+  var arrived = after.book.pairs.values().filter(pair => not before.book.pairs.has(pair.id))
+  for species in Species.all {
+    var waiting = drawn.filter(pair => pair.species == species)
+    while not waiting.is_empty() {
+      taken = present.values()
+      spaces = free_spaces(airways, species, taken)
+      least = spaces.map(space => rank(space, taken, none).0).min() else break
+      offered = spaces.filter(space => rank(space, taken, none).0 == least)
+      neighbors = present
+        .filter((_, nest) => nest.species == species)
+        .map((id, nest) => (after.book.pairs[id].family, nest))
+
+      var choices = List<(Int, Nest)>()
+      for i in 0..waiting.size { choices.extend(offered.map(space => (i, space))) }
+
+      (index, chosen) = choices.min_by(
+        ((i, space)) => turn_rank(before, neighbors, waiting[i], space)
+      ) else panic("there's a newcomer and a space")
+      (due, came) = (waiting.remove(index), arrived.remove(0))
+      expect (came.species, came.parent, came.last_year) == (species, due.parent, due.last_year)
+      expect after.sites.nests.get(came.id) == chosen
+      present[came.id] = chosen
+    }
+
+    expect after.latest_census().of(species).turned_away == waiting.size
+  }
+
+  expect arrived.is_empty()
+}
+
+// The least goes first. `neighbors` has each nest of the newcomer's species, with its family.
+fn turn_rank(before: Colony, neighbors: [(Int, Nest)], pair: Pair, space: Nest) -> List<Int> {
+  parent = pair.parent else {
+    are_families_few = Set.of(neighbors.map(it => it.0)).size < 4
+    return [if are_families_few { 0 } else { 2 }, -space.row, space.start]
+  }
+
+  home = home_of(before, before.book.pairs[parent]) else panic("a chick's parents have nested")
+  to_family = neighbors.filter(it => it.0 == pair.family).map(it => gap(it.1, space)).min()
+  [1, to_family else gap(home, space), gap(home, space), -space.row, space.start, parent]
 }
 
 fn expect_the_past_to_stand(before: Colony, after: Colony) {
@@ -147,10 +196,9 @@ fn width(nest: Nest) -> Int {
   }
 }
 
-// The last nest that the pair had before this spring, or for a newcomer, that its parents had.
+// The last nest that the pair had before this spring.
 fn home_of(before: Colony, pair: Pair) -> Nest? {
-  owner = if before.book.pairs.has(pair.id) { pair.id } else { try pair.parent }
-  before.book.pairs[owner].stays.last_where(stay => stay.nest is not none)?.nest
+  before.book.pairs[pair.id].stays.last_where(stay => stay.nest is not none)?.nest
 }
 
 // Nearest its kind, then nearest home, and then the highest.
