@@ -60,7 +60,7 @@ fn kinship_of(followed: Pair?) -> Kinship {
   for resident in game.residents {
     pair = game.colony.book.pairs[resident.id]
     if followed is none or followed?.family == pair.family {
-      marks.bands.push(Band { nest: resident.nest, family: pair.family })
+      marks.bands.push(Band { nest: resident.nest, color: game.colony.colors[pair.family] })
     }
 
     subject = followed else continue

@@ -3,11 +3,11 @@ import fields
 import extra/data_table { column }
 import ../game
 import ../rules/families { living_families }
+import ../rules/family_colors { FamilyColor }
 import ../rules/names { family_name }
-import ../scene/kinship { family_hue }
 import ../watching
 
-data Row { name: Text, bird: Text, nests: Int, founder: Int, hue: Int }
+data Row { name: Text, bird: Text, nests: Int, founder: Int, color: FamilyColor }
 
 pub Row is fields.Fields
 
@@ -17,7 +17,7 @@ pub view FamilyList() {
     bird: family.species.name,
     nests: family.nests,
     founder: family.founder,
-    hue: family_hue(family.number),
+    color: game.colony.colors[family.number],
   })
 
   live columns = [
@@ -41,7 +41,7 @@ pub view FamilyList() {
     view cell(row, field) {
       if field == "name" {
         <button class="link" on.click={watching.follow(row.founder)}>
-          <span class="swatch" style.background-color="hsl({row.hue} 72% 60%)"></span>{row.name}
+          <span class="swatch" style.background-color={row.color.css}></span>{row.name}
         </button>
       } else {
         "{@table.cell_text(row, field)}"

@@ -3,6 +3,7 @@ import json { Json }
 import random
 import ./approach { Airways }
 import ./census { Census }
+import ./family_colors { FamilyColors, colors_for }
 import ./nests { Nest, Species, meets_needs, suitable_nests, suits }
 import ./newcomers { settle_newcomers }
 import ./pairs { Pair }
@@ -19,6 +20,7 @@ pub type Colony {
   pub readonly sites: Sites,
   pub readonly book: RingBook,
   pub readonly censuses: List<Census>,
+  pub readonly colors: FamilyColors = Map(),
 }
   // Every nest belongs to a living pair of its species, and the book has each living pair at the
   // nest that's theirs, or at none. A saved colony that breaks one of these claims is refused.
@@ -40,6 +42,8 @@ pub fn Colony.new(seed: u32) -> Colony {
 }
 
 pub fn Colony.latest_census(self) -> Census { @censuses.last() else Census { year: @year } }
+
+pub fn Colony.color_families(edit self) { @colors = colors_for(@book, @colors) }
 
 // A pair that's at its nest. `years` is how many springs it has been there, counting this one.
 pub data Resident { key id: Int, nest: Nest, years: Int, has_chick: Bool, is_newcomer: Bool }
@@ -191,6 +195,7 @@ pub fn Colony.next_spring(edit self, airways: Airways) {
 
   @sites = sites
   @book.forget_dead_ends(@year)
+  @colors = colors_for(@book, @colors)
   @censuses.push(census)
   @censuses.retain(it => it.year > @year - years_remembered)
 }

@@ -9,6 +9,10 @@ const highest_count = 1_000_000_000_000_000
 // The year and the next id can't have a limit in their types, since each spring may raise them.
 // Every other number that a spring adds to is tied to one of the two.
 pub fn read_colony(text: Str) -> Colony? {
-  colony = try json.try_decode<Colony>(text)
-  if max(colony.year, colony.book.next_id) <= highest_count { colony } else { none }
+  var colony = try json.try_decode<Colony>(text)
+  if max(colony.year, colony.book.next_id) > highest_count { return none }
+
+  // An older save has no colors.
+  colony.color_families()
+  colony
 }

@@ -1,5 +1,4 @@
 import ../journal/story
-import ../scene/kinship { family_hue }
 import ../words
 import ./approach { Airways }
 import ./families { close_kin, living_families }
@@ -18,7 +17,9 @@ fn is_refused_with(from: Str, to: Str) -> Bool {
 }
 
 test "a colony that the first release saved is read as it was" {
-  expect read_colony(sample).map(it => json.encode(it)) == sample.trim()
+  colony = read_colony(sample) else panic("the sample was refused")
+  added_since = ",\"colors\":{json.encode(colony.colors)}"
+  expect json.encode(colony).replace(added_since, "") == sample.trim()
 }
 
 test "a homecoming that happened by chance in the first release is told as one" {
@@ -132,7 +133,7 @@ fn numbers_in(text: Str) -> List<(Int, Int)> {
 // Works out what the journal would show, any of which could overflow.
 fn tell_everything(colony: Colony, airways: Airways) {
   _ = (colony.residents(airways), Species.all.map(it => colony.offshore(airways, it)))
-  _ = living_families(colony, airways).map(family => family_hue(family.number))
+  _ = living_families(colony, airways).map(family => colony.colors[family.number])
   _ = colony.censuses.map(census => words.describe_year(census))
   for _, pair in colony.book.pairs {
     _ = (full_name(pair), story.life_story(pair, colony.year), close_kin(colony.book, pair))

@@ -1,18 +1,16 @@
 // Marks on the cliff that show who is related to whom.
 import browser
 import math { tau }
+import ../rules/family_colors { FamilyColor }
 import ../rules/nests { Nest }
 import ./geometry { Point, body_of, foot_of, point, unit_size }
 import ./pen { Pen, stroke_ring }
 
 // A bar under a nest, in its family's color.
-pub data Band { nest: Nest, family: Int }
+pub data Band { nest: Nest, color: FamilyColor }
 
 // `relatives` has the nests of the followed pair's parents and offspring.
 pub data Kinship { bands: List<Band> = [], followed: Nest? = none, relatives: List<Nest> = [] }
-
-// Stepping by the golden angle keeps the colors of neighboring families apart.
-pub fn family_hue(family: Int) -> Int { (45 + family * 137).floor_mod(360) }
 
 pub fn paint_kinship(pen: Pen, kinship: Kinship) {
   for band in kinship.bands { paint_band(pen, band) }
@@ -48,7 +46,7 @@ fn paint_band(pen: Pen, band: Band) {
   corner = foot_of(band.nest) + point(-width / 2.0, 2.5)
   pen.fill_style = "#2b2420"
   pen.fill_rect(corner.x, corner.y, width, 10)
-  pen.fill_style = "hsl({family_hue(band.family)} 72% 60%)"
+  pen.fill_style = band.color.css
   pen.fill_rect(corner.x + 0.7, corner.y + 1.0, width - 1.4, 8)
 }
 
