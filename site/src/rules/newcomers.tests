@@ -5,15 +5,15 @@ import ./nests { dry }
 import ./stacks { Stack }
 
 // Pairs that a test has put where it wants them. `founders` has the ids of those of each family.
-pub data Ledges {
+data Ledges {
   book: RingBook = RingBook(),
   sites: Sites = Sites(),
   founders: Map<Char, Int> = Map(),
 }
 
-pub fn guillemot(start: Int, row: Int = 2) -> Nest { Nest { species: :guillemot, row, start } }
+fn guillemot(start: Int, row: Int = 2) -> Nest { Nest { species: :guillemot, row, start } }
 
-pub fn Ledges.add(edit self, family: Char, nest: Nest, is_kept: Bool = true) {
+fn Ledges.add(edit self, family: Char, nest: Nest, is_kept: Bool = true) {
   var rng = random.new(0)
   founder = @founders.get(family).map(id => @book.pairs[id])
   pair = @book.newcomer(nest.species, founder, 1, edit rng)
@@ -24,7 +24,7 @@ pub fn Ledges.add(edit self, family: Char, nest: Nest, is_kept: Bool = true) {
 }
 
 // Guillemots from unit 33 on, with a family's letter for each, or a dot for a unit that's free.
-pub fn shelf_of(letters: Str, row: Int = 2) -> Ledges {
+fn shelf_of(letters: Str, row: Int = 2) -> Ledges {
   var ledges = Ledges {}
   for i, letter in letters.bytes {
     if letter != '.' { ledges.add(Char(letter), guillemot(33 + i, row)) }
