@@ -2,10 +2,11 @@
 import ./game
 import ./pointer
 import ./rules/cliff { Place }
-import ./rules/names { full_name }
+import ./rules/names { family_name, full_name }
 import ./rules/nests { place_flaw }
 import ./rules/pairs { Pair }
 import ./rules/perches { all_perches, perch_at }
+import ./scene/districts { District, border_round }
 import ./scene/geometry { center_of, place_under }
 import ./scene/guides { Guides }
 import ./scene/kinship { Band, Kinship }
@@ -54,9 +55,16 @@ pub live kinship = if watching.section == :families {
   Kinship {}
 }
 
-// With nobody followed, every family is marked.
+// Every neighborhood is marked. With nobody followed, so is every nest.
 fn kinship_of(followed: Pair?) -> Kinship {
-  var marks = Kinship {}
+  districts = game.neighborhoods.map(it => District {
+    name: family_name(it.earliest().family),
+    color: game.colony.colors[it.earliest().family],
+    border: border_round(it.members.map(member => member.nest)),
+    is_highlighted: followed is some(pair) and it.has(pair.id),
+  })
+
+  var marks = Kinship { districts }
   for resident in game.residents {
     pair = game.colony.book.pairs[resident.id]
     if followed is none or followed?.family == pair.family {

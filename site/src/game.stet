@@ -5,6 +5,7 @@ import widgets/toasts
 import ./rules/approach { Airways }
 import ./rules/cliff { Cliff, Place }
 import ./rules/colony { Colony }
+import ./rules/neighborhoods { find_neighborhoods, neighbors_of }
 import ./rules/saves { read_colony }
 import ./rules/stacks { Stack }
 import ./rules/stroke { Stroke }
@@ -32,6 +33,7 @@ var history = History<Cliff>.new(200)
 pub live cliff = @stroke?.cliff else @built
 pub live airways = Airways(@cliff)
 pub live residents = @colony.residents(@airways)
+pub live neighborhoods = find_neighborhoods(neighbors_of(@colony.book, @residents))
 
 pub live is_building = @stroke is not none
 pub live can_undo = @history.can_undo()

@@ -140,3 +140,27 @@ test "a pair's name is in view, whether it's picked on the cliff or at the foot 
     expect shows_the_name(tab)
   }
 }
+
+// Fidra has one neighborhood on the small stack, and one across the water from it. These points are
+// in the corners of their labels.
+pub fn fidra_labels(tab: BrowserTab) -> List<Text> {
+  [(26.45, 4.97), (18.45, 6.97)].map(((column, row)) => {
+    seen = color(tab, column, row)
+    match (seen.r, seen.g, seen.b) {
+      (0xf8, 0xf3, 0xe8) => "plain"
+      (0xff, 0xe2, 0x78) => "highlighted"
+      else => "none"
+    }
+  })
+}
+
+test "the Families view labels each neighborhood, and highlights the followed pair's" {
+  tab = open_page()
+  expect fidra_labels(tab) == ["none", "none"]
+  tab.click("Families")
+  expect fidra_labels(tab) == ["plain", "plain"]
+  drag(tab, "Watch", (22, 8), (22, 8))
+  expect fidra_labels(tab) == ["highlighted", "plain"]
+  drag(tab, "Rock", (22, 8), (22, 8))
+  expect fidra_labels(tab) == ["none", "plain"]
+}

@@ -3,18 +3,29 @@ import browser
 import math { tau }
 import ../rules/family_colors { FamilyColor }
 import ../rules/nests { Nest }
+import ./districts { District, paint_border, paint_labels }
 import ./geometry { Point, body_of, foot_of, point, unit_size }
-import ./pen { Pen, stroke_ring }
+import ./pen { Pen, stroke_outlined, stroke_ring }
 
 // A bar under a nest, in its family's color.
 pub data Band { nest: Nest, color: FamilyColor }
 
 // `relatives` has the nests of the followed pair's parents and offspring.
-pub data Kinship { bands: List<Band> = [], followed: Nest? = none, relatives: List<Nest> = [] }
+pub data Kinship {
+  bands: List<Band> = [],
+  districts: List<District> = [],
+  followed: Nest? = none,
+  relatives: List<Nest> = [],
+}
 
-pub fn paint_kinship(pen: Pen, kinship: Kinship) {
+pub fn paint_kinship(pen: Pen, kinship: Kinship, scale: F64) {
+  for district in kinship.districts.sorted_by(it => it.is_highlighted) {
+    paint_border(pen, district)
+  }
+
   for band in kinship.bands { paint_band(pen, band) }
 
+  paint_labels(pen, kinship.districts, scale)
   nest = kinship.followed else return
   for relative in kinship.relatives { paint_tie(pen, head_of(nest), head_of(relative)) }
 
@@ -27,16 +38,6 @@ pub fn paint_halo(pen: Pen, color: Str, nest: Nest) {
   pen.begin_path()
   pen.ellipse(body.x, body.y, 4.0 + F64(nest.species.nest_units) * unit_size / 2.0, 18, 0, 0, tau)
   stroke_outlined(pen, color, 2.4)
-}
-
-// A dark edge makes a line show against both sky and rock.
-fn stroke_outlined(pen: Pen, color: Str, width: F64) {
-  pen.stroke_style = "rgb(30 24 20 / 0.6)"
-  pen.line_width = width + 2.0
-  pen.stroke()
-  pen.stroke_style = color
-  pen.line_width = width
-  pen.stroke()
 }
 
 fn head_of(nest: Nest) -> Point { foot_of(nest) - point(0.0, 29.0) }

@@ -72,7 +72,8 @@ pub fn Painter.paint(self, time: F64) {
 }
 
 pub fn Painter.annotate(self, kinship: Kinship, guides: Guides) {
-  paint_kinship(@pen, kinship)
+  camera = @camera else return
+  paint_kinship(@pen, kinship, camera.scale())
   paint_guides(@pen, guides)
 }
 

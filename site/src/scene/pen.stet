@@ -50,6 +50,16 @@ pub fn stroke_ring(pen: Pen, color: Str, width: F64, center: Point, radius: F64)
   pen.stroke()
 }
 
+// A dark edge makes a line show against both sky and rock.
+pub fn stroke_outlined(pen: Pen, color: Str, width: F64) {
+  pen.stroke_style = "rgb(30 24 20 / 0.6)"
+  pen.line_width = width + 2.0
+  pen.stroke()
+  pen.stroke_style = color
+  pen.line_width = width
+  pen.stroke()
+}
+
 // Fills with colors that are spread evenly from `top` to `bottom`.
 pub fn use_gradient(pen: Pen, top: F64, bottom: F64, colors: [Str]) {
   gradient = pen.create_linear_gradient(0, top, 0, bottom)
