@@ -134,7 +134,12 @@ dialog h2 { font-family: var(--font-heading); font-size: 1.4rem }
 
 .journal [role="tabpanel"] { display: flex; flex: 1; flex-direction: column; gap: 0.75rem; min-height: 0; margin: 0; padding: 0 0 1rem; overflow-y: auto }
 .journal [role="tablist"] { flex: none }
-.families { min-height: 10rem; --background: var(--paper); --row-background: var(--paper) }
+.families, .neighborhoods { flex: none; --background: var(--paper); --row-background: var(--paper) }
+.families { max-height: 24rem }
+.neighborhoods { max-height: 14rem }
+.neighborhoods :is(th, td) { padding: 0.3rem 0.25rem; font-size: 0.8rem }
+.neighborhoods :is(th, td):first-child { padding-left: 0 }
+.neighborhoods :is(th, td):last-child { padding-right: 0 }
 .swatch { display: inline-block; width: 0.8rem; height: 0.8rem; margin-right: 0.4rem; border: 1px solid #2b2420; border-radius: 3px }
 
 .pair { display: flex; flex: 1 0 auto; flex-direction: column; gap: 0.4rem }
@@ -185,7 +190,6 @@ dialog h2 { font-family: var(--font-heading); font-size: 1.4rem }
   }
 
   .journal { border-top: 1px solid var(--rule); border-left: 0 }
-  .families { max-height: 24rem }
 }
 
 @media (max-width: 40rem) {

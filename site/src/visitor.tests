@@ -67,6 +67,10 @@ pub fn caption_at(tab: BrowserTab, column: Int, row: Int) -> Text {
 // The pairs nesting, for guillemots, kittiwakes and puffins.
 pub fn counts(tab: BrowserTab) -> List<Text> { tab.texts(css(".nesting")) }
 
+pub fn neighborhoods(tab: BrowserTab) -> List<Text> {
+  tab.texts(css(".neighborhoods tr:has(.swatch)"))
+}
+
 // The skerry's only dry perch is its flat top, which is row 2 of columns 11 to 16.
 pub fn open_skerry() -> BrowserTab {
   tab = open_page()

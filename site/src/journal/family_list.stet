@@ -28,6 +28,7 @@ pub view FamilyList() {
   live table =
     data_table.table(@rows, row => row.name, @columns, default_sort: "-nests", is_paged: false)
 
+  <h3>"All families"</h3>
   <p class="muted">
     "Each family's color is marked under its nests. Pick a family here, or watch any bird on the cliff."
   </p>

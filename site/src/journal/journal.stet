@@ -7,6 +7,7 @@ import ./challenge_list { ChallengeList }
 import ./counts { Counts }
 import ./diary { Diary }
 import ./family_list { FamilyList }
+import ./neighborhood_list { NeighborhoodList }
 import ./pair_card { PairCard }
 
 pub view Journal() {
@@ -34,6 +35,7 @@ pub view Journal() {
         :families => if watching.followed is some(pair) {
           <PairCard pair={pair}/>
         } else {
+          <NeighborhoodList/>
           <FamilyList/>
         }
       }

@@ -31,6 +31,9 @@ pub view PairCard(pair: Pair) {
       </button>
     </header>
     <p class="situation">{story.status(game.colony, pair, @years_at_site)}</p>
+    if game.neighborhoods.first_where(it => it.has(pair.id)) is some(theirs) {
+      <p class="neighborhood">{story.neighborhood(theirs)}</p>
+    }
     <p class="brood">{story.brood(pair)}</p>
     <p class="origin">
       if pair.parent is some(id) {

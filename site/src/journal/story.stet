@@ -1,5 +1,7 @@
 // One pair's life, in words.
 import ../rules/colony { Colony }
+import ../rules/names { family_name, pair_name }
+import ../rules/neighborhoods { Neighborhood }
 import ../rules/nests { Nest }
 import ../rules/pairs { Pair }
 
@@ -45,6 +47,12 @@ pub fn status(colony: Colony, pair: Pair, years_at_site: Int?) -> Text {
 // A stay is written only when something changes, so the same nest twice has a wait in between.
 fn has_come_home(pair: Pair) -> Bool {
   pair.stays.filter_map(stay => stay.nest) is [.., earlier, latest] and earlier == latest
+}
+
+// A family may have several, so each is known by its earliest pair.
+pub fn neighborhood(theirs: Neighborhood) -> Text {
+  earliest = theirs.earliest()
+  "In the {family_name(earliest.family)} neighborhood of {pair_name(earliest.id)}, which has {theirs.members.size} nests."
 }
 
 pub fn brood(pair: Pair) -> Text {

@@ -1,0 +1,78 @@
+import json
+import test_tabs { css }
+import ../rules/cliff { Cliff }
+import ../rules/nests { Nest }
+import ../rules/pairs { Pair }
+import ../rules/ring_book { RingBook }
+import ../rules/sites { Sites }
+import ../visitor { drag, neighborhoods, open_page }
+import ../watching { fidra_labels }
+
+with test_tabs
+
+test "the neighborhoods are listed by size, and then by the arrival of their earliest pairs" {
+  tab = open_page()
+  tab.click("Families")
+  expect neighborhoods(tab) == [
+    "Foula guillemot 5 Sigrid & Bram",
+    "Handa puffin 4 Nessa & Rory",
+    "Foula guillemot 4 Rhona & Callum",
+    "Sula guillemot 4 Olive & Torquil",
+    "Fidra kittiwake 3 Inga & Olaf",
+    "Rathlin puffin 3 Oona & Sweyn",
+    "Fidra kittiwake 3 Olive & Rolf",
+    "Sula guillemot 3 Winnie & Finlay",
+  ]
+
+  tab.resize(360, 740)
+  expect not tab.overflows_horizontally(css("html"))
+  expect not tab.overflows_horizontally(css(".neighborhoods"))
+}
+
+test "picking a neighborhood highlights it, and follows its earliest pair" {
+  tab = open_page()
+  tab.click("Families")
+  tab.click("Fidra neighborhood of Inga & Olaf")
+  expect tab.texts(css(".pair h3")) == ["Inga & Olaf"]
+  expect fidra_labels(tab) == ["plain", "highlighted"]
+}
+
+test "a pair's card says which neighborhood it's in, if any" {
+  tab = open_page()
+  drag(tab, "Watch", (26, 6), (26, 6))
+  expect tab.texts(css(".neighborhood"))
+    == ["In the Fidra neighborhood of Olive & Rolf, which has 3 nests."]
+  drag(tab, "Watch", (5, 12), (5, 12))
+  expect tab.has_text(css(".line"), "Fidra family") and tab.count(css(".neighborhood")) == 0
+}
+
+// A colony of one family, which has these nests.
+fn save_with(nests: [Nest]) -> Text {
+  var book = RingBook(), sites = Sites()
+  for id, nest in nests {
+    founders = Pair { id, species: nest.species, family: 0, first_year: 1, last_year: 9 }
+    book.enter(if id == 0 { founders } else { Pair { ..founders, parent: 0, generation: 2 } })
+    book.record_year(id, 1, nest, false)
+    sites.settle(id, nest)
+  }
+
+  json.fill(`{"seed":1,"year":1,"sites":?,"book":?,"censuses":[]}`, sites, book)
+}
+
+test "a spoiled site breaks up its neighborhood at once, and Undo brings it back" {
+  tab = open_page()
+  cliff = Cliff.from_picture("{"....._#\n......#\n......#\n".repeat(3)}......#\n......#")
+  tab.store(:local, "cliff", json.encode(cliff))
+  tab.store(:local, "colony", save_with([4, 7, 10].map(row => Nest {
+    species: :kittiwake,
+    row,
+    start: 15,
+  })))
+
+  tab.click("Families")
+  expect neighborhoods(tab) == ["Foula kittiwake 3 Ailsa & Finlay"]
+  drag(tab, "Rock", (5, 7), (5, 7))
+  expect tab.is_visible("No family has three nests close together.")
+  tab.click("Undo")
+  expect neighborhoods(tab) == ["Foula kittiwake 3 Ailsa & Finlay"]
+}
