@@ -3,6 +3,7 @@ import json { Json }
 import random
 import ./approach { Airways }
 import ./census { Census }
+import ./cliff { Cliff }
 import ./family_colors { FamilyColors, colors_for }
 import ./nests { Nest, Species, meets_needs, suitable_nests, suits }
 import ./newcomers { settle_newcomers }
@@ -21,6 +22,8 @@ pub type Colony {
   pub readonly book: RingBook,
   pub readonly censuses: List<Census>,
   pub readonly colors: FamilyColors = Map(),
+  // The cliff as each of the latest springs found it, with this year's last.
+  pub readonly cliffs: List<Cliff> = [],
 }
   // Every nest belongs to a living pair of its species, and the book has each living pair at the
   // nest that's theirs, or at none. A saved colony that breaks one of these claims is refused.
@@ -33,6 +36,7 @@ pub type Colony {
   // Nothing is dated before the first spring, or in a year that hasn't come.
   claim @year >= 0 and every census in @censuses { 1 <= census.year <= @year }
   claim every _, pair in @book.pairs { pair.is_dated_by(@year) }
+  claim @cliffs.size <= min(@year, years_remembered)
   claim every method { @book.follows(old @book) }
 
 pub Colony is Json
@@ -94,6 +98,31 @@ pub fn Colony.room(self, airways: Airways, species: Species) -> Int {
   }
 
   packed.size
+}
+
+// The earliest year to look back at. If there's none, it's next year.
+pub fn Colony.first_kept_year(self) -> Int { @year + 1 - @cliffs.size }
+
+// A year as it stood after its spring.
+pub data Past { cliff: Cliff, colony: Colony }
+
+// It's none if the year isn't kept, or if someone has edited the save into an impossible past.
+pub fn Colony.look_back(self, year: Int) -> Past? {
+  if not (@first_kept_year() <= year <= @year) { return none }
+  book = try @book.as_of(year)
+  var sites = Sites()
+  for id, pair in book.pairs {
+    if pair.is_alive(year) and pair.stays.is_empty() { return none }
+    nest = pair.nest_in(year) else continue
+    if nest.species != pair.species or not sites.is_free(nest) { return none }
+    sites.settle(id, nest)
+  }
+
+  censuses = @censuses.filter(census => census.year <= year)
+  Past {
+    cliff: @cliffs[year - @first_kept_year()],
+    colony: Colony { seed: @seed, year, sites, book, censuses, colors: @colors, cliffs: [] },
+  }
 }
 
 // The birds come in, find their sites and raise their chicks.
@@ -198,6 +227,8 @@ pub fn Colony.next_spring(edit self, airways: Airways) {
   @colors = colors_for(@book, @colors)
   @censuses.push(census)
   @censuses.retain(it => it.year > @year - years_remembered)
+  @cliffs.push(airways.cliff)
+  if @cliffs.size > years_remembered { _ = @cliffs.remove(0) }
 }
 
 fn seeker(pair: Pair) -> Seeker {

@@ -69,6 +69,11 @@ pub spec fn Pair.is_offspring_of(self, parent: Pair) -> Bool {
 // The nest that the pair had most recently, even if it has lost it since.
 pub fn Pair.last_nest(self) -> Nest? { @stays.filter_map(stay => stay.nest).last() }
 
+// Where the pair nested in this year, if it had come by then and hadn't yet gone.
+pub fn Pair.nest_in(self, year: Int) -> Nest? {
+  if @is_alive(year) { @stays.last_where(stay => stay.year <= year)?.nest } else { none }
+}
+
 pub fn Pair.record_stay(edit self, year: Int, nest: Nest?) {
   if @stays.last() is some(stay) and stay.nest == nest { return }
   @stays.push(Stay { year, nest })

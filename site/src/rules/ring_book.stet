@@ -200,6 +200,27 @@ pub fn RingBook.record_year(edit self, id: Int, year: Int, nest: Nest?, has_chic
   if has_chick { pair.chick_years.push(year) }
 }
 
+// The book without all that happened after this year. The counters stay as they are. It's none if
+// the entries contradict each other, as only a save that was edited by hand can.
+pub fn RingBook.as_of(self, year: Int) -> RingBook? {
+  var pairs = Map<Int, Pair>()
+  for id, pair in @pairs {
+    if pair.first_year <= year {
+      if pair.parent is some(parent) and not pairs.has(parent) { return none }
+      pairs[id] = Pair {
+        ..pair,
+        stays: pair.stays.filter(stay => stay.year <= year),
+        chick_years: pair.chick_years.filter(it => it <= year),
+      }
+    } else if pair.parent is some(parent) and pairs.has(parent) {
+      // Counting the earlier recruits instead would miss those that have been forgotten.
+      pairs[parent].recruits = try Size.of(Int(pairs[parent].recruits) - 1)
+    }
+  }
+
+  RingBook { pairs, next_id: @next_id, next_family: @next_family }
+}
+
 // Drops the lines that died out long ago, so that the book stays small enough to save. Whoever is
 // still in it can be traced back to a founder.
 pub fn RingBook.forget_dead_ends(edit self, year: Int) {

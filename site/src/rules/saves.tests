@@ -1,6 +1,7 @@
 import ../journal/story
 import ../words
 import ./approach { Airways }
+import ./colony { grown }
 import ./families { close_kin, living_families }
 import ./names { full_name }
 import ./nests { Species, dry }
@@ -18,8 +19,15 @@ fn is_refused_with(from: Str, to: Str) -> Bool {
 
 test "a colony that the first release saved is read as it was" {
   colony = read_colony(sample) else panic("the sample was refused")
-  added_since = ",\"colors\":{json.encode(colony.colors)}"
+  added_since = ",\"colors\":{json.encode(colony.colors)},\"cliffs\":[]"
   expect json.encode(colony).replace(added_since, "") == sample.trim()
+}
+
+test "an older save has no year to look back at, until its next spring" {
+  var colony = read_colony(sample) else panic("the sample was refused")
+  expect colony.first_kept_year() == 51 and colony.look_back(50) is none
+  colony.next_spring(dry("_._.\"\"\"\".______"))
+  expect colony.first_kept_year() == 51 and colony.look_back(51)?.colony.sites == colony.sites
 }
 
 test "a homecoming that happened by chance in the first release is told as one" {
@@ -116,6 +124,27 @@ test "whichever number in a save is damaged, it's refused or the colony can go o
   }
 
   expect accepted > 1000
+}
+
+test "whichever number in a save is damaged, looking back at its years doesn't panic" {
+  set_time_limit(2m)
+  saved = json.encode(grown("_.___", 5))
+  var shown = 0, refused = 0
+  for (from, to) in numbers_in(saved) {
+    for number in [0, 1, 2, 4, 5, Int.max_value()] {
+      colony = read_colony("{saved[..from]}{number}{saved[to..]}") else continue
+      for year in 1..=5 {
+        if colony.look_back(year) is some(past) {
+          tell_everything(past.colony, Airways(past.cliff))
+          shown += 1
+        } else {
+          refused += 1
+        }
+      }
+    }
+  }
+
+  expect shown > 1000 and refused > 0
 }
 
 // Where each number starts and ends.
