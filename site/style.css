@@ -17,6 +17,7 @@
     "header journal" auto
     "stage journal" minmax(0, 1fr)
     "caption journal" auto
+    "look-back journal" auto
     "dock journal" auto
     / minmax(0, 1fr) 23rem;
   height: 100dvh;
@@ -49,6 +50,19 @@ h1 { margin: 0 auto 0 0; font-size: 1.5rem; white-space: nowrap }
   text-align: center;
 }
 
+/* Looking back. The sign lies over the stage, so that the slider doesn't move under the pointer. */
+
+.look-back { grid-area: look-back; display: flex; align-items: center; gap: 0.75rem; padding: 0 1rem; border-bottom: 1px solid var(--rule) }
+.look-back :is(label, span) { font-weight: 600; white-space: nowrap }
+.look-back input { flex: 1; min-width: 0; height: 2.25rem; margin: 0 }
+
+/* With only Now to offer, the thumb is at the start, so the start goes next to "Now". */
+.look-back input:disabled { direction: rtl }
+
+.past-sign { position: absolute; inset: 0; display: flex; align-items: start; justify-content: space-between; border: 3px solid #ffe278; pointer-events: none }
+.past-sign strong { padding: 0.25rem 0.8rem 0.4rem; border-radius: 0 0 0.6rem; background: #ffe278; font: 600 1.15rem var(--font-heading) }
+.past-sign button { margin: 0.3rem; pointer-events: auto }
+
 /* The dock */
 
 .dock { grid-area: dock; display: flex; flex-wrap: wrap; align-items: center; gap: 0.5rem 1rem; padding: 0.5rem 1rem }
@@ -69,7 +83,7 @@ h1 { margin: 0 auto 0 0; font-size: 1.5rem; white-space: nowrap }
 }
 
 .tool svg { width: 1.75rem; height: 1.75rem }
-.tool:hover { background: #efe7d5 }
+.tool:where(:enabled):hover { background: #efe7d5 }
 .tool[aria-pressed="true"] { border-color: var(--primary); background: #fff; font-weight: 600 }
 
 /* The journal */
@@ -183,7 +197,7 @@ dialog h2 { font-family: var(--font-heading); font-size: 1.4rem }
 
 @media (max-width: 60rem) {
   .app {
-    grid-template: "header" auto "stage" min(84vw, 66dvh) "caption" auto "dock" auto "journal" auto / minmax(0, 1fr);
+    grid-template: "header" auto "stage" min(84vw, 66dvh) "caption" auto "look-back" auto "dock" auto "journal" auto / minmax(0, 1fr);
     height: auto;
     min-height: 100dvh;
     align-content: start;
@@ -197,6 +211,7 @@ dialog h2 { font-family: var(--font-heading); font-size: 1.4rem }
   .app > header { gap: 0; padding-right: 0.25rem }
   .app > header button { padding-inline: 0.55rem }
   .caption { font-size: 0.85rem }
+  .past-sign strong { padding: 0.1rem 0.5rem 0.25rem; font-size: 0.95rem }
   .dock { gap: 0.4rem 0 }
   .dock .history { --gap: 0 }
   .tools { flex: 1 0 100% }

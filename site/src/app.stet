@@ -7,6 +7,7 @@ import ./commands
 import ./dock { Dock }
 import ./field_guide { FieldGuide }
 import ./journal/journal { Journal }
+import ./look_back { LookBack }
 import ./new_stack { NewStack }
 import ./pointer
 import ./postcard
@@ -37,6 +38,7 @@ view Page() {
       </button>
     </header>
     <Stage/>
+    <LookBack/>
     <Dock/>
     <Journal/>
     match @open_sheet {

@@ -1,4 +1,4 @@
-// The page's state: one cliff, and the colony that lives on it.
+// The page's state: one cliff, the colony that lives on it, and the year that's shown.
 import storage
 import extra/undo { History }
 import widgets/toasts
@@ -23,21 +23,35 @@ live saved_cliff = storage.slot("cliff", Stack.arch.cliff(), on.outside_change: 
 live saved_colony = storage.slot("colony", @stand_in, from_text: read_colony)
 
 live built = @saved_cliff.value
-pub live colony = @saved_colony.value
+pub live present = @saved_colony.value
 
 pub var are_years_passing = false
-pub var tool = Tool.ledge
+var held_tool = Tool.ledge
 var stroke: Stroke? = none
 var history = History<Cliff>.new(200)
 
-pub live cliff = @stroke?.cliff else @built
+// The year that's being looked back at, with the seed of the colony whose year it is.
+var looked_at: (u32, Int)? = none
+
+live past = if @looked_at is some((seed, year)) and seed == @present.seed {
+  @present.look_back(year)
+} else {
+  none
+}
+
+pub live is_looking_back = @past is not none
+pub live tool = if @is_looking_back { Tool.watch } else { @held_tool }
+
+// These are all of the year that's shown.
+pub live colony = @past?.colony else @present
+pub live cliff = @past?.cliff else @stroke?.cliff else @built
 pub live airways = Airways(@cliff)
 pub live residents = @colony.residents(@airways)
 pub live neighborhoods = find_neighborhoods(neighbors_of(@colony.book, @residents))
 
 pub live is_building = @stroke is not none
-pub live can_undo = @history.can_undo()
-pub live can_redo = @history.can_redo()
+pub live can_undo = not @is_looking_back and @history.can_undo()
+pub live can_redo = not @is_looking_back and @history.can_redo()
 
 // A first visit finds the birds already settled in, with room left to grow.
 fn opening_colony() -> Colony {
@@ -54,7 +68,7 @@ fn empty_colony() -> Colony { Colony(u32(Random.below(1_000_000_000))) }
 // at any change, or the next visit would find the birds on an older cliff. Unlike `set`, `change`
 // won't erase what another tab has saved meanwhile.
 task retry_failed_saves {
-  restart on @built, @colony
+  restart on @built, @present
 
   if @saved_cliff.has_failed {
     @saved_cliff.change(_ => {})
@@ -78,7 +92,7 @@ task report_unreadable_colony {
   run while @saved_colony.is_unreadable
 
   replaced = "a new one begins on the same cliff"
-  report_unreadable("colony", if @colony.year == 0 { replaced } else { carries_on })
+  report_unreadable("colony", if @present.year == 0 { replaced } else { carries_on })
 }
 
 // The years stop, since a spring can't be taken back. The notice stays until it's dismissed.
@@ -92,8 +106,9 @@ fn report_unreadable(what: Str, consequence: Str) {
 }
 
 pub fn take_up(chosen: Tool) {
+  if @is_looking_back { return }
   finish_stroke()
-  @tool = chosen
+  @held_tool = chosen
 }
 
 // The tile that the tool is on, if the pointer is on this one.
@@ -123,12 +138,14 @@ pub fn abandon_stroke() { @stroke = none }
 
 // Undo is for the cliff alone. The years can't be taken back.
 pub fn undo() {
+  if @is_looking_back { return }
   finish_stroke()
   var earlier = copy @built
   if @history.undo(edit earlier) { @saved_cliff.set(earlier) }
 }
 
 pub fn redo() {
+  if @is_looking_back { return }
   finish_stroke()
   var later = copy @built
   if @history.redo(edit later) { @saved_cliff.set(later) }
@@ -143,26 +160,28 @@ fn forget_edits() {
 // The newest save may be a new stack that this tab hasn't yet heard of, and the spring wasn't asked
 // of that one. The seed tells one stack's colony from another's.
 pub fn next_spring() {
+  if @is_looking_back { return }
   finish_stroke()
-  (current, seed) = (copy @airways, @colony.seed)
+  (current, seed) = (copy @airways, @present.seed)
   @saved_colony.change(it => if it.seed == seed { it.next_spring(current) })
 }
 
 pub fn toggle_years() {
+  if @is_looking_back { return }
   @are_years_passing = not @are_years_passing
   if @are_years_passing { next_spring() }
 }
 
 // Whichever tab started it, nobody has asked for years on a new stack.
 task stop_the_years {
-  restart on @colony.seed
+  restart on @present.seed
 
   @are_years_passing = false
 }
 
 task pass_the_year {
   run while @are_years_passing
-  restart on @colony.year
+  restart on @present.year
 
   await sleep(year_length)
 
@@ -174,6 +193,21 @@ task pass_the_year {
   }
 
   next_spring()
+}
+
+pub fn look_back(year: Int) {
+  finish_stroke()
+  @are_years_passing = false
+  @looked_at = (@present.seed, year)
+}
+
+pub fn back_to_now() { @looked_at = none }
+
+// The page is at Now as soon as its year has gone. This keeps it there, whatever is saved later.
+task forget_lost_year {
+  run while @looked_at is not none and not @is_looking_back
+
+  back_to_now()
 }
 
 pub fn start_over(stack: Stack) {

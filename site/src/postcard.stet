@@ -8,8 +8,9 @@ pub action save() {
   skip if running
 
   stage = document.element("canvas#cliff")
+  name = "seabirds-year-{game.colony.year}.png"
   if await framed(stage)?.blob("image/png") is some(picture) {
-    Files.download(File([picture], "seabirds-year-{game.colony.year}.png", type: "image/png"))
+    Files.download(File([picture], name, type: "image/png"))
   } else {
     toasts.show("This browser couldn't make the picture.", kind: :error)
   }

@@ -3,6 +3,7 @@ import browser
 import extra/zoomable/buttons
 import ./annotations
 import ./game
+import ./look_back { PastSign }
 import ./pointer
 import ./rules/nests { Species }
 import ./scene/camera { closest_zoom }
@@ -15,6 +16,7 @@ const long_after = 1.0e8
 live scene = Scene {
   airways: game.airways,
   year: game.colony.year,
+  is_past: game.is_looking_back,
   is_stormy: game.colony.latest_census().is_stormy,
   residents: game.residents,
   offshore: Species.all.map(species => game.colony.offshore(game.airways, species)),
@@ -57,6 +59,7 @@ pub view Stage() {
       on.pointerleave={pointer.leave(event)}
       on.keydown={pointer.press_key(event)}
     ></canvas>
+    <PastSign/>
     <buttons.Buttons
       can_zoom_in={pointer.camera.zoom.scale < closest_zoom}
       can_zoom_out={pointer.camera.zoom.scale > 1.0}

@@ -11,6 +11,7 @@ live met = Challenge.all.filter(it => @progress[Int(it)] >= it.goal)
 var cheered = Set.of(@met)
 
 task cheer {
+  run while not game.is_looking_back
   restart on @met, game.colony.year
 
   if game.colony.year == 0 { @cheered.clear() }

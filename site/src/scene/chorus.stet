@@ -44,6 +44,8 @@ pub fn Chorus.advance(edit self, flock: Flock, now: F64) -> Nest? {
   nest
 }
 
+pub fn Chorus.hush(edit self) { @shown.clear() }
+
 pub fn Chorus.paint(self, pen: Pen, time: F64) {
   for call in @shown {
     progress = (time - call.at) / seconds_shown

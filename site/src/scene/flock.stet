@@ -19,6 +19,13 @@ pub data Flock {
   leavers: List<Leaver> = [],
 }
 
+// A flock that came in long ago.
+pub fn Flock.settled(airways: Airways, year: Int, residents: [Resident]) -> Flock {
+  var flock = Flock {}
+  flock.follow(airways, year, residents, -100.0)
+  flock
+}
+
 // Sends off the birds that are no longer residents, and brings in the new ones. When the year turns
 // they all go to sea. Those with old sites come back first, and then the newcomers.
 pub fn Flock.follow(edit self, airways: Airways, year: Int, residents: [Resident], now: F64) {

@@ -20,6 +20,7 @@ import ./weather
 pub data Scene {
   airways: Airways,
   year: Int,
+  is_past: Bool,
   is_stormy: Bool,
   residents: List<Resident>,
   offshore: List<Int>,
@@ -78,8 +79,16 @@ pub fn Painter.annotate(self, kinship: Kinship, guides: Guides) {
 }
 
 fn Painter.follow(edit self, scene: Scene, now: F64) {
-  if @scene is some(before) { @rubble.add(before.airways.cliff, scene.airways.cliff, now) }
-  @flock.follow(scene.airways, scene.year, scene.residents, now)
+  // Looking back cuts straight to a year and back again, since no rock falls and no winter passes.
+  if scene.is_past or @scene?.is_past == true {
+    @flock = Flock.settled(scene.airways, scene.year, scene.residents)
+    @rubble = Rubble()
+    @chorus.hush()
+  } else {
+    if @scene is some(before) { @rubble.add(before.airways.cliff, scene.airways.cliff, now) }
+    @flock.follow(scene.airways, scene.year, scene.residents, now)
+  }
+
   @scene = scene
 }
 

@@ -1,0 +1,41 @@
+// The slider that goes through the diary's years, and the sign that a past one is showing.
+import ./game
+
+pub view LookBack() {
+  // Now is one step past the latest spring.
+  live now = game.present.year + 1
+  live first = game.present.first_kept_year()
+  live chosen = if game.is_looking_back { game.colony.year } else { @now }
+
+  <div class="look-back">
+    <label for="look-back">"Look back"</label>
+    <input
+      id="look-back"
+      type="range"
+      min={@first}
+      max={@now}
+      value={@chosen}
+      aria-valuetext={if game.is_looking_back { "Year {game.colony.year}" } else { "Now" }}
+      disabled={@first == @now}
+      on.input={if value == @now { game.back_to_now() } else { game.look_back(value) }}
+    />
+    <span aria-hidden="true">"Now"</span>
+  </div>
+}
+
+pub view PastSign() {
+  if game.is_looking_back {
+    <div class="past-sign">
+      <strong>"Looking back at year {game.colony.year}"</strong>
+      <button
+        class="primary"
+        on.click={
+          game.back_to_now()
+          Window.focus("look-back")
+        }
+      >
+        "Back to now"
+      </button>
+    </div>
+  }
+}

@@ -1,0 +1,214 @@
+import json
+import test_tabs { BrowserTab, becomes_true, css, wait }
+import ./rules/approach { Airways }
+import ./rules/cliff { Cliff }
+import ./rules/colony { Colony }
+import ./rules/stacks { Stack }
+import ./visitor { canvas, caption_at, color, counts, drag, neighborhoods, open_page, point_to }
+
+with test_tabs
+
+const slider = "Look back"
+
+fn slide_to(tab: BrowserTab, year: Int) { tab.type(slider, "{year}") }
+
+// The year that the slider is at, which the sign has to agree with.
+fn shown(tab: BrowserTab) -> Text {
+  at = tab.attribute(slider, "aria-valuetext") else panic("the slider doesn't say where it is")
+  if at == "Now" {
+    expect tab.count(css(".past-sign")) == 0 and tab.value(slider) == tab.attribute(slider, "max")
+  } else {
+    expect tab.is_visible("Looking back at year {tab.value(slider)}")
+      and tab.texts(css("h2")) == [at]
+  }
+
+  at
+}
+
+fn saves(tab: BrowserTab) -> List<Text?> { ["cliff", "colony"].map(key => tab.stored(:local, key)) }
+
+// All that the journal says, on each of its pages.
+fn journal(tab: BrowserTab) -> List<Text> {
+  ["Diary", "Challenges", "Families"].flat_map(section => {
+    tab.click(css("[role=tab]", text: section))
+    tab.texts(css(".journal"))
+  })
+}
+
+// Soil is brown, and the sky isn't.
+fn shows_turf(tab: BrowserTab) -> Bool {
+  seen = color(tab, 23.2, 7.7)
+  seen.r > seen.b + 10
+}
+
+test "a year shows the cliff as its spring found it, and its own nests and journal" {
+  set_time_limit(2m)
+  tab = open_page()
+  noted = journal(tab)
+  drag(tab, "Chisel", (23, 8), (24, 8))
+  slide_to(tab, 8)
+  expect shown(tab) == "Year 8" and shows_turf(tab) and journal(tab) == noted
+  tab.click("Back to now")
+  for _ in 0..2 { tab.click("Next spring") }
+
+  slide_to(tab, 8)
+  expect shown(tab) == "Year 8" and shows_turf(tab) and journal(tab) == noted
+  expect caption_at(tab, 23, 9).contains("puffins, at this site since year")
+  slide_to(tab, 9)
+  expect shown(tab) == "Year 9" and not shows_turf(tab) and counts(tab)[2] == "16"
+  slide_to(tab, 1)
+  expect counts(tab) == ["3", "3", "3"] and neighborhoods(tab).is_empty()
+  expect caption_at(tab, 23, 9) == "A grassy cap for puffins, with 0 of its 6 units taken."
+}
+
+test "a past year's birds are at their nests at once, and later ones aren't" {
+  tab = open_page()
+  for (year, is_there) in [(1, false), (7, true), (2, false), (9, true)] {
+    slide_to(tab, year)
+
+    // Only a kittiwake's nest of seaweed is this dark.
+    expect (year, color(tab, 26.0, 5.55).r < 150) == (year, is_there)
+  }
+}
+
+test "looking back changes nothing, and leaves the tool and the undo history as they were" {
+  set_time_limit(3m)
+  tab = open_page()
+  tab.set_frame_rate(1)
+  drag(tab, "Ledge", (5, 7), (8, 7))
+  drag(tab, "Rock", (27, 0), (27, 0))
+  tab.click("Undo")
+  tab.click("Let years pass")
+  before = saves(tab)
+
+  slide_to(tab, 3)
+  for control in [
+    "Rock", "Ledge", "Crack", "Turf", "Chisel", "Undo", "Redo", "Next spring", "Let years pass",
+  ] {
+    expect tab.is_disabled(control)
+  }
+
+  point_to(tab, 5, 2)
+  tab.pointer_down()
+  point_to(tab, 12, 2)
+  tab.pointer_up()
+  tab.click("Watch")
+  for key in ["n", "p", "control+z", "control+shift+z", "6", "enter", "shift+left", "1"] {
+    tab.press_in(canvas, key)
+    expect saves(tab) == before
+  }
+
+  tab.click("Zoom in")
+  wait(20s)
+  expect shown(tab) == "Year 3" and saves(tab) == before and tab.is_enabled("Zoom out")
+
+  tab.click("Back to now")
+  expect shown(tab) == "Now" and tab.is_focused(slider) and tab.is_enabled("Redo")
+  expect tab.texts(css(".dock [aria-pressed=true]")) == ["Rock"]
+  tab.click("Undo")
+  expect saves(tab) == [json.encode(Stack.arch.cliff()), before[1]]
+}
+
+test "the slider works by the keys, the pointer and a finger" {
+  set_time_limit(2m)
+  tab = open_page()
+  for (key, year) in [("left", "Year 8"), ("home", "Year 1"), ("right", "Year 2"), ("end", "Now")] {
+    tab.press_in(slider, key)
+    expect shown(tab) == year
+  }
+
+  box = tab.bounding_box(slider)
+  tab.point_at(slider, box.width - 5.0, box.height / 2.0)
+  tab.pointer_down()
+  tab.point_at(slider, box.width / 2.0, box.height / 2.0)
+  expect shown(tab) == "Year 5" and tab.bounding_box(slider) == box
+  tab.pointer_up()
+
+  tab.finger_down(slider, box.width / 2.0, box.height / 2.0)
+  tab.finger_move(slider, box.width / 4.0, box.height / 2.0)
+  tab.finger_up()
+  expect shown(tab) == "Year 3"
+}
+
+fn open_year(year: Int) -> BrowserTab {
+  var colony = Colony(7)
+  arch = Airways(Stack.arch.cliff())
+  for _ in 0..year { colony.next_spring(arch) }
+
+  tab = open_page()
+  tab.set_frame_rate(1)
+  tab.store(:local, "colony", json.encode(colony))
+  tab.reload()
+  tab
+}
+
+test "a tab stays on its year while another passes years, until the diary has lost it" {
+  set_time_limit(3m)
+  tab = open_year(45)
+  for (key, year) in [("left", "Year 45"), ("home", "Year 16"), ("right", "Year 17")] {
+    tab.press_in(slider, key)
+    expect shown(tab) == year
+  }
+
+  in_year_17 = tab.texts(css(".counts"))
+  second = open_page()
+  drag(second, "Chisel", (23, 8), (24, 8))
+  second.click("Next spring")
+  expect shown(tab) == "Year 17" and tab.texts(css(".counts")) == in_year_17
+  second.click("Next spring")
+  expect shown(tab) == "Now" and tab.texts(css("h2")) == ["Year 47"] and shown(second) == "Now"
+}
+
+test "a reload, or a new stack in any tab, returns to Now" {
+  set_time_limit(3m)
+  tab = open_page()
+  slide_to(tab, 2)
+  tab.reload()
+  expect shown(tab) == "Now"
+
+  slide_to(tab, 2)
+  starter = if each(true, false) { tab } else { open_page() }
+  starter.click("New stack")
+  starter.click("A low skerry")
+  expect shown(tab) == "Now" and tab.is_disabled(slider)
+  for _ in 0..3 { starter.click("Next spring") }
+
+  expect shown(tab) == "Now" and tab.texts(css("h2")) == ["Year 3"]
+}
+
+const year_50: Str = embed "rules/golden/year_50.json"
+
+test "an older save opens with its nests, and offers only its springs from now on" {
+  tab = open_page()
+  tab.store(:local, "cliff", json.encode(Cliff.from_picture("__#\"\".___\n#########\n#########")))
+  tab.store(:local, "colony", year_50)
+  tab.reload()
+  expect shown(tab) == "Now" and counts(tab) == ["3", "1", "2"] and tab.is_disabled(slider)
+  tab.click("Next spring")
+  for (key, year) in [("home", "Year 51"), ("right", "Now")] {
+    tab.press_in(slider, key)
+    expect shown(tab) == year
+  }
+}
+
+test "a challenge that was met in a past year is ticked, and isn't cheered" {
+  set_time_limit(2m)
+  tab = open_page()
+  drag(tab, "Ledge", (10, 9), (18, 9))
+  for _ in 0..3 { tab.click("Next spring") }
+
+  tab.click("Undo")
+  tab.reload()
+  expect tab.count(css(".toast")) == 0
+  tab.click("Challenges")
+  slide_to(tab, 11)
+  expect tab.texts(css(".met h4")) == ["Shoulder to shoulder"] and tab.count(css(".toast")) == 0
+}
+
+test "a postcard is of the year that's shown" {
+  tab = open_page()
+  slide_to(tab, 3)
+  tab.click("Postcard")
+  expect becomes_true(5s, () => tab.downloads().size == 1)
+  expect tab.downloads()[0].name == "seabirds-year-3.png"
+}
