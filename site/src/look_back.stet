@@ -1,5 +1,6 @@
 // The slider that goes through the diary's years, and the sign that a past one is showing.
 import ./game
+import ./watching
 
 pub view LookBack() {
   // Now is one step past the latest spring.
@@ -17,7 +18,7 @@ pub view LookBack() {
       value={@chosen}
       aria-valuetext={if game.is_looking_back { "Year {game.colony.year}" } else { "Now" }}
       disabled={@first == @now}
-      on.input={if value == @now { game.back_to_now() } else { game.look_back(value) }}
+      on.input={watching.slide_to(if value < @now { value } else { none })}
     />
     <span aria-hidden="true">"Now"</span>
   </div>
@@ -30,7 +31,7 @@ pub view PastSign() {
       <button
         class="primary"
         on.click={
-          game.back_to_now()
+          watching.slide_to(none)
           Window.focus("look-back")
         }
       >

@@ -1,5 +1,5 @@
 import json
-import test_tabs { BrowserTab, becomes_true, css, wait }
+import test_tabs { BrowserTab, becomes_true, css, role, wait }
 import ./rules/approach { Airways }
 import ./rules/cliff { Cliff }
 import ./rules/colony { Colony }
@@ -211,4 +211,62 @@ test "a postcard is of the year that's shown" {
   tab.click("Postcard")
   expect becomes_true(5s, () => tab.downloads().size == 1)
   expect tab.downloads()[0].name == "seabirds-year-3.png"
+}
+
+test "a followed pair stays followed, from before its arrival until after it has gone" {
+  set_time_limit(2m)
+  tab = open_year(28)
+  slide_to(tab, 8)
+  drag(tab, "Watch", (26, 6), (26, 6))
+  for (year, situation) in [
+    (8, "At the same site for 3 springs running."),
+    (5, "Not here yet."),
+    (6, "In their first spring at this site."),
+    (29, "Last seen in year"),
+    (1, "Not here yet."),
+  ] {
+    slide_to(tab, year)
+    expect tab.texts(css(".pair h3")) == ["Morag & Magnus"]
+    expect tab.texts(css(".situation"))[0].starts_with(situation)
+    expect tab.has_text(css(".pair"), "Didn't return.") == (year == 29)
+  }
+
+  expect tab.texts(css(".pair")) == ["Morag & Magnus Not here yet."]
+}
+
+test "in year 1, each pair is alone in its tree, and none of its chicks has come back" {
+  set_time_limit(2m)
+  tab = open_page()
+  slide_to(tab, 1)
+  tab.click("Families")
+  families = tab.texts(css(".families td:first-child"))
+  expect families.size == 9
+  for family in families {
+    tab.click(family)
+    expect tab.texts(role(:treeitem)) == ["{tab.texts(css(".pair h3"))[0]} since 1"]
+    expect tab.texts(css(".brood"))[0] is "No chicks fledged." | "1 chick fledged."
+    tab.click("Back to all families")
+  }
+}
+
+test "on a phone, the cliff and the slider stay put while a followed pair's tree grows" {
+  set_time_limit(2m)
+  tab = open_page()
+  tab.resize(360, 740)
+  wait(500ms)
+  drag(tab, "Watch", (26, 6), (26, 6))
+  wait(500ms)
+  tab.scroll_by(css(".situation"), 0.0, -2000.0)
+  wait(1s)
+  box = tab.bounding_box(canvas)
+  for key in List.filled(5, "left") + List.filled(5, "right") + ["home", "end", "home"] {
+    tab.press_in(slider, key)
+    wait(500ms)
+    expect tab.bounding_box(canvas) == box and not tab.overflows_horizontally(css("html"))
+  }
+
+  tab.click("Back to now")
+  wait(500ms)
+  expect tab.bounding_box(canvas) == box and tab.count(role(:treeitem)) > 1
+  expect tab.texts(css(".family-tree [aria-selected=true]")) == ["Morag & Magnus since 6"]
 }

@@ -14,8 +14,20 @@ pub var section = Section.diary
 // The seed tells this colony from the next, whose pairs will have the same ids.
 var chosen: (u32, Int)? = none
 
-pub live followed = if @chosen is some((seed, id)) and seed == game.colony.seed {
+// Whether the slider has moved since that pair was picked.
+pub var has_slid = false
+
+live followed_id = if @chosen is some((seed, id)) and seed == game.colony.seed { id } else { none }
+
+pub live followed = if @followed_id is some(id) {
   copy game.colony.book.pairs.get(id)
+} else {
+  none
+}
+
+// The pair that's followed, while the year that's shown is before its arrival.
+pub live awaited = if @followed is none and @followed_id is some(id) {
+  copy game.present.book.pairs.get(id)
 } else {
   none
 }
@@ -25,6 +37,13 @@ pub fn turn_to(wanted: Section) { @section = wanted }
 pub fn follow(id: Int) {
   @chosen = (game.colony.seed, id)
   @section = :families
+  @has_slid = false
+}
+
+// With no year, it slides to Now.
+pub fn slide_to(year: Int?) {
+  @has_slid = true
+  if year is some(past) { game.look_back(past) } else { game.back_to_now() }
 }
 
 pub fn stop_following() { @chosen = none }

@@ -8,7 +8,7 @@ import ./counts { Counts }
 import ./diary { Diary }
 import ./family_list { FamilyList }
 import ./neighborhood_list { NeighborhoodList }
-import ./pair_card { PairCard }
+import ./pair_card { AwaitedCard, PairCard }
 
 pub view Journal() {
   <aside class="journal" aria-label="Journal">
@@ -34,6 +34,8 @@ pub view Journal() {
         :diary => <Diary/>
         :families => if watching.followed is some(pair) {
           <PairCard pair={pair}/>
+        } else if watching.awaited is some(pair) {
+          <AwaitedCard pair={pair}/>
         } else {
           <NeighborhoodList/>
           <FamilyList/>

@@ -14,22 +14,9 @@ pub view PairCard(pair: Pair) {
   live years_at_site = game.residents.first_where(it => it.id == pair.id)?.years
 
   <article class="pair">
-    <header>
-      <Portrait species={pair.species}/>
-      <div>
-        <h3>{pair_name(pair.id)}</h3>
-        <small class="line">
-          "{family_name(pair.family)} family, generation {pair.generation}"
-        </small>
-      </div>
-      <button
-        class="ghost icon"
-        aria-label="Back to all families"
-        on.click={watching.stop_following()}
-      >
-        <Icon name={icons.x}/>
-      </button>
-    </header>
+    <Heading pair={pair}>
+      <small class="line">"{family_name(pair.family)} family, generation {pair.generation}"</small>
+    </Heading>
     <p class="situation">{story.status(game.colony, pair, @years_at_site)}</p>
     if game.neighborhoods.first_where(it => it.has(pair.id)) is some(theirs) {
       <p class="neighborhood">{story.neighborhood(theirs)}</p>
@@ -54,7 +41,29 @@ pub view PairCard(pair: Pair) {
   </article>
 }
 
+// Even the pair's family may be yet to come, so this says nothing of it.
+pub view AwaitedCard(pair: Pair) {
+  <article class="pair">
+    <Heading pair={pair}/>
+    <p class="situation">"Not here yet."</p>
+  </article>
+}
+
+view Heading(pair: Pair, children: view()) {
+  <header>
+    <Portrait species={pair.species}/>
+    <div>
+      <h3>{pair_name(pair.id)}</h3>
+      children()
+    </div>
+    <button class="ghost icon" aria-label="Back to all families" on.click={watching.stop_following()}>
+      <Icon name={icons.x}/>
+    </button>
+  </header>
+}
+
 view FamilyTree(pair: Pair) {
+  live row_id = "{pair.id}"
   live outline = trees.from_records(
     close_kin(game.colony.book, pair),
     kin => trees.Item {
@@ -65,14 +74,23 @@ view FamilyTree(pair: Pair) {
     },
     kin => kin.parent.map(id => "{id}"),
   )
+
+  // A tree scrolls the page to its selection, which on a phone would pull the slider from under the
+  // finger. So after a slide it has none, and the pair's row is only drawn as selected.
   live tree = tree_view.tree(
     @outline,
-    selected: "{pair.id}",
+    selected: if watching.has_slid { none } else { @row_id },
     selects_branches: true,
     on.select: follow(value),
   )
 
-  <tree_view.Rows class="family-tree" tree={@tree} label="Family tree"/>
+  <tree_view.Rows class="family-tree" tree={@tree} label="Family tree">
+    view row(it) {
+      <tree_view.TreeRow tree={@tree} row={tree_view.Row { ..it, is_selected: it.id == @row_id }}>
+        <tree_view.Label row={it}/>
+      </tree_view.TreeRow>
+    }
+  </tree_view.Rows>
 }
 
 fn follow(id: Str) {
