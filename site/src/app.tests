@@ -182,3 +182,10 @@ test "a postcard is a PNG that's named for the year" {
   card = tab.downloads()[0]
   expect card.name == "seabirds-year-8.png" and card.body[1..].starts_with("PNG")
 }
+
+test "the field guide explains families and looking back" {
+  tab = open_page()
+  tab.click("Field guide")
+  expect tab.texts(css("dialog h3"))
+    == ["The cliff", "The colony", "Families and neighborhoods", "Looking back", "Keys"]
+}

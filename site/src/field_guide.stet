@@ -39,6 +39,9 @@ pub view FieldGuide(on.close) {
         <p class="muted">
           "On the cliff, the arrows move, Enter uses the tool, and Shift with an arrow does both."
         </p>
+        <p class="muted">
+          "On the Look back slider, the arrows step a year, Home goes to the earliest and End to Now."
+        </p>
       </section>
     </div>
   </Dialog>
@@ -66,5 +69,46 @@ view Rules() {
         "Newcomers take the fitting space nearest their own kind. Most are chicks that hatched here two years before."
       </li>
     </ul>
+    <Families/>
+    <LookingBack/>
   </section>
+}
+
+view Families() {
+  <h3>"Families and neighborhoods"</h3>
+  <ul>
+    <li>
+      "Newcomers take turns after everyone else, and only the spaces nearest their kind are on offer. The chick whose family has a nest closest to one of those goes next, and takes it. A family with no nests measures from the parents' last one."
+    </li>
+    <li>
+      "Ties go to the least distance from the parents' nest, then the higher space, the leftmost, and the parents that arrived first."
+    </li>
+    <li>
+      "Strangers go after the chicks, or before them while fewer than four families of their kind have nests. They take the highest space on offer, then the leftmost."
+    </li>
+    <li>
+      "Two nests of a family are linked if they're at most three of their own widths apart, and three or more linked nests make a neighborhood. A spoiled site drops out at once."
+    </li>
+    <li>
+      "Families, in the journal, lists the neighborhoods and outlines them on the cliff. Pick one to highlight it and follow its earliest pair. Where labels crowd, the smaller neighborhood's gives way, so zoom in to see more."
+    </li>
+    <li>
+      "A family keeps its color for good. There are eight, and a new family gets one that no living family of its kind has, if any is left."
+    </li>
+  </ul>
+}
+
+view LookingBack() {
+  <h3>"Looking back"</h3>
+  <ul>
+    <li>
+      "The Look back slider runs through the diary's years. Each shows the cliff as that spring found it and every pair at its nest, with that year's journal and postcard. A pair that you follow stays followed."
+    </li>
+    <li>
+      "Looking back stops the years and changes nothing. You can watch and zoom, but building, Undo, Redo and new springs wait until you press Back to now."
+    </li>
+    <li>
+      "You return to Now if your year leaves the diary, or at a reload or a new stack. An older save didn't keep its cliffs, so it offers only its newer springs."
+    </li>
+  </ul>
 }
