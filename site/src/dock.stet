@@ -7,7 +7,12 @@ pub view Dock() {
   <div class="dock">
     <div class="tools" role="group" aria-label="Tools">
       for tool in Tool.all {
-        <button class="plain tool" aria-pressed={game.tool == tool} disabled={game.is_looking_back and tool != :watch} on.click={game.take_up(tool)}>
+        <button
+          class="plain tool"
+          aria-pressed={game.tool == tool}
+          disabled={game.is_looking_back and tool != :watch}
+          on.click={game.take_up(tool)}
+        >
           <ToolIcon tool={tool}/>
           {tool.label}
         </button>
@@ -34,11 +39,17 @@ pub view Dock() {
       </button>
     </div>
     <div class="row calendar">
-      <button aria-pressed={game.are_years_passing} disabled={game.is_looking_back} on.click={game.toggle_years()}>
+      <button
+        aria-pressed={game.are_years_passing}
+        disabled={game.is_looking_back}
+        on.click={game.toggle_years()}
+      >
         <Icon name={if game.are_years_passing { icons.pause } else { icons.play }}/>
         "Let years pass"
       </button>
-      <button class="primary" disabled={game.is_looking_back} on.click={game.next_spring()}>"Next spring"</button>
+      <button class="primary" disabled={game.is_looking_back} on.click={game.next_spring()}>
+        "Next spring"
+      </button>
     </div>
   </div>
 }

@@ -56,7 +56,11 @@ view Heading(pair: Pair, children: view()) {
       <h3>{pair_name(pair.id)}</h3>
       children()
     </div>
-    <button class="ghost icon" aria-label="Back to all families" on.click={watching.stop_following()}>
+    <button
+      class="ghost icon"
+      aria-label="Back to all families"
+      on.click={watching.stop_following()}
+    >
       <Icon name={icons.x}/>
     </button>
   </header>

@@ -9,7 +9,7 @@ import ./nests { Nest, Species, meets_needs, suitable_nests, suits }
 import ./newcomers { settle_newcomers }
 import ./pairs { Pair }
 import ./recording { record_all }
-import ./ring_book { RingBook, years_remembered }
+import ./ring_book { RingBook, is_cut_from, is_in_order_of_arrival, years_remembered }
 import ./sites { Seeker, Sites }
 
 const chance_of_a_storm = 0.2
@@ -110,8 +110,24 @@ pub data Past { cliff: Cliff, colony: Colony }
 pub fn Colony.look_back(self, year: Int) -> Past? {
   if not (@first_kept_year() <= year <= @year) { return none }
   book = try @book.as_of(year)
+  prove every _, pair in book.pairs { pair.is_dated_by(year) } by {
+    a_cut_is_dated(pair, @book, year, @year)
+  }
+
   var sites = Sites()
   for id, pair in book.pairs {
+    invariant every other, nest in sites.nests {
+      not _rest.has(other)
+        and book.pairs.get(other) is some(it)
+        and it.species == nest.species
+        and it.is_alive(year)
+    }
+
+    invariant every other, it in book.pairs {
+      _rest.has(other) or not it.is_alive(year) or it.is_at(sites.nests.get(other))
+    }
+
+    prove pair.stays.last_where(stay => stay.year <= year) == pair.stays.last()
     if pair.is_alive(year) and pair.stays.is_empty() { return none }
     nest = pair.nest_in(year) else continue
     if nest.species != pair.species or not sites.is_free(nest) { return none }
@@ -122,6 +138,20 @@ pub fn Colony.look_back(self, year: Int) -> Past? {
   Past {
     cliff: @cliffs[year - @first_kept_year()],
     colony: Colony { seed: @seed, year, sites, book, censuses, colors: @colors, cliffs: [] },
+  }
+}
+
+proof fn a_cut_is_dated(pair: Pair, book: RingBook, year: Int, now: Int) {
+  require is_cut_from(pair, book, year) and every _, it in book.pairs { it.is_dated_by(now) }
+  claim pair.is_dated_by(year)
+
+  whole = book.pairs[pair.id]
+  prove every j in 0..whole.stays.size {
+    every i in 0..j { whole.stays[i].year < whole.stays[j].year }
+  }
+
+  prove every j in 0..whole.chick_years.size {
+    every i in 0..j { whole.chick_years[i] < whole.chick_years[j] }
   }
 }
 
@@ -184,6 +214,7 @@ pub fn Colony.next_spring(edit self, airways: Airways) {
   }
 
   old_sites = @book.old_sites()
+  prove every id, nest in @sites.nests { old_sites.get(id) == nest }
 
   @year += 1
   var rng = random.stream(@seed, @year)
@@ -192,16 +223,19 @@ pub fn Colony.next_spring(edit self, airways: Airways) {
     if pair.last_year == @year - 1 { census.tally(pair.species).gone += 1 }
   }
 
-  returning = @book.returning(@year)
-  var sites = @sites.after_spring(airways, returning.map(seeker), old_sites)
-  newcomers = settle_newcomers(edit sites, airways, @book, @book.newcomers(@year, edit rng))
-  comers = returning + newcomers
+  Arrivals { comers, sites } = give_out_sites(@sites, @book, old_sites, airways, @year, edit rng)
   prove every id, nest in sites.nests {
     any it in comers { it.id == id and it.species == nest.species }
   }
 
   prove every it in comers {
     sites.gave_a_fair_turn(old_sites, airways, it.id, it.species)
+  }
+
+  prove every id, pair in @book.pairs {
+    if pair.is_alive(@year) {
+      any it in comers { it.id == id }
+    }
   }
 
   record_all(edit @book, edit census, edit rng, airways, comers, sites)
@@ -227,8 +261,116 @@ pub fn Colony.next_spring(edit self, airways: Airways) {
   @colors = colors_for(@book, @colors)
   @censuses.push(census)
   @censuses.retain(it => it.year > @year - years_remembered)
-  @cliffs.push(airways.cliff)
-  if @cliffs.size > years_remembered { _ = @cliffs.remove(0) }
+  keep_cliff(edit @cliffs, airways.cliff)
+}
+
+fn keep_cliff(edit cliffs: List<Cliff>, take cliff: Cliff) {
+  cliffs.push(cliff)
+  if cliffs.size > years_remembered { _ = cliffs.remove(0) }
+}
+
+// Every pair that wants a nest this year, in the order of arrival, and where they all end up.
+data Arrivals { comers: List<Pair>, sites: Sites }
+
+fn give_out_sites(
+  earlier: Sites,
+  book: RingBook,
+  old_sites: Map<Int, Nest>,
+  airways: Airways,
+  year: Int,
+  edit rng: random.Rng,
+) -> Arrivals {
+  proved require every id, _ in old_sites { id < book.next_id }
+  proved require every id, nest in earlier.nests {
+    old_sites.get(id) == nest and book.pairs.get(id)?.species == nest.species
+  }
+
+  claim is_in_order_of_arrival(result.comers)
+  claim every pair in result.comers {
+    book.expects(pair)
+      and pair.is_alive(year)
+      and (book.pairs.has(pair.id) or pair.first_year == year)
+  }
+
+  claim every _, pair in book.pairs {
+    if pair.is_alive(year) { result.comers.has(pair) }
+  }
+
+  claim every species: Species {
+    any pair in result.comers { pair.species == species }
+  }
+
+  claim every id, nest in result.sites.nests {
+    suits(airways, nest) and any it in result.comers { it.id == id and it.species == nest.species }
+  }
+
+  claim every id, pair in book.pairs {
+    if pair.is_alive(year) and earlier.nests.get(id) is some(nest) and suits(airways, nest) {
+      result.sites.nests.get(id) == nest
+    }
+  }
+
+  claim every id, pair in book.pairs {
+    if pair.is_alive(year) {
+      result.sites.let_come_home(earlier, old_sites, airways, id, pair.species)
+    }
+  }
+
+  claim every it in result.comers {
+    result.sites.gave_a_fair_turn(old_sites, airways, it.id, it.species)
+  }
+
+  returning = book.returning(year)
+  var sites = earlier.after_spring(airways, returning.map(seeker), old_sites)
+  prove every id, nest in sites.nests {
+    any it in returning { it.id == id and it.species == nest.species }
+  }
+
+  prove every it in returning {
+    sites.gave_a_fair_turn(old_sites, airways, it.id, it.species)
+      and sites.let_come_home(earlier, old_sites, airways, it.id, it.species)
+  }
+
+  prove every it in returning {
+    if earlier.nests.get(it.id) is some(nest) and suits(airways, nest) {
+      sites.nests.get(it.id) == nest
+    }
+  }
+
+  spec settled = sites
+  drawn = book.newcomers(year, edit rng)
+  newcomers = settle_newcomers(edit sites, airways, book, old_sites, drawn)
+  prove every id, nest in sites.nests {
+    settled.nests.get(id) == nest
+      or any it in newcomers { it.id == id and it.species == nest.species }
+  }
+
+  prove every id, nest in settled.nests { sites.nests.get(id) == nest and suits(airways, nest) }
+  prove every it in newcomers {
+    book.could_enter(it) and it.first_year == year and it.is_alive(year)
+  }
+
+  prove every it in returning {
+    sites.gave_a_fair_turn(old_sites, airways, it.id, it.species)
+  }
+
+  prove every it in returning {
+    sites.let_come_home(earlier, old_sites, airways, it.id, it.species)
+  }
+
+  prove every _, nest in sites.nests { suits(airways, nest) }
+  prove every id, pair in book.pairs {
+    if pair.is_alive(year) {
+      sites.let_come_home(earlier, old_sites, airways, id, pair.species)
+    }
+  }
+
+  prove every id, nest in sites.nests {
+    (any it in returning { it.id == id and it.species == nest.species })
+      or any it in newcomers { it.id == id and it.species == nest.species }
+  }
+
+  Arrivals { comers: returning + newcomers, sites }
 }
 
 fn seeker(pair: Pair) -> Seeker {

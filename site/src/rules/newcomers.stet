@@ -1,9 +1,9 @@
 // The newcomers' turns. Family decides who goes next, and to which of the spaces on offer.
 import ./approach { Airways }
-import ./nests { Nest, Species }
+import ./nests { Nest, Species, suits }
 import ./pairs { Pair }
 import ./ring_book { RingBook }
-import ./sites { Nearest, Sites, nearest_to, preference }
+import ./sites { Nearest, Sites, an_offer_is_fair, nearest_to, preference }
 
 // Strangers go before the chicks until this many families of their species have nests.
 const enough_families = 4
@@ -15,25 +15,57 @@ type FamilyNests = Map<Int, List<Nest>>
 data Turn { index: Int, space: Nest }
 
 // Gives out sites, and returns the newcomers in the order of their turns, with ids in that order.
-// Those that found no room are among them.
+// Those that found no room are among them. `old_sites` is only for judging the turns.
 pub fn settle_newcomers(
   edit sites: Sites,
   airways: Airways,
   book: RingBook,
+  old_sites: Map<Int, Nest>,
   newcomers: [Pair],
 ) -> List<Pair> {
+  proved require every id, _ in old_sites { id < book.next_id }
+  proved require every id, _ in sites.nests { book.pairs.has(id) }
+  claim is_numbered_from(book.next_id, result, newcomers)
+  claim every pair in newcomers {
+    any it in result { it.species == pair.species }
+  }
+
+  // No settled pair is moved, and every new nest is a newcomer's, on a site that suits it.
+  claim only_adds(old sites, sites, airways, result)
+
+  // Family never draws a newcomer away from the spaces nearest its own kind.
+  claim every pair in result {
+    sites.gave_a_fair_turn(old_sites, airways, pair.id, pair.species)
+  }
+
+  claim sites.stays_fair(old sites, old_sites, airways, book.next_id)
+
   var waiting = newcomers.sorted_by(pair => Int(pair.species)), arrived = List<Pair>()
   var vacancies = sites.vacancies(airways)
   var families = Species.all.map(species => nests_by_family(sites, book, species))
   while waiting.first()?.species is some(species) {
-    offered = sites.on_offer(airways, vacancies, species)
-    rivals = waiting[..waiting.count(pair => pair.species == species)]
-    turn = next_turn(book, rivals, families[Int(species)], offered)
-    pair = Pair { ..waiting.remove(turn?.index else 0), id: book.next_id + arrived.size }
-    if turn?.space is some(chosen) {
-      sites.settle(pair.id, chosen)
-      vacancies.retain(space => not chosen.overlaps(space))
+    invariant every space: Nest { vacancies.has(space) == sites.is_vacant(airways, space) }
+    invariant every pair in waiting { newcomers.has(pair) }
+    invariant every pair in newcomers {
+      waiting.has(pair) or any it in arrived { it.species == pair.species }
+    }
 
+    invariant is_numbered_from(book.next_id, arrived, newcomers)
+    invariant every id, _ in sites.nests { id < book.next_id + arrived.size }
+    invariant only_adds(old sites, sites, airways, arrived)
+    invariant every pair in arrived {
+      sites.gave_a_fair_turn(old_sites, airways, pair.id, pair.species)
+    }
+
+    invariant sites.stays_fair(old sites, old_sites, airways, book.next_id)
+
+    id = book.next_id + arrived.size
+    offered = sites.on_offer(airways, vacancies, species)
+    turn = next_turn(book, waiting, species, families[Int(species)], offered)
+    end_turn(edit sites, edit vacancies, airways, old_sites, id, species, turn?.space)
+    pair = renumbered(waiting.remove(turn?.index else 0), id)
+    prove pair.species == species
+    if turn?.space is some(chosen) {
       // Strangers have no family number yet, and their id is above all that are in use.
       family = if pair.parent is none { pair.id } else { pair.family }
       families[Int(species)].get_or_insert(family, []).push(chosen)
@@ -45,6 +77,66 @@ pub fn settle_newcomers(
   arrived
 }
 
+// The pair with this id takes the space that it chose, if there was one to choose.
+fn end_turn(
+  edit sites: Sites,
+  edit vacancies: List<Nest>,
+  airways: Airways,
+  old_sites: Map<Int, Nest>,
+  id: Int,
+  species: Species,
+  choice: Nest?,
+) {
+  proved require every space: Nest { vacancies.has(space) == sites.is_vacant(airways, space) }
+  proved require not old_sites.has(id) and every other, _ in sites.nests { other < id }
+  proved require match choice {
+    some(it) => sites.offers(airways, species, it)
+    none => every space: Nest { not sites.fits(airways, species, space) }
+  }
+
+  claim every space: Nest { vacancies.has(space) == sites.is_vacant(airways, space) }
+  claim sites.nests.get(id) == choice
+  claim every other: Int {
+    other == id or sites.nests.get(other) == (old sites).nests.get(other)
+  }
+
+  claim sites.gave_a_fair_turn(old_sites, airways, id, species)
+  claim sites.stays_fair(old sites, old_sites, airways, id)
+
+  chosen = choice else return
+  sites.settle(id, chosen)
+  prove every other, nest in (old sites).nests { sites.nests.get(other) == nest }
+  prove every other, nest in sites.nests { nest == chosen or (old sites).nests.get(other) == nest }
+  prove every space: Nest {
+    sites.is_free(space) == ((old sites).is_free(space) and not chosen.overlaps(space))
+  }
+
+  proof an_offer_is_fair(old sites, sites, old_sites, airways, id, chosen)
+  vacancies.retain(space => not chosen.overlaps(space))
+}
+
+fn renumbered(take pair: Pair, id: Int) -> Pair {
+  claim result.id == id and result.is_renumbered(old pair)
+
+  Pair { ..pair, id }
+}
+
+// Each of these is one of the newcomers, with a new id.
+spec fn is_numbered_from(first_id: Int, arrived: [Pair], newcomers: [Pair]) -> Bool {
+  every i, pair in arrived {
+    pair.id == first_id + i and any it in newcomers { pair.is_renumbered(it) }
+  }
+}
+
+spec fn only_adds(earlier: Sites, sites: Sites, airways: Airways, arrived: [Pair]) -> Bool {
+  (every id, nest in earlier.nests { sites.nests.get(id) == nest })
+    and every id, nest in sites.nests {
+      earlier.nests.has(id)
+        or (suits(airways, nest)
+          and any it in arrived { it.id == id and it.species == nest.species })
+    }
+}
+
 fn nests_by_family(sites: Sites, book: RingBook, species: Species) -> FamilyNests {
   var families = FamilyNests()
   for id, nest in sites.nests {
@@ -54,17 +146,30 @@ fn nests_by_family(sites: Sites, book: RingBook, species: Species) -> FamilyNest
   families
 }
 
-// The rivals are all of one species. It's nobody's turn if nothing is on offer.
-fn next_turn(book: RingBook, rivals: [Pair], families: FamilyNests, offered: [Nest]) -> Turn? {
+// It's nobody's turn if nothing is on offer.
+fn next_turn(
+  book: RingBook,
+  waiting: [Pair],
+  species: Species,
+  families: FamilyNests,
+  offered: [Nest],
+) -> Turn? {
+  claim if result is some(turn) { turn.is_among(waiting, species, offered) }
+  claim result is not none or offered.is_empty() or every it in waiting { it.species != species }
+
   if offered.is_empty() { return none }
-  strangers = strangers_turn(rivals, offered)
+  strangers = strangers_turn(waiting, species, offered)
   if strangers is not none and families.size < enough_families { return strangers }
-  chicks_turn(book, rivals, families, offered) else strangers
+  chicks_turn(book, waiting, species, families, offered) else strangers
 }
 
-fn strangers_turn(rivals: [Pair], offered: [Nest]) -> Turn? {
+spec fn Turn.is_among(self, waiting: [Pair], species: Species, offered: [Nest]) -> Bool {
+  0 <= @index < waiting.size and waiting[@index].species == species and offered.has(@space)
+}
+
+fn strangers_turn(waiting: [Pair], species: Species, offered: [Nest]) -> Turn? {
   Turn {
-    index: try rivals.find_where(pair => pair.parent is none),
+    index: try waiting.find_where(pair => pair.species == species and pair.parent is none),
     space: try offered.min_by(space => preference(space, none)),
   }
 }
@@ -72,14 +177,35 @@ fn strangers_turn(rivals: [Pair], offered: [Nest]) -> Turn? {
 // Each chick bids for its own best space, and the bid with the least rank wins.
 data Bid { turn: Turn, rank: (Int, (Int, Int, Int), Int) }
 
-fn chicks_turn(book: RingBook, rivals: [Pair], families: FamilyNests, offered: [Nest]) -> Turn? {
+fn chicks_turn(
+  book: RingBook,
+  waiting: [Pair],
+  species: Species,
+  families: FamilyNests,
+  offered: [Nest],
+) -> Turn? {
+  proved require not offered.is_empty()
+  claim if result is some(turn) { turn.is_among(waiting, species, offered) }
+  claim result is not none or every it in waiting { it.species != species or it.parent is none }
+
   // A large family has hundreds of chicks, so its nests are measured just once.
   var by_family = Map<Int, Nearest>()
-  for family, nests in families { by_family[family] = nearest_to(offered, nests) }
+  for family, nests in families {
+    invariant every _, it in by_family {
+      not it.spaces.is_empty() and every space in it.spaces { offered.has(space) }
+    }
+
+    by_family[family] = nearest_to(offered, nests)
+  }
 
   var bids = List<Bid>()
-  for index, chick in rivals {
-    parents = book.parent_of(chick) else continue
+  for index, chick in waiting {
+    invariant every bid in bids { bid.turn.is_among(waiting, species, offered) }
+    invariant not bids.is_empty()
+      or every j in 0..index { waiting[j].species != species or waiting[j].parent is none }
+
+    if chick.species != species { continue }
+    parents = book.pairs[chick.parent else continue]
     home = parents.last_nest()
     nearest = by_family.get(chick.family) else nearest_to(offered, [home].filter_map(it => it))
     space = nearest.spaces.min_by(it => preference(it, home)) else continue

@@ -42,7 +42,7 @@ fn Ledges.turns(self, airways: Airways, homes: [Int?]) -> List<(Int?, Nest?)> {
     drawn.push(@book.newcomer(:guillemot, parents, 3, edit rng))
   }
 
-  arrived = settle_newcomers(edit sites, airways, @book, drawn)
+  arrived = settle_newcomers(edit sites, airways, @book, @book.old_sites(), drawn)
   arrived.map(pair => (unit_of(@book.parent_of(pair)), sites.nests.get(pair.id)))
 }
 

@@ -41,6 +41,15 @@ pub spec fn Pair.has_the_life_of(self, other: Pair) -> Bool {
     and @last_year == other.last_year
 }
 
+// The two differ in nothing but their ids.
+pub spec fn Pair.is_renumbered(self, other: Pair) -> Bool {
+  (@species, @family, @parent, @generation)
+      == (other.species, other.family, other.parent, other.generation)
+    and (@first_year, @last_year, @recruits) == (other.first_year, other.last_year, other.recruits)
+    and @stays == other.stays
+    and @chick_years == other.chick_years
+}
+
 pub spec fn Pair.is_at(self, nest: Nest?) -> Bool {
   @stays.last() is some(stay) and stay.nest == nest
 }

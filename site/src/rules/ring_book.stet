@@ -203,8 +203,24 @@ pub fn RingBook.record_year(edit self, id: Int, year: Int, nest: Nest?, has_chic
 // The book without all that happened after this year. The counters stay as they are. It's none if
 // the entries contradict each other, as only a save that was edited by hand can.
 pub fn RingBook.as_of(self, year: Int) -> RingBook? {
+  claim if result is some(book) {
+    every _, pair in book.pairs { is_cut_from(pair, self, year) }
+  }
+
+  proof ids_ascend(self)
   var pairs = Map<Int, Pair>()
-  for id, pair in @pairs {
+  for i in 0..@pairs.size {
+    invariant every j in 1..pairs.size { pairs.key_at(j - 1) < pairs.key_at(j) }
+    invariant every j in i..@pairs.size {
+      every id, _ in pairs { id < @pairs.key_at(j) }
+    }
+
+    invariant every id, it in pairs { it.id == id and is_cut_from(it, self, year) }
+    invariant every _, it in pairs {
+      if it.parent is some(parent) { pairs.has(parent) }
+    }
+
+    (id, pair) = (@pairs.key_at(i), @pairs.value_at(i))
     if pair.first_year <= year {
       if pair.parent is some(parent) and not pairs.has(parent) { return none }
       pairs[id] = Pair {
@@ -219,6 +235,16 @@ pub fn RingBook.as_of(self, year: Int) -> RingBook? {
   }
 
   RingBook { pairs, next_id: @next_id, next_family: @next_family }
+}
+
+// The pair is one of the book's that had arrived by this year, with just its history until then.
+pub spec fn is_cut_from(pair: Pair, book: RingBook, year: Int) -> Bool {
+  book.pairs.get(pair.id) is some(whole)
+    and pair.is_same_pair(whole)
+    and pair.recruits <= whole.recruits
+    and pair.first_year <= year
+    and pair.stays == whole.stays.filter(stay => stay.year <= year)
+    and pair.chick_years == whole.chick_years.filter(it => it <= year)
 }
 
 // Drops the lines that died out long ago, so that the book stays small enough to save. Whoever is

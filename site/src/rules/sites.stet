@@ -125,44 +125,13 @@ pub fn Sites.after_spring(
     prove if is_by_id(seekers) { old_sites.get(seeker.id) != chosen }
     spec before = sites
     sites.nests[seeker.id] = chosen
-
-    // The nests that were there at this pair's turn are just those that it chose among.
-    prove if is_by_id(seekers) {
-      every id, _ in sites.nests {
-        sites.was_there(old_sites, id, seeker.id) == (id != seeker.id)
-      }
-    }
-
-    prove if is_by_id(seekers) {
-      every id, nest in before.nests {
-        sites.nests.get(id) == nest and sites.was_there(old_sites, id, seeker.id)
-      }
-    }
-
-    prove if is_by_id(seekers) {
-      every space: Nest {
-        if sites.was_vacant(old_sites, airways, space, seeker.id) {
-          before.is_vacant(airways, space)
-        }
-      }
-    }
-
-    prove if is_by_id(seekers) {
-      every space: Nest {
-        if before.is_no_nearer(space, chosen) {
-          sites.was_no_nearer(old_sites, space, chosen, seeker.id)
-        }
-      }
-    }
-
-    prove if is_by_id(seekers) {
-      every j in 0..i {
-        sites.gave_a_fair_turn(old_sites, airways, seekers[j].id, seekers[j].species)
-      }
-    }
-
     prove if is_by_id(seekers) {
       sites.gave_a_fair_turn(old_sites, airways, seeker.id, seeker.species)
+        and sites.stays_fair(before, old_sites, airways, seeker.id)
+    } by {
+      if is_by_id(seekers) {
+        an_offer_is_fair(before, sites, old_sites, airways, seeker.id, chosen)
+      }
     }
 
     vacancies.retain(space => not chosen.overlaps(space))
@@ -278,6 +247,101 @@ pub spec fn Sites.gave_a_fair_turn(
   }
 }
 
+// A pair that takes a space on offer has had a fair turn, and every earlier turn stays fair.
+pub proof fn an_offer_is_fair(
+  before: Sites,
+  after: Sites,
+  old_sites: Map<Int, Nest>,
+  airways: Airways,
+  turn: Int,
+  chosen: Nest,
+) {
+  require before.offers(airways, chosen.species, chosen)
+  require not before.nests.has(turn) and old_sites.get(turn) != chosen
+  require every id, _ in before.nests { before.was_there(old_sites, id, turn) }
+  require after.nests.get(turn) == chosen
+  require every id: Int { id == turn or after.nests.get(id) == before.nests.get(id) }
+  claim after.gave_a_fair_turn(old_sites, airways, turn, chosen.species)
+  claim after.stays_fair(before, old_sites, airways, turn)
+
+  // The nests that were there at this pair's turn are just those that it chose among.
+  prove every id, _ in after.nests { after.was_there(old_sites, id, turn) == (id != turn) }
+  prove every id, nest in before.nests {
+    after.nests.get(id) == nest and after.was_there(old_sites, id, turn)
+  }
+
+  prove every space: Nest {
+    if after.was_vacant(old_sites, airways, space, turn) { before.is_vacant(airways, space) }
+  }
+
+  prove every space: Nest {
+    if before.is_no_nearer(space, chosen) { after.was_no_nearer(old_sites, space, chosen, turn) }
+  }
+
+  prove every id: Int {
+    if id < turn {
+      every species: Species {
+        if before.gave_a_fair_turn(old_sites, airways, id, species) {
+          after.gave_a_fair_turn(old_sites, airways, id, species)
+        }
+      }
+    }
+  } by {
+    a_turn_ignores_later_nests(before, after, old_sites, airways, id)
+  }
+}
+
+proof fn a_turn_ignores_later_nests(
+  before: Sites,
+  after: Sites,
+  old_sites: Map<Int, Nest>,
+  airways: Airways,
+  turn: Int,
+) {
+  require after.nests.get(turn) == before.nests.get(turn)
+  require every id, nest in before.nests { after.nests.get(id) == nest }
+  require every id, nest in after.nests {
+    if after.was_there(old_sites, id, turn) { before.nests.get(id) == nest }
+  }
+
+  claim every species: Species {
+    if before.gave_a_fair_turn(old_sites, airways, turn, species) {
+      after.gave_a_fair_turn(old_sites, airways, turn, species)
+    }
+  }
+
+  prove every space: Nest {
+    if after.was_vacant(old_sites, airways, space, turn) {
+      before.was_vacant(old_sites, airways, space, turn)
+    }
+  }
+
+  if before.nests.get(turn) is some(chosen) {
+    prove every space: Nest {
+      if before.was_no_nearer(old_sites, space, chosen, turn) {
+        after.was_no_nearer(old_sites, space, chosen, turn)
+      }
+    }
+  }
+}
+
+// Each turn before this one that was fair in the earlier sites is fair in these.
+pub spec fn Sites.stays_fair(
+  self,
+  earlier: Sites,
+  old_sites: Map<Int, Nest>,
+  airways: Airways,
+  turn: Int,
+) -> Bool {
+  every id: Int {
+    every species: Species {
+      if id < turn and earlier.gave_a_fair_turn(old_sites, airways, id, species) {
+        @gave_a_fair_turn(old_sites, airways, id, species)
+      }
+    }
+  }
+}
+
 // Pairs take their turns in the order of their ids, and one at its old site is there all along.
 spec fn Sites.was_there(self, old_sites: Map<Int, Nest>, id: Int, turn: Int) -> Bool {
   id < turn or @nests.get(id) == old_sites.get(id)
@@ -316,6 +380,8 @@ spec fn Sites.was_no_nearer(
 // Gives a pair a space that's free.
 pub fn Sites.settle(edit self, id: Int, space: Nest) {
   proved require @is_free(space)
+  claim @nests.get(id) == space
+  claim every other: Int { other == id or @nests.get(other) == (old @nests).get(other) }
 
   @nests[id] = space
 }
