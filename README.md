@@ -53,12 +53,15 @@ Where the brief is silent, the page decides:
 - There's no export or import. The browser has the only copy, a browser that's killed can lose its last minute, and nothing in the page brings back a save that was put aside.
 - Tabs share the stack through the browser's storage, which has no lock. If two save in the same instant, one's change may be lost, even a new stack's colony. A new stack that couldn't be saved doesn't reach the other tabs.
 - A diary that was written before there were homecomings keeps its counts, in which a pair that came back after a wait has moved house.
+- A past year's diary and family trees leave out what has been forgotten since: years that have left the diary, and lines that died out over 30 years before now. Nobody who was living in that year is left out.
+- If a save was edited by hand into an impossible past, such as two pairs on one site, it opens, but the slider skips back to Now from such a year.
+- A tab that's still running the release before this one drops the kept cliffs and colors when it saves a spring.
 
 ## What's proved, and what's tested
 
 The proofs are for every cliff and colony, and cover the calls that return.
 
-**Proved of every colony,** and checked of a saved one each time that it's read:
+**Proved of every colony,** even a past year's, and checked of a saved one each time that it's read:
 
 - No two nests overlap.
 - Every nest belongs to a living pair of its species, and the ring book has each living pair at the nest that's theirs, or at none.
@@ -89,16 +92,18 @@ The proofs are for every cliff and colony, and cover the calls that return.
 - What the proofs take as given: which tiles make which floor or let a bird through, where the sea is, how wide each nest is, how distance is measured, when a pair counts as living, which nest in a pair's story is its last, and that 30 years are remembered.
 - That the page calls the spring on the cliff as it's built, and reads its save through those checks. That it paints and counts the residents, each of them once, and lists each family once.
 - That no year passes unasked, whether from a held key or from another tab, and what takes the place of a refused save.
-- Which newcomers come, and tie-breaks. The proofs would allow a colony that never grew. That a newcomer is turned away only when no space fits is proved where the sites are given out, but only tested of the spring around that.
+- Neighborhoods and their labels, and that colors differ and last.
+- That a past year is exactly as it was, which a test compares with copies taken at the time, and that looking changes nothing.
+- Which newcomers come, whose turn is next, which of the nearest spaces it takes, and tie-breaks. A slow model replays these. The proofs would allow a colony that never grew. That a newcomer is turned away only when no space fits is proved where the sites are given out, but only tested of the spring around that.
 - That a spring doesn't panic on a save that was accepted. A test damages each number of one save in turn. A save's diary is checked only for years before the first or in the future.
 - Lifespans, chicks, that a pair's earlier moves and chicks stay as they were written, the family tree that's shown, falling rock, saving and undo, and every count and sentence.
 - The drawing, which tests sample at a few pixels. Sound is tested only to start and stop without an error, and nobody has listened to it.
 
 ## The code
 
-- site/src/rules/ has the cliff and the colony, with no vars or views. Start at colony.stet and sites.stet. golden/ has a save from the first release, which every later one has to read.
+- site/src/rules/ has the cliff and the colony, with no vars or views. Start at colony.stet, sites.stet and newcomers.stet. golden/ has saves from earlier releases, which every later one has to read.
 - site/src/scene/ paints the canvas, and stages the flights.
 - site/src/journal/ has the side panel.
 - The rest of site/src/ is the state (game.stet, watching.stet and pointer.stet) and the frame of the page.
 
-The page uses Stet's look, icons, dialogs, tabs, toasts, tooltips, shortcuts, data table, tree view, undo and gestures. Of extra/zoomable it uses the zoom rules and the buttons, but not the `Zoomable` frame, in which a drag pans: here a drag builds, and the canvas is repainted sharp at each scale. It leaves extra/panes, since the journal has one good width and moves under the cliff on a phone.
+The page uses Stet's look, icons, dialogs, tabs, toasts, tooltips, shortcuts, data table, tree view, undo and gestures. Of extra/zoomable it uses the zoom rules and the buttons, but not the `Zoomable` frame, in which a drag pans: here a drag builds, and the canvas is repainted sharp at each scale. It leaves widgets/range_slider, which has two thumbs, for the browser's own slider. It leaves extra/panes, since the journal has one good width and moves under the cliff on a phone.
