@@ -24,10 +24,11 @@ pub fn open_old_save() -> BrowserTab {
 }
 
 // This is worked out apart from the page's camera. The scene is 28 tiles of 36 across, and 736
-// high. It's centered in the canvas, and its 19 rows begin at its top.
+// high. It's centered in the canvas, and its 19 rows begin at its top. A canvas is painted at a
+// whole number of pixels, even if its box has a fraction more.
 pub fn pixel_of(tab: BrowserTab, column: F64, row: F64) -> (F64, F64) {
   box = tab.bounding_box(canvas)
-  scale = min(box.width / 1008.0, box.height / 736.0)
+  scale = min(box.width.round() / 1008.0, box.height.round() / 736.0)
   (
     box.width / 2.0 + ((column + 0.5) * 36.0 - 504.0) * scale,
     box.height / 2.0 + ((18.5 - row) * 36.0 - 368.0) * scale,
