@@ -9,6 +9,10 @@ It's a web page, written in Stet, whose pages are experimental. It has been trie
     stet test           # runs the tests, many of them in Chromium
     stet release        # writes the site to site/dist
 
+## An open question
+
+**May an heir take its parents' site when another space is nearer its kind?** The ticket on heirs says that an heir takes that very site. The brief says that newcomers choose the fitting space nearest their own kind, and the ticket on neighborhoods that family never draws them away from it. The ticket on heirs doesn't lift that rule, and none of its cases breaks it, so the rule stands: an heir takes its site only at a turn when that's among the nearest spaces.
+
 ## How to use it
 
 Pick a tool and drag on the cliff, then press **Next spring** or **Let years pass**. Point at a perch to see who it suits and how birds reach it. With **Watch**, pick any bird for its life story and its family tree. The journal has the counts, a diary, the families with their neighborhoods, and some challenges. **Look back** slides through the diary's years, and the **Field guide** explains it all and lists the keys. Zoom with the wheel, a pinch or the buttons. A first visit opens at year 8 on the Great Arch, and the stack and its colony are saved in the browser.
@@ -32,9 +36,12 @@ Where the brief is silent, the page decides:
 - **Homecomings.** A waiting pair's old site is the last one that it nested on. It takes that very site in any spring when the site suits it and overlaps no nest that another pair keeps, before anyone else chooses. Where two old sites overlap, the pair that first arrived earlier gets its own. The diary counts a homecoming among those that came back to their old sites, the pair's card and story tell of it, and its springs running start again at 1.
 - **Newcomers** take turns after everyone else: the guillemots, then the kittiwakes, then the puffins. The order of turns is their order of arrival.
   - At each turn, the spaces on offer are the fitting ones nearest that species.
-  - The returning chick whose family has a nest closest to an offered space takes that space. Nests just taken count. A family without nests measures from the parents' last nest before this spring.
+  - An heir whose site is on offer goes first, even before strangers, and takes that very site. Among such heirs, the one whose parents arrived first goes first.
+  - Otherwise, the returning chick whose family has a nest closest to an offered space takes that space. Nests just taken count. A family without nests measures from the parents' last nest before this spring.
   - Ties go to the least distance from that parents' nest, the higher space, the leftmost, and then the parents that arrived first.
   - Strangers go after the chicks, but before them while fewer than four families of their species have nests, counting strangers who have just settled. They take the highest offered space, then the leftmost.
+- **Heirs.** A returning chick is an heir if its parents have died, this spring or earlier, and the last site that they nested on suits it and is free once the returning, waiting and displaced pairs have theirs. An heir never takes a site from a living pair. It's an ordinary chick once an earlier newcomer has taken any of its site, and at each turn when another space is nearer its kind.
+- **Taking over.** A pair took over its parents' site if its first nest was their last, and they had died by then, in an older save too. Its story then begins "Took over their parents' old site". While it's on the cliff at that site, even after a time away, its card says for how many generations the site has been in the family: 2, and one more for each ancestor in an unbroken line who took over this same site.
 - **Families.** A pair comes for 8 to 19 springs, and raises at most one chick a year. Some chicks return two years later with a mate. Gales cost chicks on open ledges, but not in hollows or burrows. The diary keeps 30 years, and a line that died out longer ago than that is forgotten.
 - **Colors.** A family is given one of eight colors at its founding, and keeps it. It's one that no living family of its species has, if there is one, and otherwise the one that the fewest living pairs of its species have. The families of an older save are given theirs in the same way, in the order of their founding.
 - **Neighborhoods.** Two nests of one family are linked if they're at most three of their own widths apart. A whole linked group of three or more is a neighborhood, and a spoiled site drops out at once. They're listed largest first, and then by their earliest pair's arrival. The Families view outlines and labels each, and highlights the one that the followed pair is in. A label that would overlap one earlier in the list moves to the other side of its neighborhood, or else is left out.
