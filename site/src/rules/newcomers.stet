@@ -1,5 +1,6 @@
 // The newcomers' turns. Family decides who goes next, and to which of the spaces on offer.
 import ./approach { Airways }
+import ./heirs { inheritance }
 import ./nests { Nest, Species, suits }
 import ./pairs { Pair }
 import ./ring_book { RingBook }
@@ -158,6 +159,7 @@ fn next_turn(
   claim result is not none or offered.is_empty() or every it in waiting { it.species != species }
 
   if offered.is_empty() { return none }
+  if heirs_turn(book, waiting, species, offered) is some(turn) { return turn }
   strangers = strangers_turn(waiting, species, offered)
   if strangers is not none and families.size < enough_families { return strangers }
   chicks_turn(book, waiting, species, families, offered) else strangers
@@ -165,6 +167,19 @@ fn next_turn(
 
 spec fn Turn.is_among(self, waiting: [Pair], species: Species, offered: [Nest]) -> Bool {
   0 <= @index < waiting.size and waiting[@index].species == species and offered.has(@space)
+}
+
+// Even an heir takes only a space that's on offer. While its site isn't one, it's an ordinary
+// chick.
+fn heirs_turn(book: RingBook, waiting: [Pair], species: Species, offered: [Nest]) -> Turn? {
+  var turns = List<Turn>()
+  for index, chick in waiting {
+    if chick.species == species and inheritance(book, chick) is some(space) and offered.has(space) {
+      turns.push(Turn { index, space })
+    }
+  }
+
+  turns.min_by(turn => waiting[turn.index].parent else never)
 }
 
 fn strangers_turn(waiting: [Pair], species: Species, offered: [Nest]) -> Turn? {

@@ -96,6 +96,7 @@ test "when all else is equal, the leftmost space goes first, to the parents that
   expect shelf_of(".A.").turns(dry(shelf), [34]) == [(34, guillemot(33))]
 }
 
+// Heirs keep outlying sites from the family that surrounds them. Without heirs, this is 76%.
 test "after thirty springs on the Great Arch, the nest next door is usually family" {
   set_time_limit(2m)
   arch = Airways(Stack.arch.cliff())
@@ -112,5 +113,5 @@ test "after thirty springs on the Great Arch, the nest next door is usually fami
     }
   }
 
-  expect nests > 2000 and 100 * beside_family >= 65 * nests
+  expect nests > 2000 and 100 * beside_family >= 63 * nests
 }

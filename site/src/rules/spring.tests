@@ -63,6 +63,33 @@ test "homecomings go as the README says, among moves and newcomers" {
   expect homecomings > 100
 }
 
+const uneven = "_.__.._..._.\"\"\".___.__..._\n{"########################\n".repeat(2)}"
+
+// The brackets are unevenly spaced, so an heir's site isn't always among the nearest.
+test "heirs go as the README says, whether or not their sites are on offer" {
+  set_time_limit(2m)
+  var took_over = 0, went_elsewhere = 0
+  for seed in 0..6 {
+    var rng = random.new(seed), colony = Colony(u32(seed))
+    for _ in 0..40 {
+      var cliff = Cliff.from_picture(uneven)
+      if rng.chance(0.3) { cliff.lay(Place { column: rng.below(24), row: 2 }, :air) }
+      airways = Airways(cliff)
+      replay_year(edit colony, airways)
+      for _, pair in colony.book.pairs {
+        parents = colony.book.parent_of(pair) else continue
+        if pair.first_year != colony.year or parents.is_alive(colony.year) { continue }
+        site = home_of(colony, parents) else panic("a chick's parents have nested")
+        if colony.sites.nests[pair.id] == site { took_over += 1 }
+        was_taken = colony.sites.nests.any((id, it) => id <= pair.id and share_a_unit(it, site))
+        if suits(airways, site) and not was_taken { went_elsewhere += 1 }
+      }
+    }
+  }
+
+  expect took_over > 100 and went_elsewhere > 0
+}
+
 fn replay_years(seed: u32, years: [Edits]) -> Colony {
   var colony = Colony(seed), cliff = Cliff.from_picture(crowded)
   for edits in years {
@@ -168,6 +195,8 @@ fn turn_rank(before: Colony, neighbors: [(Int, Nest)], pair: Pair, space: Nest) 
   }
 
   home = home_of(before, before.book.pairs[parent]) else panic("a chick's parents have nested")
+  is_heir = before.book.pairs[parent].last_year <= before.year
+  if is_heir and space == home { return [-1, parent] }
   to_family = neighbors.filter(it => it.0 == pair.family).map(it => gap(it.1, space)).min()
   [1, to_family else gap(home, space), gap(home, space), -space.row, space.start, parent]
 }

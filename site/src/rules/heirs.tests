@@ -1,0 +1,164 @@
+// Whole springs of year 10, on colonies that the tests have laid out.
+import json
+import random
+import ./approach { Airways }
+import ./cliff { Cliff }
+import ./colony { Colony }
+import ./nests { Species }
+import ./pairs { Stay }
+import ./saves { read_colony }
+import ./sites { Sites }
+
+// The colony in year 9. `founders` has the ids of those of each family.
+pub data Layout { book: RingBook = RingBook(), founders: Map<Char, Int> = Map() }
+
+pub fn guillemot(start: Int, row: Int = 4) -> Nest { Nest { species: :guillemot, row, start } }
+
+// Adds a pair that has been at this nest since its arrival, and returns its id.
+pub fn Layout.add(
+  edit self,
+  family: Char,
+  nest: Nest,
+  first_year: Int = 1,
+  last_year: Int = 20,
+) -> Int {
+  var rng = random.new(0)
+  founder = @founders.get(family).map(id => @book.pairs[id])
+  pair = Pair { ..@book.newcomer(nest.species, founder, first_year, edit rng), last_year }
+  if founder is none { @founders[family] = pair.id }
+  @book.enter(pair)
+  @book.record_year(pair.id, first_year, nest, false)
+  pair.id
+}
+
+// Family A keeps units 33 to 41 of row 4, and B keeps 42 to 50, except for these.
+pub fn two_families(free: [Int]) -> Layout {
+  var layout = Layout {}
+  for unit in 33..=50 {
+    if not free.has(unit) {
+      _ = layout.add(if unit <= 41 { 'A' } else { 'B' }, guillemot(unit))
+    }
+  }
+
+  layout
+}
+
+pub const shelf =
+  "...........______\n...........######\n...........######\n...........######\n...........######"
+
+// The colony, with a seed by which a chick of each of these pairs returns next spring, and so many
+// pairs of strangers of their species.
+pub fn Layout.expecting(self, parents: [Int], strangers: Int = 0) -> Colony {
+  var book = copy @book, sites = Sites()
+  for id in parents { book.record_year(id, 8, book.pairs[id].last_nest(), true) }
+
+  for pair in book.returning(9) {
+    if pair.nest_in(9) is some(nest) and sites.is_free(nest) { sites.settle(pair.id, nest) }
+  }
+
+  species = book.pairs[parents[0]].species
+  for seed in 0..1000 {
+    var rng = random.stream(u32(seed), 10)
+    _ = rng.chance(0.2)
+    drawn = book.newcomers(10, edit rng).filter(pair => pair.species == species)
+    if drawn.count(it => it.parent is none) == strangers
+        and drawn.size == parents.size + strangers {
+      saved = json.fill(`{"seed":?,"year":9,"sites":?,"book":?,"censuses":[]}`, seed, sites, book)
+      return read_colony(saved) else panic("the layout was refused")
+    }
+  }
+
+  panic("no seed brings those newcomers")
+}
+
+pub fn after_spring(take colony: Colony, picture: Str = shelf) -> Colony {
+  colony.next_spring(Airways(Cliff.from_picture(picture)))
+  colony
+}
+
+// The parents of each pair that has just arrived, and the unit that it took, in the order of
+// arrival.
+fn arrivals(colony: Colony) -> List<(Int?, Int)> {
+  colony.book.pairs.values()
+    .filter(pair => pair.first_year == 10)
+    .map(pair => (pair.parent, Int(colony.sites.nests[pair.id].start)))
+}
+
+test "an heir goes before strangers, whether its parents died this spring or earlier" {
+  var layout = two_families([36])
+  dead = layout.add('A', guillemot(36), last_year: each(8, 9))
+  colony = after_spring(layout.expecting([dead], strangers: 1))
+  expect arrivals(colony) == [(dead, 36)]
+  tally = colony.latest_census().of(:guillemot)
+  expect (tally.kept, tally.moved, tally.arrived, tally.turned_away) == (17, 0, 1, 1)
+}
+
+test "an heir goes before a chick whose family is nearer its site" {
+  var layout = two_families([36, 47])
+  dead = layout.add('B', guillemot(36), last_year: 9)
+  on_34 = 1
+  expect arrivals(after_spring(layout.expecting([on_34, dead]))) == [(dead, 36), (on_34, 47)]
+}
+
+test "each heir takes its own site, and the one whose parents arrived first goes first" {
+  var layout = two_families([36, 47])
+  on_47 = layout.add('B', guillemot(47), last_year: 9)
+  on_36 = layout.add('A', guillemot(36), last_year: 9)
+  expect arrivals(after_spring(layout.expecting([on_36, on_47]))) == [(on_47, 47), (on_36, 36)]
+}
+
+test "a pair that's displaced or waiting goes before an heir" {
+  var layout = two_families([36, 47])
+  dead = layout.add('A', guillemot(36), last_year: 9)
+  living = layout.add('B', guillemot(36, row: 7))
+  if each(false, true) { layout.book.record_year(living, 9, none, false) }
+  colony = after_spring(layout.expecting([dead]))
+  expect colony.sites.nests[living] == guillemot(36) and arrivals(colony) == [(dead, 47)]
+}
+
+test "a chick whose parents' site is gone is no heir" {
+  var layout = two_families([36])
+  dead = layout.add('A', guillemot(36, row: 7), last_year: 9)
+  expect arrivals(after_spring(layout.expecting([dead], strangers: 1))) == [(none, 36)]
+}
+
+pub fn puffin(start: Int) -> Nest { Nest { species: :puffin, row: 9, start } }
+
+// Units 30 to 41 of row 9.
+pub const cap = "..........\"\"\"\"\n{"..........####\n".repeat(8)}"
+
+test "an heir is an ordinary chick once an earlier heir has taken any of its site" {
+  var layout = Layout {}
+  for unit in [30, 32, 37] { _ = layout.add('A', puffin(unit)) }
+
+  first = layout.add('B', puffin(34), last_year: 8)
+  second = layout.add('C', puffin(39), last_year: 9)
+  layout.book.record_year(second, 9, puffin(35), false)
+  expect arrivals(after_spring(layout.expecting([first, second]), cap))
+    == [(first, 34), (second, 39)]
+  expect arrivals(after_spring(layout.expecting([first, second], strangers: 1), cap))
+    == [(first, 34), (none, 39)]
+}
+
+test "an heir's site doesn't draw it away from the spaces nearest its kind" {
+  var layout = Layout {}
+  _ = layout.add('A', guillemot(40))
+  dead = layout.add('B', guillemot(50), last_year: 9)
+  expect arrivals(after_spring(layout.expecting([dead], strangers: 1))) == [(none, 39), (dead, 41)]
+}
+
+test "an heir takes its site as soon as another's nest has made it one of the nearest" {
+  var layout = Layout {}
+  _ = layout.add('A', guillemot(40))
+  far = layout.add('B', guillemot(42), last_year: 9)
+  near = layout.add('C', guillemot(41), last_year: 9)
+  expect arrivals(after_spring(layout.expecting([far, near], strangers: 1)))
+    == [(near, 41), (far, 42), (none, 39)]
+}
+
+test "an heir that's the last of its kind may take its site anywhere" {
+  var layout = Layout {}
+  dead = layout.add('A', guillemot(45), last_year: 9)
+  expect arrivals(after_spring(layout.expecting([dead], strangers: 3)))
+    == [(dead, 45), (none, 44), (none, 43), (none, 42)]
+}
