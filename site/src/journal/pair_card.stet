@@ -32,7 +32,7 @@ pub view PairCard(pair: Pair) {
       }
     </p>
     <ol class="diary">
-      for event in story.life_story(pair, game.colony.year) key event.year {
+      for event in story.life_story(game.colony.book, pair, game.colony.year) key event.year {
         <li><b>"Year {event.year}"</b><p>{event.text}</p></li>
       }
     </ol>

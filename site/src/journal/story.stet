@@ -1,17 +1,21 @@
 // One pair's life, in words.
 import ../rules/colony { Colony }
+import ../rules/heirs { site_taken_over }
 import ../rules/names { family_name, pair_name }
 import ../rules/neighborhoods { Neighborhood }
 import ../rules/nests { Nest }
 import ../rules/pairs { Pair }
+import ../rules/ring_book { RingBook }
 
 pub data Event { year: Int, text: Text }
 
-pub fn life_story(pair: Pair, this_year: Int) -> List<Event> {
+pub fn life_story(book: RingBook, pair: Pair, this_year: Int) -> List<Event> {
   var events = List<Event>(), old_site: Nest? = none
   for i, stay in pair.stays {
     text = match stay.nest {
       some(nest) if nest == old_site => "Came back to their old site."
+      some(nest) if i == 0 and nest == site_taken_over(book, pair) =>
+        "Took over their parents' old site, {whereabouts(nest)}."
       some(nest) => "{if i == 0 { "Settled" } else { "Moved to a site" }} {whereabouts(nest)}."
       none => "Lost their site, and found no other."
     }

@@ -8,3 +8,10 @@ pub fn inheritance(book: RingBook, pair: Pair) -> Nest? {
   parents = try book.parent_of(pair)
   if parents.is_alive(pair.first_year) { none } else { parents.last_nest() }
 }
+
+// The pair's first nest, if that was its inheritance. This is read from the book alone, so it goes
+// for a pair that came by the site before there were heirs.
+pub fn site_taken_over(book: RingBook, pair: Pair) -> Nest? {
+  site = try inheritance(book, pair)
+  if pair.stays.first()?.nest == site { site } else { none }
+}

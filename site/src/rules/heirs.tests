@@ -1,6 +1,7 @@
 // Whole springs of year 10, on colonies that the tests have laid out.
 import json
 import random
+import ../journal/story
 import ./approach { Airways }
 import ./cliff { Cliff }
 import ./colony { Colony }
@@ -84,11 +85,20 @@ fn arrivals(colony: Colony) -> List<(Int?, Int)> {
     .map(pair => (pair.parent, Int(colony.sites.nests[pair.id].start)))
 }
 
+// How their stories begin.
+fn beginnings(colony: Colony) -> List<Text> {
+  newcomers = colony.book.pairs.values().filter(pair => pair.first_year == 10)
+  newcomers.map(pair => story.life_story(colony.book, pair, 10)[0].text)
+}
+
+const took_over_36 = "Took over their parents' old site, 4 tiles up and 13 across."
+const settled_on_47 = "Settled 4 tiles up and 16 across."
+
 test "an heir goes before strangers, whether its parents died this spring or earlier" {
   var layout = two_families([36])
   dead = layout.add('A', guillemot(36), last_year: each(8, 9))
   colony = after_spring(layout.expecting([dead], strangers: 1))
-  expect arrivals(colony) == [(dead, 36)]
+  expect arrivals(colony) == [(dead, 36)] and beginnings(colony) == [took_over_36]
   tally = colony.latest_census().of(:guillemot)
   expect (tally.kept, tally.moved, tally.arrived, tally.turned_away) == (17, 0, 1, 1)
 }
@@ -97,7 +107,9 @@ test "an heir goes before a chick whose family is nearer its site" {
   var layout = two_families([36, 47])
   dead = layout.add('B', guillemot(36), last_year: 9)
   on_34 = 1
-  expect arrivals(after_spring(layout.expecting([on_34, dead]))) == [(dead, 36), (on_34, 47)]
+  colony = after_spring(layout.expecting([on_34, dead]))
+  expect arrivals(colony) == [(dead, 36), (on_34, 47)]
+  expect beginnings(colony) == [took_over_36, settled_on_47]
 }
 
 test "each heir takes its own site, and the one whose parents arrived first goes first" {
@@ -114,6 +126,7 @@ test "a pair that's displaced or waiting goes before an heir" {
   if each(false, true) { layout.book.record_year(living, 9, none, false) }
   colony = after_spring(layout.expecting([dead]))
   expect colony.sites.nests[living] == guillemot(36) and arrivals(colony) == [(dead, 47)]
+  expect beginnings(colony) == [settled_on_47]
 }
 
 test "a chick whose parents' site is gone is no heir" {
@@ -161,4 +174,28 @@ test "an heir that's the last of its kind may take its site anywhere" {
   dead = layout.add('A', guillemot(45), last_year: 9)
   expect arrivals(after_spring(layout.expecting([dead], strangers: 3)))
     == [(dead, 45), (none, 44), (none, 43), (none, 42)]
+}
+
+test "a pair took over only if its first nest was its parents' last, and they had died by then" {
+  var layout = Layout {}
+  parents = layout.add('A', guillemot(33), last_year: 5)
+  layout.book.record_year(parents, 3, guillemot(36), false)
+  layout.book.record_year(parents, 5, none, false)
+  while_they_waited = layout.add('A', guillemot(36), first_year: 5)
+  on_their_first = layout.add('A', guillemot(33), first_year: 6)
+  layout.book.record_year(on_their_first, 8, guillemot(36), false)
+  unrelated = layout.add('B', guillemot(36), first_year: 6)
+  heir = layout.add('A', guillemot(36), first_year: 6)
+  layout.book.record_year(heir, 7, guillemot(47), false)
+  layout.book.record_year(heir, 9, guillemot(36), false)
+
+  for id in [parents, while_they_waited, on_their_first, unrelated] {
+    expect site_taken_over(layout.book, layout.book.pairs[id]) is none
+  }
+
+  expect story.life_story(layout.book, layout.book.pairs[heir], 9).map(it => it.text) == [
+    took_over_36,
+    "Moved to a site 4 tiles up and 16 across.",
+    "Moved to a site 4 tiles up and 13 across.",
+  ]
 }

@@ -33,9 +33,19 @@ test "an older save has no year to look back at, until its next spring" {
 test "a homecoming that happened by chance in the first release is told as one" {
   colony = read_colony(sample) else panic("the sample was refused")
   in_year_45 = [17, 23].flat_map(
-    id => story.life_story(colony.book.pairs[id], 50).filter(it => it.year == 45).map(it => it.text)
+    id => story.life_story(colony.book, colony.book.pairs[id], 50)
+      .filter(it => it.year == 45)
+      .map(it => it.text)
   )
   expect in_year_45 == ["Came back to their old site.", "Moved to a site 2 tiles up and 2 across."]
+}
+
+test "a site that was taken over by chance in the first release is told as one" {
+  colony = read_colony(sample) else panic("the sample was refused")
+  beginnings =
+    colony.book.pairs.map((id, it) => (id, story.life_story(colony.book, it, 50)[0].text))
+  expect beginnings.filter(it => not it.1.starts_with("Settled"))
+    == [(16, "Took over their parents' old site, 2 tiles up and 1 across.")]
 }
 
 test "a save whose counters would give a number twice is refused" {
@@ -165,6 +175,10 @@ fn tell_everything(colony: Colony, airways: Airways) {
   _ = living_families(colony, airways).map(family => colony.colors[family.number])
   _ = colony.censuses.map(census => words.describe_year(census))
   for _, pair in colony.book.pairs {
-    _ = (full_name(pair), story.life_story(pair, colony.year), close_kin(colony.book, pair))
+    _ = (
+      full_name(pair),
+      story.life_story(colony.book, pair, colony.year),
+      close_kin(colony.book, pair),
+    )
   }
 }
