@@ -11,13 +11,17 @@ import ./portrait { Portrait }
 import ./story
 
 pub view PairCard(pair: Pair) {
-  live years_at_site = game.residents.first_where(it => it.id == pair.id)?.years
+  live resident = game.residents.first_where(it => it.id == pair.id)
 
   <article class="pair">
     <Heading pair={pair}>
       <small class="line">"{family_name(pair.family)} family, generation {pair.generation}"</small>
     </Heading>
-    <p class="situation">{story.status(game.colony, pair, @years_at_site)}</p>
+    <p class="situation">{story.status(game.colony, pair, @resident?.years)}</p>
+    if @resident is some(resident)
+        and story.heritage(game.colony.book, pair, resident.nest) is some(text) {
+      <p class="heritage">{text}</p>
+    }
     if game.neighborhoods.first_where(it => it.has(pair.id)) is some(theirs) {
       <p class="neighborhood">{story.neighborhood(theirs)}</p>
     }

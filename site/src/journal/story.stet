@@ -1,6 +1,6 @@
 // One pair's life, in words.
 import ../rules/colony { Colony }
-import ../rules/heirs { site_taken_over }
+import ../rules/heirs { generations_at, site_taken_over }
 import ../rules/names { family_name, pair_name }
 import ../rules/neighborhoods { Neighborhood }
 import ../rules/nests { Nest }
@@ -51,6 +51,13 @@ pub fn status(colony: Colony, pair: Pair, years_at_site: Int?) -> Text {
 // A stay is written only when something changes, so the same nest twice has a wait in between.
 fn has_come_home(pair: Pair) -> Bool {
   pair.stays.filter_map(stay => stay.nest) is [.., earlier, latest] and earlier == latest
+}
+
+// It's none unless the pair took this site over.
+pub fn heritage(book: RingBook, pair: Pair, site: Nest) -> Text? {
+  generations = generations_at(book, pair, site)
+  if generations == 1 { return none }
+  "This site has been in the family for {generations} generations."
 }
 
 // A family may have several, so each is known by its earliest pair.

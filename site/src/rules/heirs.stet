@@ -1,4 +1,5 @@
 // Sites that pass from parents to their chicks.
+import ./families { ancestors }
 import ./nests { Nest }
 import ./pairs { Pair }
 import ./ring_book { RingBook }
@@ -14,4 +15,12 @@ pub fn inheritance(book: RingBook, pair: Pair) -> Nest? {
 pub fn site_taken_over(book: RingBook, pair: Pair) -> Nest? {
   site = try inheritance(book, pair)
   if pair.stays.first()?.nest == site { site } else { none }
+}
+
+// For how many generations this site has come down to the pair, counting the pair itself.
+pub fn generations_at(book: RingBook, pair: Pair, site: Nest) -> Int {
+  line = [pair] + ancestors(book, pair)
+  heirs = line.find_where(it => site_taken_over(book, it) != site)
+    else panic("founders take over nothing")
+  heirs + 1
 }

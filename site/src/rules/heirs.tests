@@ -15,18 +15,20 @@ pub data Layout { book: RingBook = RingBook(), founders: Map<Char, Int> = Map() 
 
 pub fn guillemot(start: Int, row: Int = 4) -> Nest { Nest { species: :guillemot, row, start } }
 
-// Adds a pair that has been at this nest since its arrival, and returns its id.
+// Adds a pair that has been at this nest since its arrival, and returns its id. Unless they're
+// given, its parents are its family's founders.
 pub fn Layout.add(
   edit self,
   family: Char,
   nest: Nest,
   first_year: Int = 1,
   last_year: Int = 20,
+  parent: Int? = none,
 ) -> Int {
   var rng = random.new(0)
-  founder = @founders.get(family).map(id => @book.pairs[id])
-  pair = Pair { ..@book.newcomer(nest.species, founder, first_year, edit rng), last_year }
-  if founder is none { @founders[family] = pair.id }
+  parents = (parent else @founders.get(family)).map(id => @book.pairs[id])
+  pair = Pair { ..@book.newcomer(nest.species, parents, first_year, edit rng), last_year }
+  if parents is none { @founders[family] = pair.id }
   @book.enter(pair)
   @book.record_year(pair.id, first_year, nest, false)
   pair.id
@@ -198,4 +200,37 @@ test "a pair took over only if its first nest was its parents' last, and they ha
     "Moved to a site 4 tiles up and 16 across.",
     "Moved to a site 4 tiles up and 13 across.",
   ]
+}
+
+// Each pair has died when the next comes, and is given by the units that it had in its three years.
+fn generations_of_the_last(line: [[Int; 3]]) -> Int {
+  var layout = Layout {}, parent: Int? = none
+  for i, units in line {
+    year = 3 * i + 1
+    id = layout.add('A', guillemot(units[0]), first_year: year, last_year: year + 2, parent: parent)
+    for later in 1..3 {
+      layout.book.record_year(id, year + later, guillemot(units[later]), false)
+    }
+
+    parent = id
+  }
+
+  last = layout.book.pairs[line.size - 1]
+  generations_at(layout.book, last, last.last_nest() else panic("it has nested"))
+}
+
+test "a site's generations go back for as long as each pair took over that same site" {
+  stayed = [36, 36, 36]
+  for count in 1..=5 {
+    expect generations_of_the_last(List.filled(count, stayed)) == count
+  }
+
+  moved_in = [47, 47, 36]
+  expect generations_of_the_last([[47, 47, 47], moved_in, stayed]) == 2
+  expect generations_of_the_last([stayed, stayed, moved_in, stayed, stayed]) == 3
+  expect generations_of_the_last([stayed, moved_in]) == 1
+  expect generations_of_the_last([stayed, [36, 47, 47]]) == 1
+
+  came_back = [36, 47, 36]
+  expect generations_of_the_last([stayed, came_back, came_back]) == 3
 }

@@ -172,6 +172,7 @@ fn numbers_in(text: Str) -> List<(Int, Int)> {
 // Works out what the journal would show, any of which could overflow.
 fn tell_everything(colony: Colony, airways: Airways) {
   _ = (colony.residents(airways), Species.all.map(it => colony.offshore(airways, it)))
+  _ = colony.sites.nests.map((id, it) => story.heritage(colony.book, colony.book.pairs[id], it))
   _ = living_families(colony, airways).map(family => colony.colors[family.number])
   _ = colony.censuses.map(census => words.describe_year(census))
   for _, pair in colony.book.pairs {
