@@ -183,9 +183,9 @@ test "a postcard is a PNG that's named for the year" {
   expect card.name == "seabirds-year-8.png" and card.body[1..].starts_with("PNG")
 }
 
-test "the field guide explains families and looking back" {
+test "the field guide explains families, heirs and looking back" {
   tab = open_page()
   tab.click("Field guide")
   expect tab.texts(css("dialog h3"))
-    == ["The cliff", "The colony", "Families and neighborhoods", "Looking back", "Keys"]
+    == ["The cliff", "The colony", "Families and neighborhoods", "Heirs", "Looking back", "Keys"]
 }

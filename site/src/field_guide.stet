@@ -70,6 +70,7 @@ view Rules() {
       </li>
     </ul>
     <Families/>
+    <Heirs/>
     <LookingBack/>
   </section>
 }
@@ -78,13 +79,13 @@ view Families() {
   <h3>"Families and neighborhoods"</h3>
   <ul>
     <li>
-      "Newcomers take turns after everyone else, and only the spaces nearest their kind are on offer. The chick whose family has a nest closest to one of those goes next, and takes it. A family with no nests measures from the parents' last one."
+      "Newcomers take turns after everyone else, and only the spaces nearest their kind are on offer. After any heirs, the chick whose family has a nest closest to one of those goes next, and takes it. A family with no nests measures from the parents' last one."
     </li>
     <li>
       "Ties go to the least distance from the parents' nest, then the higher space, the leftmost, and the parents that arrived first."
     </li>
     <li>
-      "Strangers go after the chicks, or before them while fewer than four families of their kind have nests. They take the highest space on offer, then the leftmost."
+      "Strangers go after the chicks, or before all but the heirs while fewer than four families of their kind have nests. They take the highest space on offer, then the leftmost."
     </li>
     <li>
       "Two nests of a family are linked if they're at most three of their own widths apart, and three or more linked nests make a neighborhood. A spoiled site drops out at once."
@@ -94,6 +95,24 @@ view Families() {
     </li>
     <li>
       "A family keeps its color for good. There are eight, and a new family gets one that no living family of its kind has, if any is left."
+    </li>
+  </ul>
+}
+
+view Heirs() {
+  <h3>"Heirs"</h3>
+  <ul>
+    <li>
+      "A returning chick is an heir if its parents have died, and their last site suits it and is free once the returning, waiting and displaced pairs have theirs. It never takes a site from a living pair."
+    </li>
+    <li>
+      "Heirs go before the other newcomers of their kind, even strangers, and take that very site. The one whose parents arrived first goes first."
+    </li>
+    <li>
+      "An heir is an ordinary chick once any of its site has been taken, or for as long as another space is nearer its kind."
+    </li>
+    <li>
+      "A pair's story says if it took over its parents' site. While it's there, its card says for how many generations the site has been in the family."
     </li>
   </ul>
 }
