@@ -13,6 +13,14 @@ pub fn inheritance(book: RingBook, pair: Pair) -> Nest? {
 // The pair's first nest, if that was its inheritance. This is read from the book alone, so it goes
 // for a pair that came by the site before there were heirs.
 pub fn site_taken_over(book: RingBook, pair: Pair) -> Nest? {
+  claim every site: Nest {
+    (result == site)
+      == (book.parent_of(pair) is some(parents)
+        and parents.last_year < pair.first_year
+        and parents.last_nest() == site
+        and pair.stays.first()?.nest == site)
+  }
+
   site = try inheritance(book, pair)
   if pair.stays.first()?.nest == site { site } else { none }
 }

@@ -41,6 +41,13 @@ pub fn settle_newcomers(
 
   claim sites.stays_fair(old sites, old_sites, airways, book.next_id)
 
+  // Nobody gets in first to an heir's very site, but an heir to it whose parents came no later.
+  claim every j, later in result {
+    every i in 0..j {
+      gave_way(book, result[i], sites.nests.get(result[i].id), later)
+    }
+  }
+
   var waiting = newcomers.sorted_by(pair => Int(pair.species)), arrived = List<Pair>()
   var vacancies = sites.vacancies(airways)
   var families = Species.all.map(species => nests_by_family(sites, book, species))
@@ -59,6 +66,15 @@ pub fn settle_newcomers(
     }
 
     invariant sites.stays_fair(old sites, old_sites, airways, book.next_id)
+    invariant every pair in arrived {
+      every later in waiting { gave_way(book, pair, sites.nests.get(pair.id), later) }
+    }
+
+    invariant every j, later in arrived {
+      every i in 0..j {
+        gave_way(book, arrived[i], sites.nests.get(arrived[i].id), later)
+      }
+    }
 
     id = book.next_id + arrived.size
     offered = sites.on_offer(airways, vacancies, species)
@@ -138,6 +154,18 @@ spec fn only_adds(earlier: Sites, sites: Sites, airways: Airways, arrived: [Pair
     }
 }
 
+// If `later` is an heir to the site that the pair took, then so is the pair, and it had the right
+// to go first.
+spec fn gave_way(book: RingBook, pair: Pair, taken: Nest?, later: Pair) -> Bool {
+  if taken is some(site) and later.species == pair.species and inheritance(book, later) == site {
+    outranks(book, pair, site, later)
+  }
+}
+
+spec fn outranks(book: RingBook, pair: Pair, site: Nest, heir: Pair) -> Bool {
+  inheritance(book, pair) == site and (pair.parent else -1) <= (heir.parent else -1)
+}
+
 fn nests_by_family(sites: Sites, book: RingBook, species: Species) -> FamilyNests {
   var families = FamilyNests()
   for id, nest in sites.nests {
@@ -157,6 +185,7 @@ fn next_turn(
 ) -> Turn? {
   claim if result is some(turn) { turn.is_among(waiting, species, offered) }
   claim result is not none or offered.is_empty() or every it in waiting { it.species != species }
+  claim puts_heirs_first(result, book, waiting, species, offered)
 
   if offered.is_empty() { return none }
   if heirs_turn(book, waiting, species, offered) is some(turn) { return turn }
@@ -172,14 +201,47 @@ spec fn Turn.is_among(self, waiting: [Pair], species: Species, offered: [Nest]) 
 // Even an heir takes only a space that's on offer. While its site isn't one, it's an ordinary
 // chick.
 fn heirs_turn(book: RingBook, waiting: [Pair], species: Species, offered: [Nest]) -> Turn? {
+  claim if result is some(turn) { turn.is_among(waiting, species, offered) }
+  claim puts_heirs_first(result, book, waiting, species, offered)
+
   var turns = List<Turn>()
   for index, chick in waiting {
+    invariant every turn in turns {
+      turn.is_among(waiting, species, offered)
+        and inheritance(book, waiting[turn.index]) == turn.space
+    }
+
+    invariant every j in 0..index {
+      if waiting[j].species == species
+          and inheritance(book, waiting[j]) is some(site)
+          and offered.has(site) {
+        any turn in turns { turn.index == j }
+      }
+    }
+
     if chick.species == species and inheritance(book, chick) is some(space) and offered.has(space) {
       turns.push(Turn { index, space })
     }
   }
 
   turns.min_by(turn => waiting[turn.index].parent else never)
+}
+
+// While any heir's site is on offer, the earliest such heir goes next, and takes its own site.
+spec fn puts_heirs_first(
+  next: Turn?,
+  book: RingBook,
+  waiting: [Pair],
+  species: Species,
+  offered: [Nest],
+) -> Bool {
+  every heir in waiting {
+    if heir.species == species and inheritance(book, heir) is some(site) and offered.has(site) {
+      next is some(turn)
+        and waiting.get(turn.index) is some(it)
+        and outranks(book, it, turn.space, heir)
+    }
+  }
 }
 
 fn strangers_turn(waiting: [Pair], species: Species, offered: [Nest]) -> Turn? {
