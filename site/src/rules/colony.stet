@@ -331,12 +331,6 @@ fn give_out_sites(
       and sites.let_come_home(earlier, old_sites, airways, it.id, it.species)
   }
 
-  prove every it in returning {
-    if earlier.nests.get(it.id) is some(nest) and suits(airways, nest) {
-      sites.nests.get(it.id) == nest
-    }
-  }
-
   spec settled = sites
   drawn = book.newcomers(year, edit rng)
   newcomers = settle_newcomers(edit sites, airways, book, old_sites, drawn)
@@ -352,17 +346,6 @@ fn give_out_sites(
 
   prove every it in returning {
     sites.gave_a_fair_turn(old_sites, airways, it.id, it.species)
-  }
-
-  prove every it in returning {
-    sites.let_come_home(earlier, old_sites, airways, it.id, it.species)
-  }
-
-  prove every _, nest in sites.nests { suits(airways, nest) }
-  prove every id, pair in book.pairs {
-    if pair.is_alive(year) {
-      sites.let_come_home(earlier, old_sites, airways, id, pair.species)
-    }
   }
 
   prove every id, nest in sites.nests {

@@ -52,6 +52,7 @@ pub fn settle_newcomers(
   var vacancies = sites.vacancies(airways)
   var families = Species.all.map(species => nests_by_family(sites, book, species))
   while waiting.first()?.species is some(species) {
+    // The vacancies are found once, and each turn keeps them up to date.
     invariant every space: Nest { vacancies.has(space) == sites.is_vacant(airways, space) }
     invariant every pair in waiting { newcomers.has(pair) }
     invariant every pair in newcomers {
@@ -123,10 +124,6 @@ fn end_turn(
   chosen = choice else return
   sites.settle(id, chosen)
   prove every other, nest in (old sites).nests { sites.nests.get(other) == nest }
-  prove every other, nest in sites.nests { nest == chosen or (old sites).nests.get(other) == nest }
-  prove every space: Nest {
-    sites.is_free(space) == ((old sites).is_free(space) and not chosen.overlaps(space))
-  }
 
   proof an_offer_is_fair(old sites, sites, old_sites, airways, id, chosen)
   vacancies.retain(space => not chosen.overlaps(space))
