@@ -9,9 +9,11 @@ It's a web page, written in Stet, whose pages are experimental. It has been trie
     stet test           # runs the tests, many of them in Chromium
     stet release        # writes the site to site/dist
 
-## An open question
+## Open questions
 
-**May an heir take its parents' site when another space is nearer its kind?** The ticket on heirs says that an heir takes that very site. The brief says that newcomers choose the fitting space nearest their own kind, and the ticket on neighborhoods that family never draws them away from it. The ticket on heirs doesn't lift that rule, and none of its cases breaks it, so the rule stands: an heir takes its site only at a turn when that's among the nearest spaces.
+**May an heir take its parents' site when another space is nearer its kind?** The ticket on heirs says that an heir takes that very site. The brief says that newcomers choose the fitting space nearest their own kind, and the ticket on neighborhoods that family never draws them away from it. The ticket on heirs doesn't lift that rule, and none of its cases breaks it, so the rule stands: an heir takes its site only at a turn when that's among the nearest spaces. That seldom matters: in 20 colonies of 40 springs on the Great Arch, 2,070 of 2,086 heirs got their sites.
+
+**May heirs make the neighborhoods less tidy?** The ticket on neighborhoods wanted the nest next door to be family for at least 65% of nests, after 30 springs on the Great Arch. That was 75.8%, and with heirs it's 63.6%, since an outlying site now stays in its own family. It would be 63.5% if heirs could take their sites anywhere. The newer ticket is followed, and the test asks for 63%.
 
 ## How to use it
 
@@ -39,7 +41,7 @@ Where the brief is silent, the page decides:
   - An heir whose site is on offer goes first, even before strangers, and takes that very site. Among such heirs, the one whose parents arrived first goes first.
   - Otherwise, the returning chick whose family has a nest closest to an offered space takes that space. Nests just taken count. A family without nests measures from the parents' last nest before this spring.
   - Ties go to the least distance from that parents' nest, the higher space, the leftmost, and then the parents that arrived first.
-  - Strangers go after the chicks, but before them while fewer than four families of their species have nests, counting strangers who have just settled. They take the highest offered space, then the leftmost.
+  - Strangers go after the chicks, but before all except those heirs while fewer than four families of their species have nests, counting strangers who have just settled. They take the highest offered space, then the leftmost.
 - **Heirs.** A returning chick is an heir if its parents have died, this spring or earlier, and the last site that they nested on suits it and is free once the returning, waiting and displaced pairs have theirs. An heir never takes a site from a living pair. It's an ordinary chick once an earlier newcomer has taken any of its site, and at each turn when another space is nearer its kind.
 - **Taking over.** A pair took over its parents' site if its first nest was their last, and they had died by then, in an older save too. Its story then begins "Took over their parents' old site". While it's on the cliff at that site, even after a time away, its card says for how many generations the site has been in the family: 2, and one more for each ancestor in an unbroken line who took over this same site.
 - **Families.** A pair comes for 8 to 19 springs, and raises at most one chick a year. Some chicks return two years later with a mate. Gales cost chicks on open ledges, but not in hollows or burrows. The diary keeps 30 years, and a line that died out longer ago than that is forgotten.
@@ -82,9 +84,15 @@ The proofs are for every cliff and colony, and cover the calls that return.
 - Every waiting pair whose old site suits it has that very site, unless it overlaps a nest that another pair kept, or the homecoming of a pair that arrived earlier.
 - Every other pair with a nest took the space nearest to its kind, of those that fitted it when its turn came. The turns follow the homecomings, and displaced and waiting pairs have theirs before any newcomer.
 - No living pair waits while a space would fit it, or would but for this year's newcomers. No species is missing from a cliff that has room for it.
+- So an heir never takes a site that a living pair keeps or comes home to, or one that a pair left waiting could have had.
 - Every nest is on a suitable site.
 - An id or a family number is never given twice, even after its owner is forgotten. No pair's species, parents or family ever changes.
 - The book forgets exactly the pairs that were last seen over 30 years ago and have no offspring left in it.
+
+**Proved of the newcomers' turns,** which that spring calls:
+
+- While any heir's site is on offer, the next turn goes to the one of those heirs whose parents arrived first, and it takes its own site.
+- No newcomer takes an heir's very site before that heir's turn, except another heir to it whose parents arrived no later.
 
 **Proved of the cliff and the journal:**
 
@@ -93,6 +101,7 @@ The proofs are for every cliff and colony, and cover the calls that return.
 - A stroke uses its tool only on the tiles that it's told are in view. Working out which those are is only tested.
 - Between springs, the colony's residents are exactly the pairs whose sites are still suitable.
 - Tracing a pair in the book always ends, at the founders of its family, and skips no generation. The list of families has exactly the living ones, each with its founders.
+- A pair counts as having taken over a site exactly when that was its first nest and its parents' last, and they had died by then. Counting the generations is only tested.
 
 **Only tested:**
 
@@ -101,14 +110,14 @@ The proofs are for every cliff and colony, and cover the calls that return.
 - That no year passes unasked, whether from a held key or from another tab, and what takes the place of a refused save.
 - Neighborhoods and their labels, and that colors differ and last.
 - That a past year is exactly as it was, which a test compares with copies taken at the time, and that looking changes nothing.
-- Which newcomers come, whose turn is next, which of the nearest spaces it takes, and tie-breaks. A slow model replays these. The proofs would allow a colony that never grew. That a newcomer is turned away only when no space fits is proved where the sites are given out, but only tested of the spring around that.
+- Which newcomers come, that all of the nearest spaces are on offer, and, heirs apart, whose turn is next, which of those spaces it takes, and tie-breaks. A slow model replays these. The proofs would allow a colony that never grew. That a newcomer is turned away only when no space fits is proved where the sites are given out, but only tested of the spring around that.
 - That a spring doesn't panic on a save that was accepted. A test damages each number of one save in turn. A save's diary is checked only for years before the first or in the future.
 - Lifespans, chicks, that a pair's earlier moves and chicks stay as they were written, the family tree that's shown, falling rock, saving and undo, and every count and sentence.
 - The drawing, which tests sample at a few pixels. Sound is tested only to start and stop without an error, and nobody has listened to it.
 
 ## The code
 
-- site/src/rules/ has the cliff and the colony, with no vars or views. Start at colony.stet, sites.stet and newcomers.stet. golden/ has saves from earlier releases, which every later one has to read.
+- site/src/rules/ has the cliff and the colony, with no vars or views. Start at colony.stet, sites.stet, newcomers.stet and heirs.stet. golden/ has saves from earlier releases, which every later one has to read.
 - site/src/scene/ paints the canvas, and stages the flights.
 - site/src/journal/ has the side panel.
 - The rest of site/src/ is the state (game.stet, watching.stet and pointer.stet) and the frame of the page.
