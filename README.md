@@ -89,9 +89,9 @@ The proofs are for every cliff and colony, and cover the calls that return.
 - An id or a family number is never given twice, even after its owner is forgotten. No pair's species, parents or family ever changes.
 - The book forgets exactly the pairs that were last seen over 30 years ago and have no offspring left in it.
 
-**Proved of the newcomers' turns,** which that spring calls:
+**Proved of the newcomers' turns,** and only tested of the spring around them:
 
-- While any heir's site is on offer, the next turn goes to the one of those heirs whose parents arrived first, and it takes its own site.
+- While any heir's site is on offer, the turn that's picked is that of the one of those heirs whose parents arrived first, at its own site. That each turn is played as it was picked is only tested.
 - No newcomer takes an heir's very site before that heir's turn, except another heir to it whose parents arrived no later.
 
 **Proved of the cliff and the journal:**
