@@ -68,49 +68,52 @@ Where the brief is silent, the page decides:
 
 ## What's proved, and what's tested
 
-The proofs are for every cliff and colony, and cover the calls that return.
+The proofs hold for every cliff and colony. They're about the rules, and not about what the page draws or says. They don't rule out a panic or a hang. The *ring book* is the colony's record of its pairs, living and dead.
 
 **Proved of every colony,** even a past year's, and checked of a saved one each time that it's read:
 
 - No two nests overlap.
-- Every nest belongs to a living pair of its species, and the ring book has each living pair at the nest that's theirs, or at none.
-- Every pair's parents are in the book, in the same family and species and one generation back, unless the pair founded its family. No family has two founders.
-- Every id and family number is below the book's counter for it, and the pairs are in the order of their ids.
+- Every nest belongs to a living pair of its species, and the ring book agrees on where each living pair is.
+- Every pair but a family's founders has its parents in the book, of the same family and species and one generation back. A family has only one founding pair.
+- The book lists the pairs in their order of arrival.
 - A pair's moves and chicks are in order, at most one of each to a year, within its life and not in the future.
 
-**Proved of a whole spring,** which is `Colony.next_spring`:
+**Proved of every spring:**
 
-- Every living pair whose site of last spring is still suitable has that same site.
-- Every waiting pair whose old site suits it has that very site, unless it overlaps a nest that another pair kept, or the homecoming of a pair that arrived earlier.
-- Every other pair with a nest took the space nearest to its kind, of those that fitted it when its turn came. The turns follow the homecomings, and displaced and waiting pairs have theirs before any newcomer.
-- No living pair waits while a space would fit it, or would but for this year's newcomers. No species is missing from a cliff that has room for it.
-- So an heir never takes a site that a living pair keeps or comes home to, or one that a pair left waiting could have had.
 - Every nest is on a suitable site.
-- An id or a family number is never given twice, even after its owner is forgotten. No pair's species, parents or family ever changes.
+- A returning pair keeps last spring's site if that's still suitable.
+- A waiting pair gets its old site back if that's suitable, unless it overlaps a nest that another pair kept, or the homecoming of a pair that arrived earlier.
+- Every other pair with a nest took the space nearest its kind, of those that fitted when its turn came. Homecomings are first, then displaced and waiting pairs, and then newcomers.
+- No living pair waits while a space would fit it, or would but for this year's newcomers.
+- So an heir never takes a site that a living pair keeps or comes home to, or one that a pair left waiting could have had.
+- No species is missing from a cliff that has room for it.
+- A new pair or family never gets the number of an earlier one, even one that's forgotten. No pair's species, parents or family ever changes.
 - The book forgets exactly the pairs that were last seen over 30 years ago and have no offspring left in it.
 
-**Proved of the newcomers' turns,** and only tested of the spring around them:
+**Proved of heirs.** It isn't proved that an heir gets its parents' site, and some don't. While another space is nearer its kind, an heir may settle elsewhere, or another newcomer may take part of its site. What's proved is this:
 
-- While any heir's site is on offer, the turn that's picked is that of the one of those heirs whose parents arrived first, at its own site. That each turn is played as it was picked is only tested.
-- No newcomer takes an heir's very site before that heir's turn, except another heir to it whose parents arrived no later.
+- When any heir's site is among the spaces on offer, an heir is picked to go next, to its own site. It's the one of those whose parents arrived first. That the spring follows this pick is only tested.
+- Until an heir has had its turn, no other newcomer takes exactly its site, except an heir to the same site whose parents arrived no later. That the spring gives out sites in this way is only tested.
+- A pair counts as having taken over a site exactly when that was its first nest and its parents' last, and they had died by then. Counting the generations is only tested.
 
 **Proved of the cliff and the journal:**
 
 - A site is suitable exactly when it's dry, a bird can fly to it, and all of its units are on one floor of its species' kind and breadth.
-- A tile counts as having an approach exactly when a flight, as described above, reaches it.
-- A stroke uses its tool only on the tiles that it's told are in view. Working out which those are is only tested.
-- Between springs, the colony's residents are exactly the pairs whose sites are still suitable.
-- Tracing a pair in the book always ends, at the founders of its family, and skips no generation. The list of families has exactly the living ones, each with its founders.
-- A pair counts as having taken over a site exactly when that was its first nest and its parents' last, and they had died by then. Counting the generations is only tested.
+- A tile has a clear approach exactly when a level or climbing flight from the sea reaches it.
+- A stroke uses its tool only on tiles that are in view, though rock that drops or is undercut still falls, in view or not. Working out which tiles are in view is only tested.
+- Between springs, the pairs on the cliff are exactly those whose sites are still suitable.
+- Tracing a pair back through the book always ends at the founders of its family, and skips no generation.
+- The list of families has exactly the living ones, each with its founders.
 
 **Only tested:**
 
 - What the proofs take as given: which tiles make which floor or let a bird through, where the sea is, how wide each nest is, how distance is measured, when a pair counts as living, which nest in a pair's story is its last, and that 30 years are remembered.
-- That the page calls the spring on the cliff as it's built, and reads its save through those checks. That it paints and counts the residents, each of them once, and lists each family once.
+- Which newcomers come, that each of them gets one turn, and so that one goes away only when no space fits. The proofs would allow a colony that never grew.
+- That all of the nearest spaces are on offer, and, heirs apart, whose turn is next, which of those spaces it takes, and tie-breaks. A slow model replays the newcomers' turns.
+- That the page runs the spring on the cliff as it's built, and checks a save as it reads it. That it paints and counts each pair on the cliff once, and lists each family once.
 - That no year passes unasked, whether from a held key or from another tab, and what takes the place of a refused save.
 - Neighborhoods and their labels, and that colors differ and last.
 - That a past year is exactly as it was, which a test compares with copies taken at the time, and that looking changes nothing.
-- Which newcomers come, that all of the nearest spaces are on offer, and, heirs apart, whose turn is next, which of those spaces it takes, and tie-breaks. A slow model replays these. The proofs would allow a colony that never grew. That a newcomer is turned away only when no space fits is proved where the sites are given out, but only tested of the spring around that.
 - That a spring doesn't panic on a save that was accepted. A test damages each number of one save in turn. A save's diary is checked only for years before the first or in the future.
 - Lifespans, chicks, that a pair's earlier moves and chicks stay as they were written, the family tree that's shown, falling rock, saving and undo, and every count and sentence.
 - The drawing, which tests sample at a few pixels. Sound is tested only to start and stop without an error, and nobody has listened to it.
