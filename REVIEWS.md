@@ -9,7 +9,7 @@ One bug, and five gaps for the owner to decide. All were seen in the built page,
 - **Input.** Open the page at 375 by 553 with a touch screen, which is a small phone inside its browser's bars. Build a little and pass two springs. Tap the mountain in the header, which has no label at that width, and then tap the picture of the Great Arch.
 - **Right answer.** "This replaces your cliff, your colony and its history. It can't be undone." is in view when the dialog opens. It's the only warning, and the browser has the only copy of the stack.
 - **What happened.** The dialog opened scrolled to its foot, with its title and the warning out of sight. It showed just the three stacks and "Keep my stack". The tap replaced year 10 with "Before the birds", and nothing brings it back.
-- **Where.** The warning is also wholly hidden at 360 by 560 and 320 by 454, and at all ten landscape sizes that I tried of 350 or less in height, such as 844 by 340. It shows at 390 by 664 and 360 by 640. At 750 by 342 and 800 by 304, "A low skerry" opens right where the New stack button was, so two taps on that spot, 0.6 s apart, erased the colony. Taps 0.35 s apart didn't.
+- **Where.** The warning is also wholly hidden at 360 by 560 and 320 by 454, and at every landscape size that I tried of 350 or less in height, such as 844 by 340. It shows at 390 by 664 and 360 by 640. At 750 by 342 and 800 by 304, "A low skerry" opens right where the New stack button was, so two taps on that spot, 0.6 s apart, erased the colony. Taps 0.35 s apart didn't.
 
 ### For the owner to decide
 
