@@ -34,3 +34,55 @@ One bug, and five gaps for the owner to decide. All were seen in the built page,
 - Saves that were cut short, or had overlapping nests, a missing founder or a low counter. Each was refused, told of and put aside.
 
 I didn't listen to the sound, or try another browser or a real phone.
+
+## 2027-01-09, second review, of commit 2305ab4
+
+Two bugs, and one question for the owner. The code is the same as in the review above, so its findings are still open, and I looked elsewhere. All were seen in the built page, in Chromium.
+
+### Bug 1: on a phone or a tablet, one tap on a bird can spend years
+
+- **Input.** Make a first visit at 412 by 785 with a touch screen. Tap Watch. Then tap, just once, the kittiwake on row 13, column 17, which is 258 pixels from the left and 166 from the top.
+- **Right answer.** Effie & Magnus's card opens, and it's still year 8. README.md says "No year passes on a stack unless someone asked for it on that stack", and Undo can't take a year back.
+- **What happened.** The page jumped down to the card, and the same tap also pressed Let years pass, which was now under the finger. It was year 9 at once, and year 11 twenty seconds later, and still after a reload. It happened on every try, both with touch events and with Chromium's emulation of a finger by the mouse.
+- **Where.** The tap presses whatever the jump brings under it. I tapped each of the 64 opening birds, each on a new first visit:
+
+| Window | Taps that went wrong | What they did |
+|-|-|-|
+| 390 by 844 | 16 | 6 set the years going, 7 swapped Watch for a building tool, and 3 hid the card |
+| 412 by 785 | 6 | 4 set the years going, 1 took up Ledge, and 1 hid the card |
+| 430 by 740 | 3 | 1 set the years going, and 2 hid the card |
+| 820 by 1106 | 10 | 1 set the years going, 1 pressed Next spring, 5 took up a building tool, and 3 looked back at year 2 or 6 |
+| 844 by 390 | 18 | Each showed another pair's card. Wren & Fergus, on row 9, column 5, gave Ailsa & Finlay's |
+
+None went wrong at 390 by 664, at 1280 by 800, or with a mouse at 412 by 785.
+
+### Bug 2: the rock vanishes when the browser's graphics restart
+
+This one is minor, and loses nothing.
+
+- **Input.** Make a first visit at 1280 by 800 with the canvas accelerated. I started Chromium with `--enable-gpu --enable-gpu-rasterization --ignore-gpu-blocklist --use-angle=swiftshader --enable-unsafe-swiftshader`. Then restart its graphics, as a driver's reset would, by the DevTools command `Browser.crashGpuProcess`.
+- **Right answer.** The whole scene is back once the browser has restored the canvas.
+- **What happened.** The sky, the sea and the birds came back, but no rock or turf did, so the colony nested in midair. It was still so 18 seconds later, after the pointer had moved over it. Next spring brought the rock back.
+
+### For the owner to decide
+
+**Should a pair that moves back to an earlier site be "In their first spring at this site."?** Start a low skerry, and pass three springs. Drag Rock along row 2 from column 11 to 16, pass a spring, Undo, and pass another. Ailsa & Finlay are back on the very unit that they had in years 1 to 3, and their card calls it their first spring there. That's untrue, but it isn't a homecoming as README.md defines one, and story.tests expects these words.
+
+### Smaller things
+
+- On a phone, picking a bird scrolls the whole cliff out of view, with the marks that show its family. At 390 by 664, all 64 opening birds did.
+- On a phone, a swipe to scroll that begins on the Look back slider also goes to a past year.
+- If a mouse's release never reaches the page, the stroke goes on with no button held. One pass with Chisel left 5 of 64 pairs nesting. I could only simulate the lost release.
+- At 1280 by 800, with scroll bars that take up room, the two tables in Families are too wide for the journal. They scroll sideways, and their own scroll bars are mostly hidden.
+- In forced colors, the families' swatches are blank.
+
+### Tried, and found right
+
+- Saves that I played to year 39 in three earlier builds (3c60ed7, 4d6c8e1 and 8caa786), with moves and waiting pairs. Each opened with the same counts and diary, kept its pairs' moves through two more springs, and offered the right years to look back at.
+- The list of neighborhoods in each of 300 springs, against a separate model. No family's color changed, and none of 36 new families took a color that it shouldn't have. I checked the challenges in the last year, and sorted the families by each column.
+- A spring in which 617 pairs moved house at once, which took under half a second.
+- Storage that the browser blocks altogether. The page plays on, and says that it can't save.
+- Postcards on a phone, dark mode, Caps Lock and the number pad, and windows from 1 by 1 to 5000 by 3000.
+- The sound's level for 30 seconds on a full Great Arch, which peaked at a fifth of full scale, and switching it 22 times.
+
+I didn't listen to the sound either, or try another browser or a real phone.
