@@ -1,5 +1,5 @@
 // What the page tests share: opening the page, and finding a tile on its canvas.
-import test_tabs { BrowserTab, TestColor, css, open_blank_tab, wait }
+import test_tabs { BoundingBox, BrowserTab, TestColor, css, open_blank_tab, wait }
 
 pub const canvas = css("canvas")
 
@@ -10,6 +10,46 @@ pub fn open_page() -> BrowserTab {
   tab.visit("/")
   wait(500ms)
   tab
+}
+
+pub fn open_touch_screen(width: Int, height: Int) -> BrowserTab {
+  tab = open_blank_tab()
+  tab.add_touch_screen()
+  tab.resize(width, height)
+  tab.set_frame_rate(4)
+  tab.visit("/")
+  wait(500ms)
+  tab
+}
+
+pub fn middle_of(box: BoundingBox) -> (F64, F64) {
+  (box.x + box.width / 2.0, box.y + box.height / 2.0)
+}
+
+// A point of the window, as a step takes it. While a dialog is open, every point is that one's.
+fn aim_at(tab: BrowserTab, spot: (F64, F64)) -> (Text, F64, F64) {
+  target = css(if tab.count(css("dialog")) == 0 { "html" } else { "dialog" })
+  box = tab.bounding_box(target)
+  (target, spot.0 - box.x, spot.1 - box.y)
+}
+
+// Taps a point of the window, whatever is there.
+pub fn tap_at(tab: BrowserTab, spot: (F64, F64)) {
+  (target, x, y) = aim_at(tab, spot)
+  tab.finger_down(target, x, y)
+  tab.finger_up()
+}
+
+// A scroll stops at a whole pixel, so half of one may be over the edge.
+pub fn is_within(inner: BoundingBox, outer: BoundingBox) -> Bool {
+  outer.x - 0.5 <= inner.x
+    and outer.y - 0.5 <= inner.y
+    and inner.x + inner.width <= outer.x + outer.width + 0.5
+    and inner.y + inner.height <= outer.y + outer.height + 0.5
+}
+
+pub fn window_of(width: Int, height: Int) -> BoundingBox {
+  BoundingBox { x: 0.0, y: 0.0, width: F64(width), height: F64(height) }
 }
 
 // What a first visit found before families settled together, as that release saved it.

@@ -1,0 +1,61 @@
+import test_tabs { BrowserTab, css, role, wait }
+import ./visitor { is_within, middle_of, open_touch_screen, tap_at, window_of }
+
+with test_tabs
+
+const warning = css(
+  "dialog p",
+  text: "This replaces your cliff, your colony and its history. It can't be undone.",
+)
+
+fn has_the_first_colony(tab: BrowserTab) -> Bool {
+  tab.texts(css(".journal > header")) == ["Year 8 64 pairs nesting"]
+}
+
+// The title and the warning are whole, in the part of the dialog that shows, with no stack over
+// them.
+fn warns(tab: BrowserTab, width: Int, height: Int) -> Bool {
+  dialog = tab.bounding_box(role(:dialog))
+  is_within(dialog, window_of(width, height)) and [css("dialog h2"), warning].all(words => {
+    box = tab.bounding_box(words)
+    is_within(box, dialog) and not box.overlaps(tab.bounding_box(css(".choices")))
+  })
+}
+
+test "on a small screen, the warning is in view from the start, and at each stack" {
+  set_time_limit(3m)
+  (width, height) = each((320, 454), (375, 553), (800, 304), (844, 340))
+  tab = open_touch_screen(width, height)
+  tab.tap("New stack")
+  wait(1s)
+  expect warns(tab, width, height)
+  for stack in Stack.all {
+    tab.hover(stack.title)
+    expect warns(tab, width, height)
+  }
+
+  tab.tap("Keep my stack")
+  expect has_the_first_colony(tab)
+  wait(1s)
+  tab.tap("New stack")
+  wait(1s)
+  tab.tap("A low skerry")
+  expect tab.is_visible("Before the birds")
+}
+
+test "a second tap where New stack was, or Enter, starts no stack" {
+  set_time_limit(3m)
+  (width, height) = each((750, 342), (800, 304))
+  tab = open_touch_screen(width, height)
+  spot = middle_of(tab.bounding_box("New stack"))
+  tap_at(tab, spot)
+  wait(600ms)
+  tap_at(tab, spot)
+  expect has_the_first_colony(tab)
+  tab.reload()
+  expect has_the_first_colony(tab)
+
+  tab.tap("New stack")
+  tab.press("enter")
+  expect has_the_first_colony(tab) and tab.count(role(:dialog)) == 0
+}
