@@ -8,6 +8,8 @@ const warning = css(
   text: "This replaces your cliff, your colony and its history. It can't be undone.",
 )
 
+const finger = 44.0  // pixels across
+
 fn has_the_first_colony(tab: BrowserTab) -> Bool {
   tab.texts(css(".journal > header")) == ["Year 8 64 pairs nesting"]
 }
@@ -58,4 +60,29 @@ test "a second tap where New stack was, or Enter, starts no stack" {
   tab.tap("New stack")
   tab.press("enter")
   expect has_the_first_colony(tab) and tab.count(role(:dialog)) == 0
+}
+
+// The page's own header is at the top, so a scroll can only move the button up from where it
+// starts.
+test "in any window, a stack can be picked only under its warning, and never where New stack was" {
+  set_time_limit(5m)
+  width = each(320, 375, 568, 750, 961, 1280)
+  tab = open_touch_screen(width, 800)
+  tab.set_frame_rate(1)
+  for height in [256, 304, 360, 417, 553, 800] {
+    tab.resize(width, height)
+    tab.focus("New stack")
+    button = tab.bounding_box("New stack")
+    tab.press("enter")
+    expect (height, warns(tab, width, height)) == (height, true)
+    for stack in Stack.all {
+      tab.focus(stack.title)
+      choices = tab.bounding_box(css(".choices"))
+      expect (height, warns(tab, width, height)) == (height, true)
+      expect tab.bounding_box(stack.title).overlaps(choices) and choices.height >= finger
+      expect choices.y >= button.y + button.height + finger / 2.0
+    }
+
+    tab.press("escape")
+  }
 }
