@@ -135,8 +135,19 @@ h1 { margin: 0 auto 0 0; font-size: 1.5rem; white-space: nowrap }
 /* Dialogs */
 
 dialog h2 { font-family: var(--font-heading); font-size: 1.4rem }
+
+/* Only the stacks scroll, so the warning is always above them, and they're never where the header's button was. */
 .new-stack { width: 44rem; max-width: calc(100vw - 2rem) }
-.choices { display: grid; grid-template-columns: repeat(auto-fit, minmax(8rem, 1fr)); gap: 0.75rem; margin-block: 1rem }
+.new-stack[open] { display: grid; grid-template: "title" auto "warning" auto "choices" minmax(0, 1fr) "keep" auto / minmax(0, 1fr) }
+.new-stack > h2 { grid-area: title }
+.new-stack > p { grid-area: warning }
+.new-stack > footer { grid-area: keep; margin-top: 1.25rem }
+
+/* Toasts float above a dialog, and on a short screen they'd cover the warning. */
+.app:has(.new-stack) .toasts { visibility: hidden }
+
+/* The padding leaves room for the focus ring. */
+.choices { grid-area: choices; display: grid; grid-template-columns: repeat(auto-fit, minmax(8rem, 1fr)); grid-auto-rows: max-content; gap: 0.75rem; margin: -0.25rem -0.25rem 0; padding: 0.25rem; overflow-y: auto }
 .choice { display: grid; align-content: start; gap: 0.25rem; height: auto; padding: 0.5rem; border: 2px solid var(--rule); border-radius: 0.75rem; text-align: left; white-space: normal }
 .choice:hover { border-color: var(--primary) }
 .choice svg { width: 100%; height: auto; border-radius: 0.4rem; background: #bfdfea }
@@ -145,6 +156,19 @@ dialog h2 { font-family: var(--font-heading); font-size: 1.4rem }
 .tile-ledge { fill: #8a6f5f }
 .tile-crack { fill: #554b56 }
 .tile-turf { fill: #6aa244 }
+
+@media (max-width: 32rem), (max-height: 30rem) {
+  .new-stack { padding: 1rem }
+  .choices { grid-template-columns: repeat(auto-fit, minmax(13rem, 1fr)); gap: 0.5rem }
+  .choice { grid-template: auto 1fr / 4.5rem 1fr; gap: 0 0.5rem }
+  .choice svg { grid-row: span 2 }
+}
+
+@media (max-height: 26rem) {
+  .new-stack[open] { grid-template: "title keep" auto "warning warning" auto "choices choices" minmax(0, 1fr) / minmax(0, 1fr) auto; gap: 0.25rem 0.5rem; padding-block: 0.5rem }
+  .new-stack > :is(h2, p, footer) { align-self: center; margin: 0 }
+  .choices { margin-top: 0 }
+}
 
 .journal [role="tabpanel"] { display: flex; flex: 1; flex-direction: column; gap: 0.75rem; min-height: 0; margin: 0; padding: 0 0 1rem; overflow-y: auto }
 .journal [role="tablist"] { flex: none }

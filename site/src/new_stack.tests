@@ -86,3 +86,13 @@ test "in any window, a stack can be picked only under its warning, and never whe
     tab.press("escape")
   }
 }
+
+test "toasts don't cover the warning, and are back once the dialog has closed" {
+  tab = open_touch_screen(800, 304)
+  for key in ["cliff", "colony"] { tab.store(:local, key, "damaged") }
+
+  tab.tap("New stack")
+  expect warns(tab, 800, 304) and not tab.is_visible(css(".toast"))
+  tab.press("escape")
+  expect tab.texts(css(".toast")).size == 2
+}
