@@ -1,5 +1,8 @@
 import test_tabs { BrowserTab, css, role, wait }
-import ./visitor { caption_at, color, drag, open_old_save, open_page, open_skerry }
+import ./visitor {
+  canvas, caption_at, color, drag, is_within, open_old_save, open_page, open_skerry,
+  open_touch_screen, pixel_of, window_of,
+}
 
 with test_tabs
 
@@ -163,4 +166,45 @@ test "the Families view labels each neighborhood, and highlights the followed pa
   expect fidra_labels(tab) == ["highlighted", "plain"]
   drag(tab, "Rock", (22, 8), (22, 8))
   expect fidra_labels(tab) == ["none", "plain"]
+}
+
+fn watch_by_touch(width: Int, height: Int) -> BrowserTab {
+  tab = open_touch_screen(width, height)
+  tab.tap("Watch")
+  tab
+}
+
+// The page is scrolled to its top first.
+fn tap_bird(tab: BrowserTab, column: F64, row: F64) {
+  tab.scroll_by(css("h1"), 0.0, -5000.0)
+  (x, y) = pixel_of(tab, column, row)
+  tab.finger_down(canvas, x, y)
+  tab.finger_up()
+  wait(1s)
+}
+
+// The name on the card, if it's in the window.
+fn name_in_view(tab: BrowserTab, width: Int, height: Int) -> Text? {
+  name = try tab.texts(css(".pair h3")).first()
+  if is_within(tab.bounding_box(css(".pair h3")), window_of(width, height)) { name } else { none }
+}
+
+// The year, any sign of looking back, and every switch that's on.
+fn doings(tab: BrowserTab) -> List<Text> { tab.texts(css("h2, .past-sign, [aria-pressed=true]")) }
+
+test "a tap on a bird doesn't press Let years pass, which the jump to its card brings under it" {
+  set_time_limit(2m)
+  tab = watch_by_touch(412, 785)
+  tab.set_frame_rate(1)
+  tap_bird(tab, 17.0, 13.0)
+  expect name_in_view(tab, 412, 785) == "Effie & Magnus"
+  wait(20s)
+  expect doings(tab) == ["Watch", "Year 8"]
+}
+
+test "on a phone on its side, a tap on a bird gives its own card, with its name in view" {
+  tab = watch_by_touch(844, 390)
+  tap_bird(tab, 5.33, 9.0)
+  expect tab.texts(css(".pair h3")) == ["Wren & Fergus"]
+  expect name_in_view(tab, 844, 390) == "Wren & Fergus"
 }
