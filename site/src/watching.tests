@@ -1,4 +1,8 @@
 import test_tabs { BrowserTab, css, role, wait }
+import ./rules/approach { Airways }
+import ./rules/colony { Colony }
+import ./rules/names { pair_name }
+import ./rules/stacks { Stack }
 import ./visitor {
   canvas, caption_at, color, drag, is_within, open_old_save, open_page, open_skerry,
   open_touch_screen, pixel_of, window_of,
@@ -207,4 +211,22 @@ test "on a phone on its side, a tap on a bird gives its own card, with its name 
   tap_bird(tab, 5.33, 9.0)
   expect tab.texts(css(".pair h3")) == ["Wren & Fergus"]
   expect name_in_view(tab, 844, 390) == "Wren & Fergus"
+}
+
+test "a tap on any bird shows that bird's card and does nothing else, even if it's already followed" {
+  set_time_limit(10m)
+  (width, height) = each((844, 390), (390, 844), (820, 1106))
+  var colony = Colony(7)
+  arch = Airways(Stack.arch.cliff())
+  for _ in 0..8 { colony.next_spring(arch) }
+
+  birds = colony.residents(arch)
+  expect birds.size == 64
+  tab = watch_by_touch(width, height)
+  tab.set_frame_rate(1)
+  for bird in birds + [birds[63]] {
+    tap_bird(tab, F64(bird.nest.start + bird.nest.end()) / 6.0 - 0.5, F64(bird.nest.row))
+    expect name_in_view(tab, width, height) == pair_name(bird.id)
+    expect doings(tab) == ["Watch", "Year 8"]
+  }
 }
