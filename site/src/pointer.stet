@@ -68,6 +68,12 @@ pub fn lift(event: PointerEvent) {
   }
 }
 
+// A finger's click comes after it has lifted, and goes to whatever is under it by then. Picking a
+// bird may have scrolled the page, so that tap mustn't click.
+pub fn end_touch(event: BasicEvent) {
+  if game.tool == :watch { event.prevent_default() }
+}
+
 pub fn cancel(event: PointerEvent) {
   @pointers.cancel(event)
   abandon()

@@ -54,6 +54,7 @@ pub view Stage() {
       on.pointerdown={pointer.press(event)}
       on.pointermove={pointer.move(event)}
       on.pointerup={pointer.lift(event)}
+      on.touchend={pointer.end_touch(event)}
       on.pointercancel={pointer.cancel(event)}
       on.wheel={pointer.turn_wheel(event)}
       on.pointerleave={pointer.leave(event)}

@@ -49,7 +49,19 @@ pub fn slide_to(year: Int?) {
 pub fn stop_following() { @chosen = none }
 
 pub fn look_at(at: Point) {
-  if resident_at(at) is some(resident) { follow(resident.id) } else { stop_following() }
+  resident = resident_at(at) else return stop_following()
+  follow(resident.id)
+  show_card()
+}
+
+// The card's tree scrolls the page to its own row as it's drawn, so this comes after that. A card
+// may be taller than the window, and its name matters most.
+action show_card() {
+  restart if running
+
+  await next_draw()
+  Window.scroll_into_view("pair-card")
+  Window.scroll_into_view("pair-heading")
 }
 
 // Birds are small, so anywhere within about half a tile of one will do.

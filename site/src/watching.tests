@@ -227,6 +227,7 @@ test "a tap on any bird shows that bird's card and does nothing else, even if it
   for bird in birds + [birds[63]] {
     tap_bird(tab, F64(bird.nest.start + bird.nest.end()) / 6.0 - 0.5, F64(bird.nest.row))
     expect name_in_view(tab, width, height) == pair_name(bird.id)
+    expect is_within(tab.bounding_box(css(".situation")), window_of(width, height))
     expect doings(tab) == ["Watch", "Year 8"]
   }
 }

@@ -13,7 +13,7 @@ import ./story
 pub view PairCard(pair: Pair) {
   live resident = game.residents.first_where(it => it.id == pair.id)
 
-  <article class="pair">
+  <article id="pair-card" class="pair">
     <Heading pair={pair}>
       <small class="line">"{family_name(pair.family)} family, generation {pair.generation}"</small>
     </Heading>
@@ -54,7 +54,7 @@ pub view AwaitedCard(pair: Pair) {
 }
 
 view Heading(pair: Pair, children: view()) {
-  <header>
+  <header id="pair-heading">
     <Portrait species={pair.species}/>
     <div>
       <h3>{pair_name(pair.id)}</h3>
