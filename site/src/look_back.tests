@@ -1,10 +1,8 @@
 import json
 import test_tabs { BrowserTab, becomes_true, css, role, wait }
-import ./rules/approach { Airways }
 import ./rules/cliff { Cliff }
-import ./rules/colony { Colony }
 import ./rules/stacks { Stack }
-import ./visitor { canvas, caption_at, color, counts, drag, neighborhoods, open_page, point_to }
+import ./visitor { canvas, caption_at, color, counts, drag, first_colony_in, neighborhoods, open_page, point_to }
 
 with test_tabs
 
@@ -131,13 +129,9 @@ test "the slider works by the keys, the pointer and a finger" {
 }
 
 fn open_year(year: Int) -> BrowserTab {
-  var colony = Colony(7)
-  arch = Airways(Stack.arch.cliff())
-  for _ in 0..year { colony.next_spring(arch) }
-
   tab = open_page()
   tab.set_frame_rate(1)
-  tab.store(:local, "colony", json.encode(colony))
+  tab.store(:local, "colony", json.encode(first_colony_in(year)))
   tab.reload()
   tab
 }

@@ -1,5 +1,8 @@
 // What the page tests share: opening the page, and finding a tile on its canvas.
 import test_tabs { BoundingBox, BrowserTab, TestColor, css, open_blank_tab, wait }
+import ./rules/approach { Airways }
+import ./rules/colony { Colony }
+import ./rules/stacks { Stack }
 
 pub const canvas = css("canvas")
 
@@ -50,6 +53,15 @@ pub fn is_within(inner: BoundingBox, outer: BoundingBox) -> Bool {
 
 pub fn window_of(width: Int, height: Int) -> BoundingBox {
   BoundingBox { x: 0.0, y: 0.0, width: F64(width), height: F64(height) }
+}
+
+// A first visit's colony, if nothing is built until this year.
+pub fn first_colony_in(year: Int) -> Colony {
+  var colony = Colony(7)
+  arch = Airways(Stack.arch.cliff())
+  for _ in 0..year { colony.next_spring(arch) }
+
+  colony
 }
 
 // What a first visit found before families settled together, as that release saved it.

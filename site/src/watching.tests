@@ -1,10 +1,9 @@
 import test_tabs { BrowserTab, css, role, wait }
 import ./rules/approach { Airways }
-import ./rules/colony { Colony }
 import ./rules/names { pair_name }
 import ./rules/stacks { Stack }
 import ./visitor {
-  canvas, caption_at, color, drag, is_within, open_old_save, open_page, open_skerry,
+  canvas, caption_at, color, drag, first_colony_in, is_within, open_old_save, open_page, open_skerry,
   open_touch_screen, pixel_of, window_of,
 }
 
@@ -216,11 +215,7 @@ test "on a phone on its side, a tap on a bird gives its own card, with its name 
 test "a tap on any bird shows that bird's card and does nothing else, even if it's already followed" {
   set_time_limit(10m)
   (width, height) = each((844, 390), (390, 844), (820, 1106))
-  var colony = Colony(7)
-  arch = Airways(Stack.arch.cliff())
-  for _ in 0..8 { colony.next_spring(arch) }
-
-  birds = colony.residents(arch)
+  birds = first_colony_in(8).residents(Airways(Stack.arch.cliff()))
   expect birds.size == 64
   tab = watch_by_touch(width, height)
   tab.set_frame_rate(1)

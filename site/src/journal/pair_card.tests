@@ -2,8 +2,9 @@ import json
 import test_tabs { BrowserTab, css }
 import ../rules/cliff { Cliff }
 import ../rules/colony { Colony }
+import ../rules/families { ancestors }
 import ../rules/heirs { Layout, cap, guillemot, puffin, shelf, two_families }
-import ../visitor { canvas, drag, open_page, pixel_of }
+import ../visitor { canvas, drag, first_colony_in, open_page, pixel_of }
 
 with test_tabs
 
@@ -64,4 +65,58 @@ test "a chick that lost its parents' site to a living pair has nothing of it on 
   tab.pointer_up()
   expect tab.is_visible("In their first spring at this site.")
   expect life(tab) == ["Settled 4 tiles up and 16 across."] and heritage(tab).is_empty()
+}
+
+const tree = "Family tree"
+const current_row = css(".tree-row.is-current")
+
+// No name or years are cut short, in any row that's drawn.
+fn is_readable(tab: BrowserTab) -> Bool {
+  not tab.overflows_horizontally(css(".family-tree, .tree-row, .tree-text, .tree-text > *"))
+}
+
+// The keys go down the tree to the pair's row. Only the rows near the screen are drawn.
+fn go_down_to(tab: BrowserTab, name: Str) {
+  tab.focus(tree)
+  loop {
+    at = tab.texts(current_row)[0]
+    if at.starts_with(name) { return }
+    tab.press("down")
+    expect tab.texts(current_row) != [at]
+  }
+}
+
+test "an old family's tree can be read, from its founders down to generation 20 and back" {
+  set_time_limit(5m)
+  (width, height) = each((1280, 800), (360, 740))
+  colony = first_colony_in(150)
+  youngest = colony.book.pairs.values().last_where(it => pair_name(it.id) == "Oona & Percy")
+    else panic("they're in the book")
+  tab = open_page()
+  tab.set_frame_rate(1)
+  tab.resize(width, height)
+  tab.store(:local, "colony", json.encode(colony))
+  tab.reload()
+  tab.click("Families")
+  tab.click("Foula")
+  expect tab.texts(css(".pair h3")) == ["Ailsa & Finlay"]
+
+  for elder in ancestors(colony.book, youngest).reversed()[1..] {
+    go_down_to(tab, "{pair_name(elder.id)} {story.years(elder, 150)}")
+    tab.click(css(".is-current[aria-expanded=false] .tree-arrow"))
+    expect is_readable(tab)
+  }
+
+  go_down_to(tab, "Oona & Percy since 146")
+  tab.click(current_row)
+  expect tab.is_visible("Foula family, generation 20") and is_readable(tab)
+
+  // The top row is the great-grandparents'.
+  for generation in [17, 14, 11, 8, 5, 2, 1] {
+    tab.press_in(tree, "home")
+    tab.click(current_row)
+    expect tab.is_visible("Foula family, generation {generation}") and is_readable(tab)
+  }
+
+  expect tab.texts(css(".pair h3")) == ["Ailsa & Finlay"]
 }
