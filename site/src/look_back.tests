@@ -2,7 +2,9 @@ import json
 import test_tabs { BrowserTab, becomes_true, css, role, wait }
 import ./rules/cliff { Cliff }
 import ./rules/stacks { Stack }
-import ./visitor { canvas, caption_at, color, counts, drag, first_colony_in, neighborhoods, open_page, point_to }
+import ./visitor {
+  canvas, caption_at, color, counts, drag, first_colony_in, neighborhoods, open_page, point_to,
+}
 
 with test_tabs
 

@@ -3,8 +3,8 @@ import ./rules/approach { Airways }
 import ./rules/names { pair_name }
 import ./rules/stacks { Stack }
 import ./visitor {
-  canvas, caption_at, color, drag, first_colony_in, is_within, open_old_save, open_page, open_skerry,
-  open_touch_screen, pixel_of, window_of,
+  canvas, caption_at, color, drag, first_colony_in, is_within, open_old_save, open_page,
+  open_skerry, open_touch_screen, pixel_of, window_of,
 }
 
 with test_tabs

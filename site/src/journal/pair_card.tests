@@ -4,7 +4,10 @@ import ../rules/cliff { Cliff }
 import ../rules/colony { Colony }
 import ../rules/families { ancestors }
 import ../rules/heirs { Layout, cap, guillemot, puffin, shelf, two_families }
-import ../visitor { canvas, drag, first_colony_in, open_page, pixel_of }
+import ../rules/sites { Sites }
+import ../visitor {
+  canvas, drag, first_colony_in, is_within, open_page, open_touch_screen, pixel_of,
+}
 
 with test_tabs
 
@@ -119,4 +122,43 @@ test "an old family's tree can be read, from its founders down to generation 20 
   }
 
   expect tab.texts(css(".pair h3")) == ["Ailsa & Finlay"]
+}
+
+// One line of 14 generations, a year apart, that has all died out by this year.
+fn saved_line(year: Int) -> Text {
+  var layout = Layout {}, parent: Int? = none
+  for first_year in year - 20..year - 6 {
+    parent = layout.add(
+      'A',
+      guillemot(33),
+      first_year: first_year,
+      last_year: first_year + 5,
+      parent: parent,
+    )
+  }
+
+  // The list of families has only those with a living pair.
+  _ = layout.add('A', guillemot(33), first_year: year, last_year: year, parent: parent)
+  var sites = Sites()
+  sites.settle(14, guillemot(33))
+  json.fill(`{"seed":1,"year":?,"sites":?,"book":?,"censuses":[]}`, year, sites, layout.book)
+}
+
+test "however long the years are, every row of a tree is whole, all the way down" {
+  set_time_limit(3m)
+  year = each(3000, 1_000_000_000_000_000)
+  tab = if each(true, false) { open_touch_screen(360, 740) } else { open_page() }
+  tab.set_frame_rate(1)
+  tab.store(:local, "colony", saved_line(year))
+  tab.reload()
+  tab.click("Families")
+  tab.click("Foula")
+  for id in 1..=14 {
+    tab.press_in(tree, "end")
+    expect tab.texts(current_row)[0].starts_with(pair_name(id)) and is_readable(tab)
+    rows = tab.bounding_boxes(css(".tree-row"))
+    for i, words in tab.bounding_boxes(css(".tree-text")) { expect is_within(words, rows[i]) }
+
+    tab.press("right")
+  }
 }

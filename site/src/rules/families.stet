@@ -38,8 +38,25 @@ spec fn is_line_of(book: RingBook, pair: Pair, line: [Pair]) -> Bool {
   }
 }
 
+// Each generation of a tree is indented further, and a phone has room for this many.
+pub const generations_shown = 6
+
 // The pair's great-grandparents and all their descendants. A whole family can get too deep to show.
 pub fn close_kin(book: RingBook, pair: Pair) -> List<Pair> {
+  spec is_in_book = book.pairs.get(pair.id) == pair
+  claim if is_in_book {
+    every one in result {
+      every other in result { one.generation - other.generation < generations_shown }
+    }
+  }
+
+  // So a whole family can be walked, a step up or down at a time.
+  claim if is_in_book {
+    every id, other in book.pairs {
+      if id == pair.id or id == pair.parent or other.parent == pair.id { result.has(other) }
+    }
+  }
+
   line = [pair] + ancestors(book, pair)
   root = line[min(3, line.size - 1)].id
   var ids = Set.of([root])
