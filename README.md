@@ -54,6 +54,7 @@ Where the brief is silent, the page decides:
 - **Building.** A tool works only on tiles that are at least partly in view, and a drag that leaves the view carries on when it comes back. A tile that's let go in the air drops until it touches something, and whatever is undercut falls into the sea, in view or not. Undo takes back building, but not years.
 - **Years.** No year passes on a stack unless someone asked for it on that stack, so starting a new one stops the years in every tab. A press of N passes one year, however long it's held, while Undo and Redo repeat.
 - **Picking a bird** on the cliff follows its pair, brings its card into view with the name showing, and does nothing else.
+- **A family tree** shows six generations at most, beginning with the followed pair's great-grandparents, whose own parents are named above it. Picking any row follows that pair, and so does opening one of the deepest, so the tree leads to every remembered pair of the family and back. In a window at least 360 wide, each row has its whole name and years, on more lines if need be.
 - **New stack.** A stack is replaced only with the warning in view. The dialog's title and warning stay put while the stacks scroll under them, and toasts are hidden while it's open. No stack is ever where the New stack button was, and the focus begins on "Keep my stack".
 - **When the browser can't save,** the page says so and goes on. What wasn't saved is tried again at the next stroke or spring.
 - **A damaged save** is refused whole. The page says so, and stops the years. A refused colony gives way to an empty one on the same cliff, at "Before the birds", and a refused cliff to the Great Arch. A tab that was already open keeps what it had. Saving over a refused save first puts its text aside in the browser's storage, as `colony.unread` or `cliff.unread`, with `.2` and so on for later ones. If there's no room for that copy, the text stays where it is, and saving fails. A save is also refused if its year or its next id is over 10^15, which play can't reach.
@@ -105,6 +106,7 @@ The proofs hold for every cliff and colony. They're about the rules, and not abo
 - A stroke uses its tool only on tiles that are in view, though rock that drops or is undercut still falls, in view or not. Working out which tiles are in view is only tested.
 - Between springs, the pairs on the cliff are exactly those whose sites are still suitable.
 - Tracing a pair back through the book always ends at the founders of its family, and skips no generation.
+- The pairs that are chosen for a family tree span six generations at most, and include the followed pair, its parents and all of its remembered offspring. That their rows are drawn whole, and can be picked, is only tested.
 - The list of families has exactly the living ones, each with its founders.
 
 **Only tested:**

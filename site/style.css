@@ -188,6 +188,11 @@ dialog h2 { font-family: var(--font-heading); font-size: 1.4rem }
 .situation { font-weight: 600 }
 .family-tree { max-height: 24rem }
 
+/* Years that don't fit beside a name go under it. */
+.family-tree .tree-row { min-height: max-content }
+.family-tree .tree-text { flex-wrap: wrap; row-gap: 0 }
+.family-tree :is(.tree-label, .tree-detail) { flex-basis: auto; white-space: normal; overflow-wrap: anywhere }
+
 /* The tree scrolls to the pair that's picked. If it takes just the room that's left, the card stays put. */
 
 @media (width > 60rem) {

@@ -3,7 +3,7 @@ import icons { Icon }
 import extra/tree_view
 import extra/viewers/trees
 import ../game
-import ../rules/families { close_kin }
+import ../rules/families { close_kin, cut_short }
 import ../rules/names { family_name, pair_name }
 import ../rules/pairs { Pair }
 import ../watching
@@ -72,12 +72,18 @@ view Heading(pair: Pair, children: view()) {
 
 view FamilyTree(pair: Pair) {
   live row_id = "{pair.id}"
+  live shown = close_kin(game.colony.book, pair)
+  live has_more = cut_short(game.colony.book, @shown)
+
+  // A tree remembers by id which rows were open. One that's cut short has an id of its own, so that
+  // it's always closed.
   live outline = trees.from_records(
-    close_kin(game.colony.book, pair),
+    @shown,
     kin => trees.Item {
-      id: "{kin.id}",
+      id: if @has_more.has(kin.id) { "{kin.id}+" } else { "{kin.id}" },
       label: pair_name(kin.id),
       detail: story.years(kin, game.colony.year),
+      needs_children: @has_more.has(kin.id),
       starts_open: kin.generation <= pair.generation,
     },
     kin => kin.parent.map(id => "{id}"),
@@ -90,8 +96,23 @@ view FamilyTree(pair: Pair) {
     selected: if watching.has_slid { none } else { @row_id },
     selects_branches: true,
     on.select: follow(value),
+    on.load: go_on_from(value),
   )
 
+  // Opening a row that's cut short moves on to that pair's tree. If it were left open, it would do
+  // so again on the way back up.
+  fn go_on_from(id: Str) {
+    @tree.toggle(trees.find(@tree.shown, id) else panic("the row was just opened"))
+    follow(id)
+  }
+
+  if @shown.first()?.parent is some(id) {
+    <small class="earlier">
+      "The top pair are offspring of "
+      <button class="link" on.click={watching.follow(id)}>{pair_name(id)}</button>
+      "."
+    </small>
+  }
   <tree_view.Rows class="family-tree" tree={@tree} label="Family tree">
     view row(it) {
       <tree_view.TreeRow tree={@tree} row={tree_view.Row { ..it, is_selected: it.id == @row_id }}>
@@ -102,5 +123,5 @@ view FamilyTree(pair: Pair) {
 }
 
 fn follow(id: Str) {
-  watching.follow(id.to_int() else panic("a row's id is a pair's"))
+  watching.follow(id.cut('+').0.to_int() else panic("a row's id is a pair's"))
 }

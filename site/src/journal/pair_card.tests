@@ -124,7 +124,7 @@ test "an old family's tree can be read, from its founders down to generation 20 
   expect tab.texts(css(".pair h3")) == ["Ailsa & Finlay"]
 }
 
-// One line of 14 generations, a year apart, that has all died out by this year.
+// One line of 15 generations, of which only the last is living in this year.
 fn saved_line(year: Int) -> Text {
   var layout = Layout {}, parent: Int? = none
   for first_year in year - 20..year - 6 {
@@ -137,7 +137,6 @@ fn saved_line(year: Int) -> Text {
     )
   }
 
-  // The list of families has only those with a living pair.
   _ = layout.add('A', guillemot(33), first_year: year, last_year: year, parent: parent)
   var sites = Sites()
   sites.settle(14, guillemot(33))
@@ -160,5 +159,31 @@ test "however long the years are, every row of a tree is whole, all the way down
     for i, words in tab.bounding_boxes(css(".tree-text")) { expect is_within(words, rows[i]) }
 
     tab.press("right")
+  }
+}
+
+test "the deepest row leads on, however it's opened, and the way back up doesn't lead down again" {
+  set_time_limit(3m)
+  way = each("right", "enter", "click")
+  tab = open_page()
+  tab.set_frame_rate(1)
+  tab.store(:local, "colony", saved_line(30))
+  tab.reload()
+  tab.click("Families")
+  tab.click("Foula")
+  for _ in 0..2 {
+    expect tab.is_visible("Foula family, generation 1") and tab.count(css(".earlier")) == 0
+    tab.press_in(tree, "home")
+    while tab.count(css(".is-current[aria-level='6']")) == 0 { tab.press("right") }
+
+    expect tab.texts(css(".is-current[aria-expanded=false]")) == ["Inga & Olaf 15–20"]
+    if way == "click" { tab.click(current_row) } else { tab.press(way) }
+
+    expect tab.is_visible("Foula family, generation 6")
+    expect tab.texts(css(".tree-label"))[..5] == [2, 3, 4, 5, 6].map(pair_name)
+    expect tab.texts(css(".earlier")) == ["The top pair are offspring of Morag & Angus."]
+    tab.click(css(".earlier button"))
+    expect tab.is_visible("Foula family, generation 2")
+    tab.click(css(".tree-row[aria-level='1']"))
   }
 }

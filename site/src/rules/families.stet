@@ -41,7 +41,7 @@ spec fn is_line_of(book: RingBook, pair: Pair, line: [Pair]) -> Bool {
 // Each generation of a tree is indented further, and a phone has room for this many.
 pub const generations_shown = 6
 
-// The pair's great-grandparents and all their descendants. A whole family can get too deep to show.
+// The pair's great-grandparents and their descendants, for as many generations as a tree shows.
 pub fn close_kin(book: RingBook, pair: Pair) -> List<Pair> {
   spec is_in_book = book.pairs.get(pair.id) == pair
   claim if is_in_book {
@@ -57,14 +57,62 @@ pub fn close_kin(book: RingBook, pair: Pair) -> List<Pair> {
     }
   }
 
-  line = [pair] + ancestors(book, pair)
-  root = line[min(3, line.size - 1)].id
-  var ids = Set.of([root])
-  for id, other in book.pairs {
-    if other.parent is some(parent) and ids.has(parent) { ids.add(id) }
+  line = ancestors(book, pair)
+  root = if line.is_empty() { pair } else { line[min(3, line.size) - 1] }
+  prove if is_in_book {
+    book.pairs.get(root.id) == root and 0 <= pair.generation - root.generation <= 3
   }
 
-  book.pairs.values().filter(other => ids.has(other.id))
+  var ids = Set.of([root.id])
+  proof ids_ascend(book)
+  for id, other in book.pairs {
+    invariant ids.has(root.id)
+    invariant if is_in_book {
+      every kin_id in ids {
+        book.pairs.get(kin_id) is some(kin)
+          and 0 <= kin.generation - root.generation < generations_shown
+      }
+    }
+
+    // Parents come before their offspring in the book.
+    invariant if is_in_book {
+      every kin_id, kin in book.pairs {
+        _rest.has(kin_id)
+          or not (kin.parent is some(parent) and ids.has(parent))
+          or kin.generation - root.generation >= generations_shown
+          or ids.has(kin_id)
+      }
+    }
+
+    is_too_deep = other.generation - root.generation >= generations_shown
+    if other.parent is some(parent) and ids.has(parent) and not is_too_deep { ids.add(id) }
+  }
+
+  prove if is_in_book and line.size >= 3 { ids.has(line[1].id) }
+  prove if is_in_book and line.size >= 1 { ids.has(line[0].id) }
+  prove if is_in_book { ids.has(pair.id) }
+  close = book.pairs.values().filter(other => ids.has(other.id))
+  prove every it in close { ids.has(it.id) and book.pairs.get(it.id) == it }
+  prove if is_in_book {
+    every it in close { 0 <= it.generation - root.generation < generations_shown }
+  }
+
+  prove every id, other in book.pairs {
+    if ids.has(id) { close.has(other) }
+  }
+
+  close
+}
+
+// The ids of those among the kin whose offspring are in the book, but aren't among them.
+pub fn cut_short(book: RingBook, kin: [Pair]) -> Set<Int> {
+  ids = Set.of(kin.map(it => it.id))
+  var parents = Set<Int>()
+  for id, other in book.pairs {
+    if other.parent is some(parent) and ids.has(parent) and not ids.has(id) { parents.add(parent) }
+  }
+
+  parents
 }
 
 pub data Family { number: Int, species: Species, founder: Int, nests: Int = 0 }

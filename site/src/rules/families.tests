@@ -79,3 +79,10 @@ test "close kin stop at the great-grandparents" {
   expect close_kin(book, book.pairs[5]).map(it => it.id) == [0, 1, 2, 3, 5, 6, 7]
   expect close_kin(book, book.pairs[6]).map(it => it.id) == [2, 3, 5, 6, 7]
 }
+
+test "close kin stop after six generations, and only a line that goes on is cut short" {
+  book = book_of(few_lives + [(3, 12), (5, 12), (6, 12), (6, 12), (7, 12), (9, 12)])
+  kin = close_kin(book, book.pairs[0])
+  expect kin.map(it => it.id) == [0, 1, 2, 3, 5, 6, 7, 8] and cut_short(book, kin) == Set.of([7])
+  expect close_kin(book, book.pairs[7]).map(it => it.id) == [3, 5, 6, 7, 8, 9, 10]
+}
