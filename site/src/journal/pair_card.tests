@@ -6,7 +6,7 @@ import ../rules/families { ancestors }
 import ../rules/heirs { Layout, cap, guillemot, puffin, shelf, two_families }
 import ../rules/sites { Sites }
 import ../visitor {
-  canvas, drag, first_colony_in, is_within, open_page, open_touch_screen, pixel_of,
+  canvas, drag, first_colony_in, is_within, open_page, open_skerry, open_touch_screen, pixel_of,
 }
 
 with test_tabs
@@ -68,6 +68,30 @@ test "a chick that lost its parents' site to a living pair has nothing of it on 
   tab.pointer_up()
   expect tab.is_visible("In their first spring at this site.")
   expect life(tab) == ["Settled 4 tiles up and 16 across."] and heritage(tab).is_empty()
+}
+
+fn situation(tab: BrowserTab) -> Text { tab.texts(css(".situation")).join("") }
+
+test "a pair that moves back to an earlier site isn't in its first spring there" {
+  set_time_limit(2m)
+  tab = open_skerry()
+  for _ in 0..3 { tab.click("Next spring") }
+
+  tab.click("Families")
+  tab.click("Foula")
+  drag(tab, "Rock", (11, 2), (16, 2))
+  tab.click("Next spring")
+  expect tab.texts(css(".pair h3")) == ["Ailsa & Finlay"]
+  expect situation(tab) == "In their first spring at this site."
+  tab.click("Undo")
+  tab.click("Next spring")
+  expect situation(tab) == "Back at a site that they've had before."
+  expect tab.texts(css(".pair .diary li")).last()
+    == "Year 5 Moved to a site 2 tiles up and 12 across."
+  tab.click("Next spring")
+  expect situation(tab) == "At the same site for 2 springs running."
+  tab.type("Look back", "5")
+  expect situation(tab) == "Back at a site that they've had before."
 }
 
 const tree = "Family tree"
