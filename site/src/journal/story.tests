@@ -37,3 +37,26 @@ test "only a return to the last site is a homecoming" {
       }
   }
 }
+
+// Each spring's site is a unit that its nest starts at, so the first two overlap.
+type Site = Int where 0 <= it < 3
+
+test "whatever a pair's life has been, what its card says of its site is true" (
+  springs: List<Site?>,
+) {
+  var pair = Pair { id: 0, species: :puffin, family: 0, first_year: 1, last_year: springs.size }
+  for i, site in springs {
+    pair.record_stay(i + 1, site.map(start => Nest { species: :puffin, row: 4, start }))
+    if site is none { continue }
+    before = springs[..i]
+    running = i - (before.find_last_where(it => it != site) else -1)
+    said = status(Colony(1), pair, running)
+    expect (said == "In their first spring at this site.") == not before.has(site)
+    expect (said == "At the same site for {running} springs running.") == (running > 1)
+
+    is_back = running == 1 and before.has(site)
+    was_their_last = before.last_where(it => it is not none) == some(site)
+    expect (said == "Back at their old site this spring.") == (is_back and was_their_last)
+    expect (said == "Back at a site that they've had before.") == (is_back and not was_their_last)
+  }
+}
