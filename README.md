@@ -36,6 +36,7 @@ Where the brief is silent, the page decides:
 - **Nearest** is in a straight line to the closest nest of the same species. For a pair that has nested before, a tie goes to the space nearest its last nest, and then to the highest.
 - **A spoiled site** is still its pair's if it's mended before spring. Otherwise the pair chooses again, or waits offshore if no space fits. Such pairs choose in the order that they first arrived, and ahead of the newcomers. Newcomers that find no room go away.
 - **Homecomings.** A waiting pair's old site is the last one that it nested on. It takes that very site in any spring when the site suits it and overlaps no nest that another pair keeps, before anyone else chooses. Where two old sites overlap, the pair that first arrived earlier gets its own. The diary counts a homecoming among those that came back to their old sites, the pair's card and story tell of it, and its springs running start again at 1.
+- **Moving back.** A pair that moves to any other site of its own past is "Back at a site that they've had before." on its card for that spring. Its story and the diary count that as a move, and its springs running start again at 1.
 - **Newcomers** take turns after everyone else: the guillemots, then the kittiwakes, then the puffins. The order of turns is their order of arrival.
   - At each turn, the spaces on offer are the fitting ones nearest that species.
   - An heir whose site is on offer goes first, even before strangers, and takes that very site. Among such heirs, the one whose parents arrived first goes first.

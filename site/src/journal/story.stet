@@ -39,6 +39,7 @@ fn whereabouts(nest: Nest) -> Text {
 pub fn status(colony: Colony, pair: Pair, years_at_site: Int?) -> Text {
   match years_at_site {
     some(1) if has_come_home(pair) => "Back at their old site this spring."
+    some(1) if has_been_here_before(pair) => "Back at a site that they've had before."
     some(1) => "In their first spring at this site."
     some(years) => "At the same site for {years} springs running."
     none if not pair.is_alive(colony.year) => "Last seen in year {pair.last_year}."
@@ -51,6 +52,10 @@ pub fn status(colony: Colony, pair: Pair, years_at_site: Int?) -> Text {
 // A stay is written only when something changes, so the same nest twice has a wait in between.
 fn has_come_home(pair: Pair) -> Bool {
   pair.stays.filter_map(stay => stay.nest) is [.., earlier, latest] and earlier == latest
+}
+
+fn has_been_here_before(pair: Pair) -> Bool {
+  pair.stays.count(stay => stay.nest == pair.last_nest()) > 1
 }
 
 // It's none unless the pair took this site over.

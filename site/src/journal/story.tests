@@ -29,12 +29,11 @@ test "only a return to the last site is a homecoming" {
   expect homecomings.map(it => it.year) == [3, 9]
 
   for year in [1, 3, 4, 6, 7, 9] {
-    expect status(Colony(1), Pair { ..pair, stays: stays[..year] }, 1)
-      == if year is 3 | 9 {
-        "Back at their old site this spring."
-      } else {
-        "In their first spring at this site."
-      }
+    expect status(Colony(1), Pair { ..pair, stays: stays[..year] }, 1) == match year {
+      3 | 9 => "Back at their old site this spring."
+      6 | 7 => "Back at a site that they've had before."
+      else => "In their first spring at this site."
+    }
   }
 }
 
