@@ -1,5 +1,6 @@
+import json
 import test_tabs { BrowserTab, css, role, wait }
-import ./visitor { is_within, middle_of, open_touch_screen, tap_at, window_of }
+import ./visitor { drag, is_within, middle_of, open_page, open_touch_screen, tap_at, window_of }
 
 with test_tabs
 
@@ -95,4 +96,19 @@ test "toasts don't cover the warning, and are back once the dialog has closed" {
   expect warns(tab, 800, 304) and not tab.is_visible(css(".toast"))
   tab.press("escape")
   expect tab.texts(css(".toast")).size == 2
+}
+
+test "a double click in the dialog builds nothing, and a click a second later does" {
+  set_time_limit(2m)
+  picked = each(some(Stack.skerry), some(Stack.arch), some(Stack.sisters), none)
+  tab = open_page()
+  tab.click("New stack")
+  wait(1s)
+  tab.double_click(picked?.title else "Keep my stack")
+  expect tab.is_disabled("Undo")
+  expect tab.stored(:local, "cliff") == picked.map(stack => json.encode(stack.cliff()))
+  expect has_the_first_colony(tab) == (picked is none)
+  wait(1s)
+  drag(tab, "Ledge", (20, 8), (20, 8))
+  expect tab.is_enabled("Undo")
 }
