@@ -30,7 +30,7 @@ pub fn middle_of(box: BoundingBox) -> (F64, F64) {
 }
 
 // A point of the window, as a step takes it. While a dialog is open, every point is that one's.
-fn aim_at(tab: BrowserTab, spot: (F64, F64)) -> (Text, F64, F64) {
+pub fn aim_at(tab: BrowserTab, spot: (F64, F64)) -> (Text, F64, F64) {
   target = css(if tab.count(css("dialog")) == 0 { "html" } else { "dialog" })
   box = tab.bounding_box(target)
   (target, spot.0 - box.x, spot.1 - box.y)
@@ -116,6 +116,9 @@ pub fn caption_at(tab: BrowserTab, column: Int, row: Int) -> Text {
   point_to(tab, column, row)
   tab.texts(css(".caption")).join("")
 }
+
+// The year, any dialog's title, any sign of looking back, and every switch that's on.
+pub fn doings(tab: BrowserTab) -> List<Text> { tab.texts(css("h2, .past-sign, [aria-pressed=true]")) }
 
 // The pairs nesting, for guillemots, kittiwakes and puffins.
 pub fn counts(tab: BrowserTab) -> List<Text> { tab.texts(css(".nesting")) }

@@ -3,7 +3,7 @@ import ./rules/approach { Airways }
 import ./rules/names { pair_name }
 import ./rules/stacks { Stack }
 import ./visitor {
-  canvas, caption_at, color, drag, first_colony_in, is_within, open_old_save, open_page,
+  canvas, caption_at, color, doings, drag, first_colony_in, is_within, open_old_save, open_page,
   open_skerry, open_touch_screen, pixel_of, window_of,
 }
 
@@ -191,9 +191,6 @@ fn name_in_view(tab: BrowserTab, width: Int, height: Int) -> Text? {
   name = try tab.texts(css(".pair h3")).first()
   if is_within(tab.bounding_box(css(".pair h3")), window_of(width, height)) { name } else { none }
 }
-
-// The year, any sign of looking back, and every switch that's on.
-fn doings(tab: BrowserTab) -> List<Text> { tab.texts(css("h2, .past-sign, [aria-pressed=true]")) }
 
 test "a tap on a bird doesn't press Let years pass, which the jump to its card brings under it" {
   set_time_limit(2m)
