@@ -55,6 +55,7 @@ Where the brief is silent, the page decides:
 - **Building.** A tool works only on tiles that are at least partly in view, and a drag that leaves the view carries on when it comes back. A tile that's let go in the air drops until it touches something, and whatever is undercut falls into the sea, in view or not. Undo takes back building, but not years.
 - **Years.** No year passes on a stack unless someone asked for it on that stack, so starting a new one stops the years in every tab. A press of N passes one year, however long it's held, while Undo and Redo repeat.
 - **Picking a bird** on the cliff follows its pair, brings its card into view with the name showing, and does nothing else.
+- **A double click** or tap does just what one does, if its first half closes a dialog, uncovers the cliff, or scrolls the page to a bird's card. The second half is any press within half a second, at about the same spot. Quick presses on one button, or on the cliff, all count.
 - **A family tree** shows six generations at most, beginning with the followed pair's great-grandparents, whose own parents are named above it. Picking any row follows that pair, and so does opening one of the deepest, so the tree leads to every remembered pair of the family and back. In a window at least 360 wide, each row has its whole name and years, on more lines if need be.
 - **New stack.** A stack is replaced only with the warning in view. The dialog's title and warning stay put while the stacks scroll under them, and toasts are hidden while it's open. No stack is ever where the New stack button was, and the focus begins on "Keep my stack".
 - **When the browser can't save,** the page says so and goes on. What wasn't saved is tried again at the next stroke or spring.

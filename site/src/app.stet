@@ -5,6 +5,7 @@ import widgets/toasts { ToastList }
 import widgets/tooltips { Tooltips }
 import ./commands
 import ./dock { Dock }
+import ./double_clicks
 import ./field_guide { FieldGuide }
 import ./journal/journal { Journal }
 import ./look_back { LookBack }
@@ -20,7 +21,7 @@ var open_sheet: Sheet? = none
 var listener = shortcuts.Listener()
 
 view Page() {
-  <main class="app light" on.keydown={press_key(event)}>
+  <main class="app light" on.mount={double_clicks.listen()} on.keydown={press_key(event)}>
     <header>
       <h1>"Ledges for Seabirds"</h1>
       <button class="ghost" aria-pressed={sound.is_on} on.click={sound.toggle()}>

@@ -1,4 +1,5 @@
 // The slider that goes through the diary's years, and the sign that a past one is showing.
+import ./double_clicks
 import ./game
 import ./watching
 
@@ -18,6 +19,7 @@ pub view LookBack() {
       value={@chosen}
       aria-valuetext={if game.is_looking_back { "Year {game.colony.year}" } else { "Now" }}
       disabled={@first == @now}
+      on.touchstart={double_clicks.touch_slider(event)}
       on.input={watching.slide_to(if value < @now { value } else { none })}
     />
     <span aria-hidden="true">"Now"</span>
