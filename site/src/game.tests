@@ -313,6 +313,16 @@ test "the page goes on when the browser can't save" {
   expect counts(tab) == ["3", "0", "3"]
 }
 
+test "the years go on while saving fails, and a damaged save isn't thrown away to make room" {
+  tab = open_skerry()
+  tab.set_frame_rate(1)
+  tab.store(:local, "colony", "damaged")
+  tab.set_storage_full(true)
+  tab.click("Let years pass")
+  wait(20s)
+  expect tab.texts(css("h2")) == ["Year 3"] and tab.stored(:local, "colony") == "damaged"
+}
+
 test "turf that was laid while the browser couldn't save is saved with the next spring" {
   tab = open_skerry()
   tab.set_storage_full(true)

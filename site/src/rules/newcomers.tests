@@ -96,14 +96,16 @@ test "when all else is equal, the leftmost space goes first, to the parents that
   expect shelf_of(".A.").turns(dry(shelf), [34]) == [(34, guillemot(33))]
 }
 
-// Heirs keep outlying sites from the family that surrounds them. Without heirs, this is 76%.
-test "after thirty springs on the Great Arch, the nest next door is usually family" {
+// Heirs keep outlying sites from the family that surrounds them. Without heirs, it's 76% after
+// thirty springs.
+test "after thirty springs and after forty on the Great Arch, the nest next door is usually family" {
   set_time_limit(2m)
+  (springs, percent) = each((30, 63), (40, 65))
   arch = Airways(Stack.arch.cliff())
   var nests = 0, beside_family = 0
   for seed in 0..20 {
     var colony = Colony(u32(seed))
-    for _ in 0..30 { colony.next_spring(arch) }
+    for _ in 0..springs { colony.next_spring(arch) }
 
     for id, nest in colony.sites.nests {
       nests += 1
@@ -113,5 +115,5 @@ test "after thirty springs on the Great Arch, the nest next door is usually fami
     }
   }
 
-  expect nests > 2000 and 100 * beside_family >= 63 * nests
+  expect nests > 2000 and 100 * beside_family >= percent * nests
 }
