@@ -118,7 +118,9 @@ pub fn caption_at(tab: BrowserTab, column: Int, row: Int) -> Text {
 }
 
 // The year, any dialog's title, any sign of looking back, and every switch that's on.
-pub fn doings(tab: BrowserTab) -> List<Text> { tab.texts(css("h2, .past-sign, [aria-pressed=true]")) }
+pub fn doings(tab: BrowserTab) -> List<Text> {
+  tab.texts(css("h2, .past-sign, [aria-pressed=true]"))
+}
 
 // The pairs nesting, for guillemots, kittiwakes and puffins.
 pub fn counts(tab: BrowserTab) -> List<Text> { tab.texts(css(".nesting")) }
