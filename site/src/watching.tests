@@ -223,3 +223,11 @@ test "a tap on any bird shows that bird's card and does nothing else, even if it
     expect doings(tab) == ["Watch", "Year 8"]
   }
 }
+
+test "a tapped bird's name is in view in a wide, short window too" {
+  set_time_limit(2m)
+  height = each(340, 400, 600)
+  tab = watch_by_touch(980, height)
+  tap_bird(tab, 17.0, 13.0)
+  expect shows_the_name(tab) and name_in_view(tab, 980, height) == "Effie & Magnus"
+}
