@@ -197,6 +197,10 @@ dialog h2 { font-family: var(--font-heading); font-size: 1.4rem }
 
 @media (width > 60rem) {
   .family-tree { flex: 1 0 auto; height: 7rem; max-height: none }
+
+  /* A short window would leave no room for a card's name, so there the journal scrolls too. */
+  .journal { overflow-y: auto }
+  .journal [role="tabpanel"] { min-height: 5rem }
 }
 
 .field-guide { width: 54rem; max-width: calc(100vw - 2rem) }
