@@ -219,6 +219,27 @@ test "a tab that's open when the save is damaged keeps its own colony, and says 
   expect tab.texts(css("h2")) == ["Year 2"] and tab.stored(:local, "colony.unread") == "\{}"
 }
 
+test "a first visit's colony, which was never saved, carries on when a damaged save turns up" {
+  tab = open_page()
+  tab.store(:local, "colony", "damaged")
+  expect tab.is_visible("Year 8")
+  expect tab.has_text(css(".toast"), "so this tab carries on with the one that it had.")
+}
+
+test "a second damaged save is put aside next to the first" {
+  set_time_limit(2m)
+  tab = open_page()
+  for damaged in ["first", "second"] {
+    tab.store(:local, "colony", damaged)
+    tab.reload()
+    tab.click("Next spring")
+  }
+
+  expect tab.is_visible("Year 1")
+  expect ["", ".2", ".3"].map(it => tab.stored(:local, "colony.unread{it}"))
+    == ["first", "second", none]
+}
+
 test "someone whose cliff can't be read is told before a spring moves their birds" {
   tab = open_skerry()
   tab.click("Next spring")

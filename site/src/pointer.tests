@@ -1,7 +1,7 @@
 import json
 import test_tabs { BoundingBox, BrowserTab, css, wait }
 import ./rules/cliff { Cliff, Place, every_place }
-import ./visitor { canvas, caption_at, counts, drag, open_page, pixel_of, point_to }
+import ./visitor { canvas, caption_at, counts, drag, open_page, open_skerry, pixel_of, point_to }
 
 with test_tabs
 
@@ -189,4 +189,58 @@ test "Enter does nothing to a tile that a zoom has put out of view" {
   tab.press_in("Show all", "enter")
   tab.press_in(canvas, "enter")
   expect saved_cliff(tab).at(Place { column: 24, row: 8 }) == :air
+}
+
+test "the wheel zooms in and out, and builds nothing" {
+  tab = open_page()
+  tab.scroll_by(canvas, 0.0, -200.0)
+  expect tab.is_enabled("Zoom out")
+  tab.scroll_by(canvas, 0.0, 2000.0)
+  expect tab.is_disabled("Zoom out") and tab.is_disabled("Undo")
+}
+
+test "the right button builds nothing, and the left does" {
+  tab = open_page()
+  tab.click("Chisel")
+  tab.right_click(canvas)
+  expect tab.is_disabled("Undo")
+  wait(1s)
+  tab.click(canvas)
+  expect tab.is_enabled("Undo")
+}
+
+fn caption_after(tab: BrowserTab, keys: [Str]) -> Text {
+  for key in keys { tab.press(key) }
+
+  tab.texts(css(".caption")).join("")
+}
+
+test "with Watch, the arrows reach each guillemot of a crowd, and Enter opens its card" {
+  tab = open_page()
+  tab.press("1")
+  tab.focus(canvas)
+  expect caption_after(tab, ["right", "down", "down"])
+    == "Winnie & Erlend Staffa, guillemots, at this site since year 8."
+  expect caption_after(tab, ["left", "left"]).starts_with("Vaila & Angus Skomer,")
+  expect caption_after(tab, ["left"]).starts_with("Tilly & Finlay Sula,")
+  tab.press("enter")
+  expect tab.texts(css(".pair h3")) == ["Tilly & Finlay"]
+  expect tab.is_visible("In their first spring at this site.")
+}
+
+test "Shift with an arrow builds as it moves, and each tile is undone by itself" {
+  tab = open_skerry()
+  tab.click("Turf")
+  tab.focus(canvas)
+  for key in ["right", "shift+right", "shift+right"] { tab.press(key) }
+
+  for column in [15, 16] {
+    expect caption_at(tab, column, 3) == "A grassy cap for puffins, with 0 of its 6 units taken."
+  }
+
+  tab.click("Undo")
+  expect tab.texts(css(".room")) == ["Room for up to 12", "Room for up to 1", "Room for up to 1"]
+  tab.click("Undo")
+  expect tab.texts(css(".room")) == ["Room for up to 18", "No room", "No room"]
+  expect tab.is_disabled("Undo")
 }

@@ -125,6 +125,8 @@ pub fn doings(tab: BrowserTab) -> List<Text> {
 // The pairs nesting, for guillemots, kittiwakes and puffins.
 pub fn counts(tab: BrowserTab) -> List<Text> { tab.texts(css(".nesting")) }
 
+pub fn families(tab: BrowserTab) -> List<Text> { tab.texts(css(".families tr:has(.swatch)")) }
+
 pub fn neighborhoods(tab: BrowserTab) -> List<Text> {
   tab.texts(css(".neighborhoods tr:has(.swatch)"))
 }

@@ -29,6 +29,16 @@ test "watching a bird opens its history, and builds nothing" {
   expect tab.count(role(:treeitem)) == 9
 }
 
+test "a click on the sky stops following, and the lists of families are back" {
+  tab = open_page()
+  drag(tab, "Watch", (17, 13), (17, 13))
+  expect tab.texts(css(".pair h3")) == ["Effie & Magnus"]
+  wait(1s)
+  drag(tab, "Watch", (1, 16), (1, 16))
+  expect tab.count(css(".pair")) == 0
+  expect tab.texts(css("[role=tabpanel] h3")) == ["Neighborhoods", "All families"]
+}
+
 test "a family is traced up by the card and down by the tree" {
   tab = follow_pearl()
   tab.click(css(".origin button"))

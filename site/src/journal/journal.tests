@@ -1,5 +1,5 @@
 import test_tabs { css }
-import ../visitor { caption_at, counts, drag, open_page }
+import ../visitor { caption_at, counts, drag, families, open_page }
 
 with test_tabs
 
@@ -77,4 +77,21 @@ test "the challenges measure the colony, and one that's met is cheered once" {
   tab.click("Undo")
   tab.click("Redo")
   expect tab.count(css(".toast")) == 1
+}
+
+test "a first visit that's left alone has the same year 150 as ever" {
+  set_time_limit(5m)
+  tab = open_page()
+  tab.set_frame_rate(1)
+  for _ in 8..150 { tab.click("Next spring") }
+
+  expect tab.texts(css("h2")) == ["Year 150"] and counts(tab) == ["66", "17", "19"]
+  expect tab.texts(css(".offshore")) == ["23 offshore", "6 offshore", "7 offshore"]
+  expect tab.texts(css(".diary p"))[0]
+    == "88 pairs came back to their old sites, 14 nested for the first time, 36 found no room "
+      + "and 14 didn't return. A summer gale swept the open ledges. 32 chicks fledged."
+  tab.click("Families")
+  expect families(tab).size == 11
+  expect families(tab)[..4]
+    == ["Sula guillemot 54", "Fidra kittiwake 15", "Mingulay puffin 12", "Foula guillemot 8"]
 }

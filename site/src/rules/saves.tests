@@ -116,6 +116,16 @@ test "a save with impossible dates is refused" {
   expect not is_accepted(json.encode(Colony(1)).replace(`"year":0`, `"year":-1`))
 }
 
+test "a diary that was edited by hand loses entries by their years, and not by their places" {
+  edited = sample
+    .replace(`{"year":21,"is_stormy"`, `{"year":40,"is_stormy"`)
+    .replace(`{"year":45,"is_stormy"`, `{"year":3,"is_stormy"`)
+  var colony = read_colony(edited) else panic("the save was refused")
+  colony.next_spring(dry("___"))
+  expect colony.censuses.map(it => it.year)
+    == [40] + List.filled_by(30, i => 22 + i).filter(year => year != 45)
+}
+
 const odd_numbers = [Int.min_value(), -1, 0, 1, 50, 51, 72_057_594_037_927_936, Int.max_value()]
 
 test "whichever number in a save is damaged, it's refused or the colony can go on" {
