@@ -1,10 +1,9 @@
 import json
 import test_tabs { BrowserTab, becomes_true, css, role, wait }
 import ./rules/cliff { Cliff }
+import ./rules/samples { first_colony_in, golden_year_50 }
 import ./rules/stacks { Stack }
-import ./visitor {
-  canvas, caption_at, color, counts, drag, first_colony_in, neighborhoods, open_page, point_to,
-}
+import ./visitor { canvas, caption_at, color, counts, drag, neighborhoods, open_page, point_to }
 
 with test_tabs
 
@@ -172,12 +171,10 @@ test "a reload, or a new stack in any tab, returns to Now" {
   expect shown(tab) == "Now" and tab.texts(css("h2")) == ["Year 3"]
 }
 
-const year_50: Str = embed "rules/golden/year_50.json"
-
 test "an older save opens with its nests, and offers only its springs from now on" {
   tab = open_page()
   tab.store(:local, "cliff", json.encode(Cliff.from_picture("__#\"\".___\n#########\n#########")))
-  tab.store(:local, "colony", year_50)
+  tab.store(:local, "colony", golden_year_50)
   tab.reload()
   expect shown(tab) == "Now" and counts(tab) == ["3", "1", "2"] and tab.is_disabled(slider)
   tab.click("Next spring")

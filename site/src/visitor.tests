@@ -1,8 +1,6 @@
 // What the page tests share: opening the page, and finding a tile on its canvas.
 import test_tabs { BoundingBox, BrowserTab, TestColor, css, open_blank_tab, wait }
-import ./rules/approach { Airways }
-import ./rules/colony { Colony }
-import ./rules/stacks { Stack }
+import ./rules/samples { golden_year_8 }
 
 pub const canvas = css("canvas")
 
@@ -55,21 +53,9 @@ pub fn window_of(width: Int, height: Int) -> BoundingBox {
   BoundingBox { x: 0.0, y: 0.0, width: F64(width), height: F64(height) }
 }
 
-// A first visit's colony, if nothing is built until this year.
-pub fn first_colony_in(year: Int) -> Colony {
-  var colony = Colony(7)
-  arch = Airways(Stack.arch.cliff())
-  for _ in 0..year { colony.next_spring(arch) }
-
-  colony
-}
-
-// What a first visit found before families settled together, as that release saved it.
-const old_opening: Str = embed "rules/golden/year_8.json"
-
 pub fn open_old_save() -> BrowserTab {
   tab = open_page()
-  tab.store(:local, "colony", old_opening)
+  tab.store(:local, "colony", golden_year_8)
   tab.reload()
   wait(500ms)
   tab

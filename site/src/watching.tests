@@ -1,10 +1,11 @@
 import test_tabs { BrowserTab, css, role, wait }
 import ./rules/approach { Airways }
 import ./rules/names { pair_name }
+import ./rules/samples { first_colony_in }
 import ./rules/stacks { Stack }
 import ./visitor {
-  canvas, caption_at, color, doings, drag, first_colony_in, is_within, open_old_save, open_page,
-  open_skerry, open_touch_screen, pixel_of, window_of,
+  canvas, caption_at, color, doings, drag, is_within, open_old_save, open_page, open_skerry,
+  open_touch_screen, pixel_of, window_of,
 }
 
 with test_tabs

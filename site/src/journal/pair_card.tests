@@ -4,10 +4,9 @@ import ../rules/cliff { Cliff }
 import ../rules/colony { Colony }
 import ../rules/families { ancestors }
 import ../rules/heirs { Layout, cap, guillemot, puffin, shelf, two_families }
+import ../rules/samples { first_colony_in }
 import ../rules/sites { Sites }
-import ../visitor {
-  canvas, drag, first_colony_in, is_within, open_page, open_skerry, open_touch_screen, pixel_of,
-}
+import ../visitor { canvas, drag, is_within, open_page, open_skerry, open_touch_screen, pixel_of }
 
 with test_tabs
 

@@ -1,16 +1,6 @@
 import ./cliff { Cliff, Place, Tile }
-import ./nests { dry }
+import ./samples { dry, first_colony_in, grown, mixed }
 import ./stacks { Stack }
-
-pub const mixed = "\"\"\"..._.__\n###.______"
-
-pub fn grown(picture: Str, years: Int, seed: u32 = 1) -> Colony {
-  var colony = Colony(seed)
-  airways = dry(picture)
-  for _ in 0..years { colony.next_spring(airways) }
-
-  colony
-}
 
 test "three pairs of each species come in the first spring, and those with no room go away" {
   colony = grown("_.___", 1)
@@ -34,9 +24,7 @@ test "pairs whose ledge has gone wait offshore, and settle when there's a new on
 
 // The colony of a first visit in year 10, and after the gully has been blocked for some springs.
 fn with_the_gully_blocked(springs: Int) -> (Colony, Colony) {
-  var colony = Colony(7), cliff = Stack.arch.cliff()
-  for _ in 0..10 { colony.next_spring(Airways(cliff)) }
-
+  var colony = first_colony_in(10), cliff = Stack.arch.cliff()
   in_year_10 = copy colony
   cliff.lay(Place { column: 11, row: 4 }, :rock)
   for _ in 0..springs { colony.next_spring(Airways(cliff)) }

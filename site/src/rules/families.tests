@@ -1,7 +1,6 @@
 import ./approach { Airways }
 import ./cliff { Cliff, Place, Tile }
-import ./colony { grown, mixed }
-import ./nests { dry }
+import ./samples { dry, grown, mixed }
 
 // Each pair is given by its parent and its last year.
 fn book_of(lives: [(Int?, Int)]) -> RingBook {

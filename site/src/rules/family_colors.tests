@@ -2,6 +2,7 @@ import json
 import ./approach { Airways }
 import ./colony { Colony }
 import ./names { family_name }
+import ./samples { golden_year_8 }
 import ./saves { read_colony }
 import ./stacks { Stack }
 
@@ -59,10 +60,8 @@ test "a family's color is its own if fewer than eight were living, and it lasts"
   expect crowds.has(7) and crowds.has(8)
 }
 
-const old_opening: Str = embed "golden/year_8.json"
-
 test "an older save's Handa, Hirta and Canna get three colors, and keep them" {
-  var colony = read_colony(old_opening) else panic("the save was refused")
+  var colony = read_colony(golden_year_8) else panic("the save was refused")
   once_green =
     colony.colors.filter((family, _) => family_name(family) is "Handa" | "Hirta" | "Canna")
   expect Set.of(once_green.values()).size == 3

@@ -1,5 +1,4 @@
-// The picture is lifted by two rows, clear of the waves.
-pub fn dry(picture: Str) -> Airways { Airways(Cliff.from_picture("{picture}\n.\n.")) }
+import ./samples { dry }
 
 fn starts(picture: Str, species: Species) -> List<Int> {
   suitable_nests(dry(picture), species).map(nest => Int(nest.start))

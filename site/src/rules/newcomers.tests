@@ -1,7 +1,7 @@
 import random
 import ./cliff { Cliff }
 import ./colony { Colony }
-import ./nests { dry }
+import ./samples { dry }
 import ./stacks { Stack }
 
 // Pairs that a test has put where it wants them. `founders` has the ids of those of each family.

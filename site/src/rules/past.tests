@@ -2,7 +2,8 @@
 import random
 import ./approach { Airways }
 import ./cliff { Cliff, Place }
-import ./colony { Colony, Past, mixed }
+import ./colony { Colony, Past }
+import ./samples { mixed }
 
 test "every kept year is just as it was, through moves, waits, deaths and forgetting" {
   set_time_limit(2m)

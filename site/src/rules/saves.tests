@@ -1,14 +1,12 @@
 import ../journal/story
 import ../words
 import ./approach { Airways }
-import ./colony { grown }
 import ./families { close_kin, living_families }
 import ./names { full_name }
-import ./nests { Species, dry }
+import ./nests { Species }
+import ./samples { dry, golden_year_50, grown }
 
-// The first release wrote this, before a save was checked against its ring book. It has pairs that
-// have moved, waited and died, ancestors that are long dead, and families that are forgotten.
-const sample: Str = embed "golden/year_50.json"
+const sample = golden_year_50
 
 fn is_accepted(text: Str) -> Bool { read_colony(text) is not none }
 

@@ -1,5 +1,5 @@
 import ./cliff { Cliff, Place, Tile }
-import ./nests { dry }
+import ./samples { dry }
 
 fn nest(species: Species, row: Int, start: Int) -> Nest { Nest { species, row, start } }
 

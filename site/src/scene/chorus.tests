@@ -1,5 +1,5 @@
 import ../rules/colony { Resident }
-import ../rules/nests { dry }
+import ../rules/samples { dry }
 
 test "birds call only once they have landed, and an empty cliff is silent" {
   var chorus = Chorus(), flock = Flock { year: 0 }

@@ -1,4 +1,5 @@
-import ../rules/nests { Nest, dry }
+import ../rules/nests { Nest }
+import ../rules/samples { dry }
 
 fn resident(id: Int, is_newcomer: Bool) -> Resident {
   nest = Nest { species: :guillemot, row: 2, start: id }
