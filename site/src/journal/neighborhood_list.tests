@@ -1,10 +1,7 @@
 import json
 import test_tabs { css }
 import ../rules/cliff { Cliff }
-import ../rules/nests { Nest }
-import ../rules/pairs { Pair }
-import ../rules/ring_book { RingBook }
-import ../rules/sites { Sites }
+import ../rules/layout { Layout, kittiwake }
 import ../visitor { drag, neighborhoods, open_page }
 import ../watching { fidra_labels }
 
@@ -46,29 +43,14 @@ test "a pair's card says which neighborhood it's in, if any" {
   expect tab.has_text(css(".line"), "Fidra family") and tab.count(css(".neighborhood")) == 0
 }
 
-// A colony of one family, which has these nests.
-fn save_with(nests: [Nest]) -> Text {
-  var book = RingBook(), sites = Sites()
-  for id, nest in nests {
-    founders = Pair { id, species: nest.species, family: 0, first_year: 1, last_year: 9 }
-    book.enter(if id == 0 { founders } else { Pair { ..founders, parent: 0, generation: 2 } })
-    book.record_year(id, 1, nest, false)
-    sites.settle(id, nest)
-  }
-
-  json.fill(`{"seed":1,"year":1,"sites":?,"book":?,"censuses":[]}`, sites, book)
-}
-
 test "a spoiled site breaks up its neighborhood at once, and Undo brings it back" {
+  var layout = Layout {}
+  for row in [4, 7, 10] { _ = layout.add('A', kittiwake(15, row: row)) }
+
   tab = open_page()
   cliff = Cliff.from_picture("{"....._#\n......#\n......#\n".repeat(3)}......#\n......#")
   tab.store(:local, "cliff", json.encode(cliff))
-  tab.store(:local, "colony", save_with([4, 7, 10].map(row => Nest {
-    species: :kittiwake,
-    row,
-    start: 15,
-  })))
-
+  tab.store(:local, "colony", json.encode(layout.colony_in(1)))
   tab.click("Families")
   expect neighborhoods(tab) == ["Foula kittiwake 3 Ailsa & Finlay"]
   drag(tab, "Rock", (5, 7), (5, 7))

@@ -3,9 +3,8 @@ import test_tabs { BrowserTab, css }
 import ../rules/cliff { Cliff }
 import ../rules/colony { Colony }
 import ../rules/families { ancestors }
-import ../rules/heirs { Layout, cap, guillemot, puffin, shelf, two_families }
+import ../rules/layout { Layout, cap, guillemot, puffin, shelf, shelf_of }
 import ../rules/samples { first_colony_in }
-import ../rules/sites { Sites }
 import ../visitor { canvas, drag, is_within, open_page, open_skerry, open_touch_screen, pixel_of }
 
 with test_tabs
@@ -27,9 +26,7 @@ fn with_a_third_generation_due() -> Colony {
 
   _ = layout.add('B', puffin(34), last_year: 4)
   parents = layout.add('B', puffin(34), first_year: 5, last_year: 9)
-  kept_cliff = "\"cliffs\":[{json.encode(Cliff.from_picture(cap))}]"
-  saved = json.encode(layout.expecting([parents], strangers: 1)).replace(`"cliffs":[]`, kept_cliff)
-  json.decode<Colony>(saved)
+  layout.expecting([parents], strangers: 1, cliffs: [Cliff.from_picture(cap)])
 }
 
 test "a card counts the generations at a site, while its pair is on the cliff there" {
@@ -53,7 +50,7 @@ test "a card counts the generations at a site, while its pair is on the cliff th
 }
 
 test "a chick that lost its parents' site to a living pair has nothing of it on its card" {
-  var layout = two_families([36, 47])
+  var layout = shelf_of("AAA.AAAAABBBBB.BBB")
   dead = layout.add('A', guillemot(36), last_year: 9)
   _ = layout.add('B', guillemot(36, row: 7))
   tab = open_with(shelf, layout.expecting([dead]))
@@ -148,7 +145,7 @@ test "an old family's tree can be read, from its founders down to generation 20 
 }
 
 // One line of 15 generations, of which only the last is living in this year.
-fn saved_line(year: Int) -> Text {
+fn long_line(year: Int) -> Colony {
   var layout = Layout {}, parent: Int? = none
   for first_year in year - 20..year - 6 {
     parent = layout.add(
@@ -161,9 +158,7 @@ fn saved_line(year: Int) -> Text {
   }
 
   _ = layout.add('A', guillemot(33), first_year: year, last_year: year, parent: parent)
-  var sites = Sites()
-  sites.settle(14, guillemot(33))
-  json.fill(`{"seed":1,"year":?,"sites":?,"book":?,"censuses":[]}`, year, sites, layout.book)
+  layout.colony_in(year)
 }
 
 test "however long the years are, every row of a tree is whole, all the way down" {
@@ -171,7 +166,7 @@ test "however long the years are, every row of a tree is whole, all the way down
   year = each(3000, 1_000_000_000_000_000)
   tab = if each(true, false) { open_touch_screen(360, 740) } else { open_page() }
   tab.set_frame_rate(1)
-  tab.store(:local, "colony", saved_line(year))
+  tab.store(:local, "colony", json.encode(long_line(year)))
   tab.reload()
   tab.click("Families")
   tab.click("Foula")
@@ -190,7 +185,7 @@ test "the deepest row leads on, however it's opened, and the way back up doesn't
   way = each("right", "enter", "click")
   tab = open_page()
   tab.set_frame_rate(1)
-  tab.store(:local, "colony", saved_line(30))
+  tab.store(:local, "colony", json.encode(long_line(30)))
   tab.reload()
   tab.click("Families")
   tab.click("Foula")

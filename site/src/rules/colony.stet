@@ -12,7 +12,7 @@ import ./recording { record_all }
 import ./ring_book { RingBook, is_cut_from, is_in_order_of_arrival, years_remembered }
 import ./sites { Seeker, Sites }
 
-const chance_of_a_storm = 0.2
+pub const chance_of_a_storm = 0.2
 
 // The same seed and the same cliffs give the same history. Year 0 is before the first spring.
 pub type Colony {

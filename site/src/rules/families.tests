@@ -1,29 +1,21 @@
 import ./approach { Airways }
 import ./cliff { Cliff, Place, Tile }
+import ./layout { Layout, puffin }
 import ./samples { dry, grown, mixed }
 
-// Each pair is given by its parent and its last year.
-fn book_of(lives: [(Int?, Int)]) -> RingBook {
-  var book = RingBook()
-  for id, (parent, last_year) in lives {
-    elder = parent.map(it => book.pairs[it])
-    book.enter(Pair {
-      id,
-      species: :puffin,
-      family: elder?.family else 0,
-      parent,
-      generation: (elder?.generation else 0) + 1,
-      first_year: 1,
-      last_year,
-    })
-  }
+// Pairs 1 and 2 are offspring of 0, 3 is of 2, and 4 founded another family. More pairs of the
+// first family may follow, each of which is given by its parents.
+fn small_book(parents: [Int] = []) -> RingBook {
+  var layout = Layout {}
+  _ = layout.add('A', puffin(0), last_year: 5)
+  for _ in 0..2 { _ = layout.add('A', puffin(0), last_year: 9) }
 
-  book
+  _ = layout.add('A', puffin(0), last_year: 10, parent: 2)
+  _ = layout.add('B', puffin(0), last_year: 9)
+  for parent in parents { _ = layout.add('A', puffin(0), parent: parent) }
+
+  layout.book
 }
-
-const few_lives: List<(Int?, Int)> = [(none, 5), (0, 9), (0, 9), (2, 10), (none, 9)]
-
-fn small_book() -> RingBook { book_of(few_lives) }
 
 test "a pair is traced back to its founders" {
   book = small_book()
@@ -74,13 +66,13 @@ test "however the cliff has changed since the spring, the families' nests are th
 }
 
 test "close kin stop at the great-grandparents" {
-  book = book_of(few_lives + [(3, 12), (5, 12), (2, 12)])
+  book = small_book([3, 5, 2])
   expect close_kin(book, book.pairs[5]).map(it => it.id) == [0, 1, 2, 3, 5, 6, 7]
   expect close_kin(book, book.pairs[6]).map(it => it.id) == [2, 3, 5, 6, 7]
 }
 
 test "close kin stop after six generations, and only a line that goes on is cut short" {
-  book = book_of(few_lives + [(3, 12), (5, 12), (6, 12), (6, 12), (7, 12), (9, 12)])
+  book = small_book([3, 5, 6, 6, 7, 9])
   kin = close_kin(book, book.pairs[0])
   expect kin.map(it => it.id) == [0, 1, 2, 3, 5, 6, 7, 8] and cut_short(book, kin) == Set.of([7])
   expect close_kin(book, book.pairs[7]).map(it => it.id) == [3, 5, 6, 7, 8, 9, 10]

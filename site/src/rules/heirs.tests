@@ -1,80 +1,11 @@
 // Whole springs of year 10, on colonies that the tests have laid out.
-import json
-import random
 import ../journal/story
 import ./approach { Airways }
 import ./cliff { Cliff }
 import ./colony { Colony }
-import ./nests { Species }
-import ./pairs { Stay }
-import ./saves { read_colony }
-import ./sites { Sites }
+import ./layout { Layout, cap, guillemot, puffin, shelf, shelf_of }
 
-// The colony in year 9. `founders` has the ids of those of each family.
-pub data Layout { book: RingBook = RingBook(), founders: Map<Char, Int> = Map() }
-
-pub fn guillemot(start: Int, row: Int = 4) -> Nest { Nest { species: :guillemot, row, start } }
-
-// Adds a pair that has been at this nest since its arrival, and returns its id. Unless they're
-// given, its parents are its family's founders.
-pub fn Layout.add(
-  edit self,
-  family: Char,
-  nest: Nest,
-  first_year: Int = 1,
-  last_year: Int = 20,
-  parent: Int? = none,
-) -> Int {
-  var rng = random.new(0)
-  parents = (parent else @founders.get(family)).map(id => @book.pairs[id])
-  pair = Pair { ..@book.newcomer(nest.species, parents, first_year, edit rng), last_year }
-  if parents is none { @founders[family] = pair.id }
-  @book.enter(pair)
-  @book.record_year(pair.id, first_year, nest, false)
-  pair.id
-}
-
-// Family A keeps units 33 to 41 of row 4, and B keeps 42 to 50, except for these.
-pub fn two_families(free: [Int]) -> Layout {
-  var layout = Layout {}
-  for unit in 33..=50 {
-    if not free.has(unit) {
-      _ = layout.add(if unit <= 41 { 'A' } else { 'B' }, guillemot(unit))
-    }
-  }
-
-  layout
-}
-
-pub const shelf =
-  "...........______\n...........######\n...........######\n...........######\n...........######"
-
-// The colony, with a seed by which a chick of each of these pairs returns next spring, and so many
-// pairs of strangers of their species.
-pub fn Layout.expecting(self, parents: [Int], strangers: Int = 0) -> Colony {
-  var book = copy @book, sites = Sites()
-  for id in parents { book.record_year(id, 8, book.pairs[id].last_nest(), true) }
-
-  for pair in book.returning(9) {
-    if pair.nest_in(9) is some(nest) and sites.is_free(nest) { sites.settle(pair.id, nest) }
-  }
-
-  species = book.pairs[parents[0]].species
-  for seed in 0..1000 {
-    var rng = random.stream(u32(seed), 10)
-    _ = rng.chance(0.2)
-    drawn = book.newcomers(10, edit rng).filter(pair => pair.species == species)
-    if drawn.count(it => it.parent is none) == strangers
-        and drawn.size == parents.size + strangers {
-      saved = json.fill(`{"seed":?,"year":9,"sites":?,"book":?,"censuses":[]}`, seed, sites, book)
-      return read_colony(saved) else panic("the layout was refused")
-    }
-  }
-
-  panic("no seed brings those newcomers")
-}
-
-pub fn after_spring(take colony: Colony, picture: Str = shelf) -> Colony {
+fn after_spring(take colony: Colony, picture: Str = shelf) -> Colony {
   colony.next_spring(Airways(Cliff.from_picture(picture)))
   colony
 }
@@ -97,7 +28,7 @@ const took_over_36 = "Took over their parents' old site, 4 tiles up and 13 acros
 const settled_on_47 = "Settled 4 tiles up and 16 across."
 
 test "an heir goes before strangers, whether its parents died this spring or earlier" {
-  var layout = two_families([36])
+  var layout = shelf_of("AAA.AAAAABBBBBBBBB")
   dead = layout.add('A', guillemot(36), last_year: each(8, 9))
   colony = after_spring(layout.expecting([dead], strangers: 1))
   expect arrivals(colony) == [(dead, 36)] and beginnings(colony) == [took_over_36]
@@ -106,7 +37,7 @@ test "an heir goes before strangers, whether its parents died this spring or ear
 }
 
 test "an heir goes before a chick whose family is nearer its site" {
-  var layout = two_families([36, 47])
+  var layout = shelf_of("AAA.AAAAABBBBB.BBB")
   dead = layout.add('B', guillemot(36), last_year: 9)
   on_34 = 1
   colony = after_spring(layout.expecting([on_34, dead]))
@@ -115,32 +46,27 @@ test "an heir goes before a chick whose family is nearer its site" {
 }
 
 test "each heir takes its own site, and the one whose parents arrived first goes first" {
-  var layout = two_families([36, 47])
+  var layout = shelf_of("AAA.AAAAABBBBB.BBB")
   on_47 = layout.add('B', guillemot(47), last_year: 9)
   on_36 = layout.add('A', guillemot(36), last_year: 9)
   expect arrivals(after_spring(layout.expecting([on_36, on_47]))) == [(on_47, 47), (on_36, 36)]
 }
 
 test "a pair that's displaced or waiting goes before an heir" {
-  var layout = two_families([36, 47])
+  var layout = shelf_of("AAA.AAAAABBBBB.BBB")
   dead = layout.add('A', guillemot(36), last_year: 9)
   living = layout.add('B', guillemot(36, row: 7))
-  if each(false, true) { layout.book.record_year(living, 9, none, false) }
+  if each(false, true) { layout.move(living, 9, none) }
   colony = after_spring(layout.expecting([dead]))
   expect colony.sites.nests[living] == guillemot(36) and arrivals(colony) == [(dead, 47)]
   expect beginnings(colony) == [settled_on_47]
 }
 
 test "a chick whose parents' site is gone is no heir" {
-  var layout = two_families([36])
+  var layout = shelf_of("AAA.AAAAABBBBBBBBB")
   dead = layout.add('A', guillemot(36, row: 7), last_year: 9)
   expect arrivals(after_spring(layout.expecting([dead], strangers: 1))) == [(none, 36)]
 }
-
-pub fn puffin(start: Int) -> Nest { Nest { species: :puffin, row: 9, start } }
-
-// Units 30 to 41 of row 9.
-pub const cap = "..........\"\"\"\"\n{"..........####\n".repeat(8)}"
 
 test "an heir is an ordinary chick once an earlier heir has taken any of its site" {
   var layout = Layout {}
@@ -148,7 +74,7 @@ test "an heir is an ordinary chick once an earlier heir has taken any of its sit
 
   first = layout.add('B', puffin(34), last_year: 8)
   second = layout.add('C', puffin(39), last_year: 9)
-  layout.book.record_year(second, 9, puffin(35), false)
+  layout.move(second, 9, puffin(35))
   expect arrivals(after_spring(layout.expecting([first, second]), cap))
     == [(first, 34), (second, 39)]
   expect arrivals(after_spring(layout.expecting([first, second], strangers: 1), cap))
@@ -181,15 +107,15 @@ test "an heir that's the last of its kind may take its site anywhere" {
 test "a pair took over only if its first nest was its parents' last, and they had died by then" {
   var layout = Layout {}
   parents = layout.add('A', guillemot(33), last_year: 5)
-  layout.book.record_year(parents, 3, guillemot(36), false)
-  layout.book.record_year(parents, 5, none, false)
+  layout.move(parents, 3, guillemot(36))
+  layout.move(parents, 5, none)
   while_they_waited = layout.add('A', guillemot(36), first_year: 5)
   on_their_first = layout.add('A', guillemot(33), first_year: 6)
-  layout.book.record_year(on_their_first, 8, guillemot(36), false)
+  layout.move(on_their_first, 8, guillemot(36))
   unrelated = layout.add('B', guillemot(36), first_year: 6)
   heir = layout.add('A', guillemot(36), first_year: 6)
-  layout.book.record_year(heir, 7, guillemot(47), false)
-  layout.book.record_year(heir, 9, guillemot(36), false)
+  layout.move(heir, 7, guillemot(47))
+  layout.move(heir, 9, guillemot(36))
 
   for id in [parents, while_they_waited, on_their_first, unrelated] {
     expect site_taken_over(layout.book, layout.book.pairs[id]) is none
@@ -208,9 +134,7 @@ fn generations_of_the_last(line: [[Int; 3]]) -> Int {
   for i, units in line {
     year = 3 * i + 1
     id = layout.add('A', guillemot(units[0]), first_year: year, last_year: year + 2, parent: parent)
-    for later in 1..3 {
-      layout.book.record_year(id, year + later, guillemot(units[later]), false)
-    }
+    for later in 1..3 { layout.move(id, year + later, guillemot(units[later])) }
 
     parent = id
   }

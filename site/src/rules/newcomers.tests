@@ -1,99 +1,67 @@
-import random
 import ./cliff { Cliff }
 import ./colony { Colony }
-import ./samples { dry }
+import ./layout { Layout, guillemot, shelf, shelf_of }
 import ./stacks { Stack }
-
-// Pairs that a test has put where it wants them. `founders` has the ids of those of each family.
-data Ledges {
-  book: RingBook = RingBook(),
-  sites: Sites = Sites(),
-  founders: Map<Char, Int> = Map(),
-}
-
-fn guillemot(start: Int, row: Int = 2) -> Nest { Nest { species: :guillemot, row, start } }
-
-fn Ledges.add(edit self, family: Char, nest: Nest, is_kept: Bool = true) {
-  var rng = random.new(0)
-  founder = @founders.get(family).map(id => @book.pairs[id])
-  pair = @book.newcomer(nest.species, founder, 1, edit rng)
-  if founder is none { @founders[family] = pair.id }
-  @book.enter(pair)
-  @book.record_year(pair.id, 1, nest, true)
-  if is_kept and @sites.is_free(nest) { @sites.settle(pair.id, nest) }
-}
-
-// Guillemots from unit 33 on, with a family's letter for each, or a dot for a unit that's free.
-fn shelf_of(letters: Str, row: Int = 2) -> Ledges {
-  var ledges = Ledges {}
-  for i, letter in letters.bytes {
-    if letter != '.' { ledges.add(Char(letter), guillemot(33 + i, row)) }
-  }
-
-  ledges
-}
 
 // Each newcomer is given by the unit of its parents' nest, or none for strangers. The answer has
 // them in the order of their turns, with the nests that they took.
-fn Ledges.turns(self, airways: Airways, homes: [Int?]) -> List<(Int?, Nest?)> {
-  var rng = random.new(0), sites = copy @sites, drawn = List<Pair>()
-  for home in homes {
-    parents = @book.pairs.values().first_where(pair => unit_of(pair) == home)
-    drawn.push(@book.newcomer(:guillemot, parents, 3, edit rng))
-  }
+fn turns(layout: Layout, homes: [Int?], picture: Str = shelf) -> List<(Int?, Nest?)> {
+  book = layout.book
+  drawn = homes.map(home => {
+    parents = book.pairs.values().first_where(pair => unit_of(pair) == home)
+    layout.newcomer(:guillemot, parents?.id)
+  })
 
-  arrived = settle_newcomers(edit sites, airways, @book, @book.old_sites(), drawn)
-  arrived.map(pair => (unit_of(@book.parent_of(pair)), sites.nests.get(pair.id)))
+  var sites = layout.sites_in(10)
+  airways = Airways(Cliff.from_picture(picture))
+  arrived = settle_newcomers(edit sites, airways, book, book.old_sites(), drawn)
+  arrived.map(pair => (unit_of(book.parent_of(pair)), sites.nests.get(pair.id)))
 }
 
 fn unit_of(pair: Pair?) -> Int? { Int(try pair?.last_nest()?.start) }
 
-// Units 33 to 50.
-const shelf = "...........______"
-
 test "the chick that's nearest its family and its parents goes first, however they're drawn" {
   drawn: List<Int?> =
     each([34, 40, 43], [34, 43, 40], [40, 34, 43], [40, 43, 34], [43, 34, 40], [43, 40, 34])
-  expect shelf_of("AAA.AAAAABBBBB.BBB").turns(dry(shelf), drawn)
+  expect turns(shelf_of("AAA.AAAAABBBBB.BBB"), drawn)
     == [(34, guillemot(36)), (43, guillemot(47)), (40, none)]
 }
 
 test "strangers go first while fewer than four families have nests, and otherwise last" {
   for letters in ["AAA.AAAAABBBBB.BBB", "CAA.AAAAABBBBB.BBB"] {
-    expect shelf_of(letters).turns(dry(shelf), [34, 40, 43, none])
+    expect turns(shelf_of(letters), [34, 40, 43, none])
       == [(none, guillemot(36)), (43, guillemot(47)), (34, none), (40, none)]
   }
 
-  expect shelf_of("CAA.AAAAABBBBB.BBD").turns(dry(shelf), [34, 40, 43, none])
+  expect turns(shelf_of("CAA.AAAAABBBBB.BBD"), [34, 40, 43, none])
     == [(34, guillemot(36)), (43, guillemot(47)), (40, none), (none, none)]
 }
 
 test "each pair of strangers that settles is one more family" {
-  expect shelf_of("AB").turns(dry(shelf), [33, none, none, none]).map(it => it.0)
-    == [none, none, 33, none]
+  expect turns(shelf_of("AB"), [33, none, none, none]).map(it => it.0) == [none, none, 33, none]
 }
 
 test "a chick goes to the spaces nearest its kind, and not to the empty shelf above its family" {
-  var ledges = shelf_of("AAAAAAAAA", row: 4)
-  ledges.add('B', guillemot(64, row: 9))
-  cliff = Cliff.from_picture(
-    "....................___\n.\n.\n.\n...........___\n...........___\n.\n.\n.\n."
-  )
-  expect ledges.turns(Airways(cliff), [37]) == [(37, guillemot(63, row: 9))]
+  var layout = shelf_of("AAAAAAAAA")
+  _ = layout.add('B', guillemot(64, row: 9))
+  picture = "....................___\n.\n.\n.\n...........___\n...........___\n.\n.\n.\n."
+  expect turns(layout, [37], picture) == [(37, guillemot(63, row: 9))]
 }
 
 test "a family without nests measures from the parents' last one, until a chick has settled" {
-  var ledges = shelf_of("........B")
-  for unit in [39, 48] { ledges.add('A', guillemot(unit), is_kept: false) }
+  var layout = shelf_of("........B")
+  for unit in [39, 48] {
+    waiting = layout.add('A', guillemot(unit))
+    layout.move(waiting, 2, none)
+  }
 
-  expect ledges.turns(dry(shelf), [48]) == [(48, guillemot(42))]
-  expect ledges.turns(dry(shelf), [48, 39]) == [(39, guillemot(40)), (48, guillemot(39))]
+  expect turns(layout, [48]) == [(48, guillemot(42))]
+  expect turns(layout, [48, 39]) == [(39, guillemot(40)), (48, guillemot(39))]
 }
 
 test "when all else is equal, the leftmost space goes first, to the parents that arrived first" {
-  expect shelf_of("BA.ABBBBBBBBBBBBBB").turns(dry(shelf), [36, 34])
-    == [(34, guillemot(35)), (36, none)]
-  expect shelf_of(".A.").turns(dry(shelf), [34]) == [(34, guillemot(33))]
+  expect turns(shelf_of("BA.ABBBBBBBBBBBBBB"), [36, 34]) == [(34, guillemot(35)), (36, none)]
+  expect turns(shelf_of(".A."), [34]) == [(34, guillemot(33))]
 }
 
 // Heirs keep outlying sites from the family that surrounds them. Without heirs, it's 76% after

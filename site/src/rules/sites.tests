@@ -1,4 +1,5 @@
 import ./cliff { Cliff, Place, Tile }
+import ./layout { puffin }
 import ./samples { dry }
 
 fn nest(species: Species, row: Int, start: Int) -> Nest { Nest { species, row, start } }
@@ -78,13 +79,11 @@ test "of two spaces beside its kind, a newcomer takes the one nearer home" {
   }
 }
 
-// Units 33 to 41 of row 3.
-const cap = "...........\"\"\""
-
-fn puffin(start: Int) -> Nest { nest(:puffin, 3, start) }
+// Units 33 to 41 of row 9, once it's lifted clear of the waves.
+const cap = "...........\"\"\"{"\n.".repeat(6)}"
 
 test "a waiting pair comes home, though a space is nearer its kind and an older pair wants its site" {
-  before = holding([puffin(33), Nest { ..puffin(33), row: 9 }])
+  before = holding([puffin(33), puffin(33, row: 15)])
   after = before.spring(dry(cap), seekers(:puffin, 4), waiting: [(2, puffin(39)), (3, puffin(35))])
   expect [0, 1, 2, 3].map(id => after.nests[id].start) == [33, 37, 39, 35]
 }
