@@ -134,8 +134,7 @@ fn expect_idle_repeats(tab: BrowserTab, key: Str) {
 
 test "whichever key is held, on whichever control, its repeats pass no year" {
   set_time_limit(3m)
-  tab = open_skerry()
-  tab.set_frame_rate(1)
+  tab = open_skerry(frame_rate: 1)
   for control in tab.texts(css(".calendar button")) + [canvas] {
     tab.focus(control)
     for key in ["enter", "space"] { expect_idle_repeats(tab, key) }
@@ -170,8 +169,7 @@ test "the sound is off at first, and can be turned on and off while the birds ca
 
 test "pressing things at random breaks nothing" {
   set_time_limit(3m)
-  tab = open_page()
-  tab.set_frame_rate(1)
+  tab = open_page(frame_rate: 1)
   tab.run_random_steps(60)
 }
 

@@ -1,12 +1,8 @@
 import test_tabs { BrowserTab, css, role, wait }
 import ./rules/stacks { Stack }
-import ./visitor {
-  aim_at, canvas, doings, middle_of, open_page, open_touch_screen, pixel_of, tap_at,
-}
+import ./visitor { Hand, aim_at, canvas, doings, middle_of, open_page, pixel_of, tap_at }
 
 with test_tabs
-
-type Hand = mouse | finger
 
 // A finger doesn't land on quite the same spot again.
 fn press_twice(tab: BrowserTab, hand: Hand, spot: (F64, F64)) {
@@ -23,14 +19,6 @@ fn press_twice(tab: BrowserTab, hand: Hand, spot: (F64, F64)) {
   wait(1s)
 }
 
-fn open_for(hand: Hand, width: Int, height: Int) -> BrowserTab {
-  tab = if hand == :finger { open_touch_screen(width, height) } else { open_page() }
-  tab.resize(width, height)
-  tab.set_frame_rate(1)
-  wait(1s)
-  tab
-}
-
 fn open_dialog(tab: BrowserTab, name: Str) {
   tab.click(name)
   wait(1s)
@@ -39,7 +27,7 @@ fn open_dialog(tab: BrowserTab, name: Str) {
 test "a double click outside a dialog only closes it, whatever is behind" {
   set_time_limit(5m)
   hand = each(Hand.mouse, Hand.finger)
-  tab = open_for(hand, 1280, 800)
+  tab = open_page(hand: hand, frame_rate: 1)
   (x, y) = pixel_of(tab, 2.0, 8.0)
   behind = tab.bounding_boxes(css("button, input")).map(middle_of) + [(x, y)]
   for name in ["New stack", "Field guide"] {
@@ -59,7 +47,7 @@ test "a double click on any button of a dialog does what one click does, in any 
   set_time_limit(5m)
   hand = each(Hand.mouse, Hand.finger)
   (width, height) = each((1280, 800), (390, 844), (844, 390))
-  tab = open_for(hand, width, height)
+  tab = open_page(width, height, hand: hand, frame_rate: 1)
   presses = [("Field guide", "Close", "Year 8"), ("New stack", "Keep my stack", "Year 8")]
     + Stack.all.map(stack => ("New stack", stack.title, "Before the birds"))
   for (name, button, year) in presses {
@@ -71,7 +59,7 @@ test "a double click on any button of a dialog does what one click does, in any 
 
 test "a double click on Back to now builds nothing on the cliff under it" {
   hand = each(Hand.mouse, Hand.finger)
-  tab = open_for(hand, 390, 844)
+  tab = open_page(390, 844, hand: hand, frame_rate: 1)
   tab.type("Look back", "3")
   box = tab.bounding_box("Back to now")
   press_twice(tab, hand, (box.x + 20.0, box.y + box.height - 5.0))
@@ -82,7 +70,7 @@ test "a double click on a bird only follows it, though the page has jumped to it
   set_time_limit(5m)
   hand = each(Hand.mouse, Hand.finger)
   (width, height) = each((390, 844), (820, 1106), (900, 1400))
-  tab = open_for(hand, width, height)
+  tab = open_page(width, height, hand: hand, frame_rate: 1)
   tab.click("Watch")
   for (column, row, name) in [
     (17.0, 13.0, "Effie & Magnus"), (18.0, 12.0, "Greta & Hamish"), (22.0, 8.0, "Olive & Rolf"),
@@ -98,7 +86,7 @@ test "a double click on a bird only follows it, though the page has jumped to it
 
 test "quick presses on one control, or on the cliff, all count" {
   hand = each(Hand.mouse, Hand.finger)
-  tab = open_for(hand, 1280, 800)
+  tab = open_page(hand: hand, frame_rate: 1)
   press_twice(tab, hand, middle_of(tab.bounding_box("Next spring")))
   expect tab.is_visible("Year 10")
 

@@ -76,11 +76,9 @@ fn is_letting_years_pass(tab: BrowserTab) -> Bool {
 
 test "starting a new stack stops the years in another tab" {
   set_time_limit(2m)
-  first = open_page()
-  first.set_frame_rate(1)
+  first = open_page(frame_rate: 1)
   first.click("Let years pass")
-  second = open_skerry()
-  second.set_frame_rate(1)
+  second = open_skerry(frame_rate: 1)
   wait(20s)
   for tab in [first, second] {
     expect tab.texts(css("h2")) == ["Before the birds"] and not is_letting_years_pass(tab)
@@ -93,8 +91,7 @@ test "a spring that was asked of one stack never falls on the next, heard of or 
   (control, is_heard) =
     each(("Let years pass", true), ("Let years pass", false), ("Next spring", false))
   years_played_there = each(0, 1)
-  tab = open_skerry()
-  tab.set_frame_rate(1)
+  tab = open_skerry(frame_rate: 1)
   tab.click(control)
 
   var other = Colony(99)
@@ -110,8 +107,7 @@ test "a spring that was asked of one stack never falls on the next, heard of or 
 }
 
 test "starting a new stack stops the years in its own tab" {
-  tab = open_page()
-  tab.set_frame_rate(1)
+  tab = open_page(frame_rate: 1)
   tab.click("Let years pass")
   make_change(tab, :new_stack, 0)
   wait(11s)
@@ -260,8 +256,7 @@ test "whichever save is refused, and whenever, the page says so and changes noth
   set_time_limit(6m)
   key = each("cliff", "colony")
   is_met_on_opening = each(true, false)
-  tab = open_skerry()
-  tab.set_frame_rate(1)
+  tab = open_skerry(frame_rate: 1)
   tab.click("Let years pass")
   expect tab.count(css(".toast")) == 0
 
@@ -299,8 +294,7 @@ test "a shelf that's walled at both ends stays empty until a crack is cut up to 
 }
 
 test "the years pass by themselves until they're paused" {
-  tab = open_skerry()
-  tab.set_frame_rate(1)
+  tab = open_skerry(frame_rate: 1)
   tab.click("Let years pass")
   expect tab.texts(css("h2")) == ["Year 1"]
   wait(11s)
@@ -311,8 +305,7 @@ test "the years pass by themselves until they're paused" {
 }
 
 test "a year doesn't turn in the middle of a stroke, or while the tab is hidden" {
-  tab = open_skerry()
-  tab.set_frame_rate(1)
+  tab = open_skerry(frame_rate: 1)
   tab.click("Let years pass")
   point_to(tab, 12, 1)
   tab.pointer_down()
@@ -335,8 +328,7 @@ test "the page goes on when the browser can't save" {
 }
 
 test "the years go on while saving fails, and a damaged save isn't thrown away to make room" {
-  tab = open_skerry()
-  tab.set_frame_rate(1)
+  tab = open_skerry(frame_rate: 1)
   tab.store(:local, "colony", "damaged")
   tab.set_storage_full(true)
   tab.click("Let years pass")

@@ -3,7 +3,9 @@ import test_tabs { BrowserTab, becomes_true, css, role, wait }
 import ./rules/cliff { Cliff }
 import ./rules/samples { first_colony_in, golden_year_50 }
 import ./rules/stacks { Stack }
-import ./visitor { canvas, caption_at, color, counts, drag, neighborhoods, open_page, point_to }
+import ./visitor {
+  canvas, caption_at, color, counts, drag, neighborhoods, open_page, point_to, situation,
+}
 
 with test_tabs
 
@@ -72,8 +74,7 @@ test "a past year's birds are at their nests at once, and later ones aren't" {
 
 test "looking back changes nothing, and leaves the tool and the undo history as they were" {
   set_time_limit(3m)
-  tab = open_page()
-  tab.set_frame_rate(1)
+  tab = open_page(frame_rate: 1)
   drag(tab, "Ledge", (5, 7), (8, 7))
   drag(tab, "Rock", (27, 0), (27, 0))
   tab.click("Undo")
@@ -129,17 +130,9 @@ test "the slider works by the keys, the pointer and a finger" {
   expect shown(tab) == "Year 3"
 }
 
-fn open_year(year: Int) -> BrowserTab {
-  tab = open_page()
-  tab.set_frame_rate(1)
-  tab.store(:local, "colony", json.encode(first_colony_in(year)))
-  tab.reload()
-  tab
-}
-
 test "a tab stays on its year while another passes years, until the diary has lost it" {
   set_time_limit(3m)
-  tab = open_year(45)
+  tab = open_page(frame_rate: 1, colony: json.encode(first_colony_in(45)))
   for (key, year) in [("left", "Year 45"), ("home", "Year 16"), ("right", "Year 17")] {
     tab.press_in(slider, key)
     expect shown(tab) == year
@@ -172,10 +165,8 @@ test "a reload, or a new stack in any tab, returns to Now" {
 }
 
 test "an older save opens with its nests, and offers only its springs from now on" {
-  tab = open_page()
-  tab.store(:local, "cliff", json.encode(Cliff.from_picture("__#\"\".___\n#########\n#########")))
-  tab.store(:local, "colony", golden_year_50)
-  tab.reload()
+  cliff = Cliff.from_picture("__#\"\".___\n#########\n#########")
+  tab = open_page(cliff: cliff, colony: golden_year_50)
   expect shown(tab) == "Now" and counts(tab) == ["3", "1", "2"] and tab.is_disabled(slider)
   tab.click("Next spring")
   for (key, year) in [("home", "Year 51"), ("right", "Now")] {
@@ -208,7 +199,7 @@ test "a postcard is of the year that's shown" {
 
 test "a followed pair stays followed, from before its arrival until after it has gone" {
   set_time_limit(2m)
-  tab = open_year(28)
+  tab = open_page(frame_rate: 1, colony: json.encode(first_colony_in(28)))
   slide_to(tab, 8)
   drag(tab, "Watch", (26, 6), (26, 6))
   for (year, situation) in [

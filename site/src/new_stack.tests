@@ -1,6 +1,6 @@
 import json
 import test_tabs { BrowserTab, css, role, wait }
-import ./visitor { drag, is_within, middle_of, open_page, open_touch_screen, tap_at, window_of }
+import ./visitor { drag, is_within, middle_of, open_page, tap_at, window_of }
 
 with test_tabs
 
@@ -28,7 +28,7 @@ fn warns(tab: BrowserTab, width: Int, height: Int) -> Bool {
 test "on a small screen, the warning is in view from the start, and at each stack" {
   set_time_limit(3m)
   (width, height) = each((320, 454), (375, 553), (800, 304), (844, 340))
-  tab = open_touch_screen(width, height)
+  tab = open_page(width, height, hand: :finger)
   tab.tap("New stack")
   wait(1s)
   expect warns(tab, width, height)
@@ -49,7 +49,7 @@ test "on a small screen, the warning is in view from the start, and at each stac
 test "a second tap where New stack was, or Enter, starts no stack" {
   set_time_limit(3m)
   (width, height) = each((750, 342), (800, 304))
-  tab = open_touch_screen(width, height)
+  tab = open_page(width, height, hand: :finger)
   spot = middle_of(tab.bounding_box("New stack"))
   tap_at(tab, spot)
   wait(600ms)
@@ -68,8 +68,7 @@ test "a second tap where New stack was, or Enter, starts no stack" {
 test "in any window, a stack can be picked only under its warning, and never where New stack was" {
   set_time_limit(5m)
   width = each(320, 375, 568, 750, 961, 1280)
-  tab = open_touch_screen(width, 800)
-  tab.set_frame_rate(1)
+  tab = open_page(width, 800, hand: :finger, frame_rate: 1)
   for height in [256, 304, 360, 417, 553, 800] {
     tab.resize(width, height)
     tab.focus("New stack")
@@ -89,7 +88,7 @@ test "in any window, a stack can be picked only under its warning, and never whe
 }
 
 test "toasts don't cover the warning, and are back once the dialog has closed" {
-  tab = open_touch_screen(800, 304)
+  tab = open_page(800, 304, hand: :finger)
   for key in ["cliff", "colony"] { tab.store(:local, key, "damaged") }
 
   tab.tap("New stack")

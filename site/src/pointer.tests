@@ -1,7 +1,9 @@
 import json
 import test_tabs { BoundingBox, BrowserTab, css, wait }
 import ./rules/cliff { Cliff, Place, every_place }
-import ./visitor { canvas, caption_at, counts, drag, open_page, open_skerry, pixel_of, point_to }
+import ./visitor {
+  canvas, caption, caption_at, counts, drag, open_page, open_skerry, pixel_of, point_to,
+}
 
 with test_tabs
 
@@ -104,14 +106,6 @@ fn changed_places(tab: BrowserTab) -> List<Place> {
   every_place().filter(place => built.at(place) != solid.at(place))
 }
 
-fn open_solid(width: Int, height: Int) -> BrowserTab {
-  tab = open_page()
-  tab.resize(width, height)
-  tab.store(:local, "cliff", json.encode(solid))
-  wait(500ms)
-  tab
-}
-
 // The tiles that reach into a box on the canvas, when the scene is magnified about its middle.
 fn tiles_in(tab: BrowserTab, zoom: F64, area: BoundingBox) -> List<Place> {
   box = tab.bounding_box(canvas)
@@ -129,7 +123,7 @@ test "wherever a drag goes, it works on exactly the tiles on its way that are in
   set_time_limit(4m)
   (width, height) = each((1280, 800), (1100, 500), (390, 800))
   zoom_presses = each(0, 1, 2)
-  tab = open_solid(width, height)
+  tab = open_page(width, height, cliff: solid)
   tab.click("Turf")
   for _ in 0..zoom_presses { tab.click("Zoom in") }
 
@@ -165,7 +159,7 @@ fn box_round(a: (F64, F64), b: (F64, F64)) -> BoundingBox {
 }
 
 test "a ledge goes no further once its row has been scrolled out of the window" {
-  tab = open_solid(800, 600)
+  tab = open_page(800, 600, cliff: solid)
   point_to(tab, 13, 16)
   tab.pointer_down()
   point_to(tab, 14, 16)
@@ -212,7 +206,7 @@ test "the right button builds nothing, and the left does" {
 fn caption_after(tab: BrowserTab, keys: [Str]) -> Text {
   for key in keys { tab.press(key) }
 
-  tab.texts(css(".caption")).join("")
+  caption(tab)
 }
 
 test "with Watch, the arrows reach each guillemot of a crowd, and Enter opens its card" {

@@ -1,5 +1,6 @@
 import test_tabs { BrowserTab, TestColor, wait }
-import ./visitor { color, counts, drag, open_old_save, open_page, open_skerry, point_to }
+import ./rules/samples { golden_year_8 }
+import ./visitor { color, counts, drag, open_page, open_skerry, point_to }
 
 with test_tabs
 
@@ -28,8 +29,7 @@ test "with less motion, it's there at once" {
 
 test "a cliff that's all ledges fills up with guillemots" {
   set_time_limit(4m)
-  tab = open_page()
-  tab.set_frame_rate(1)
+  tab = open_page(frame_rate: 1)
   tiles = List.filled(28 * 18, `"ledge"`) + List.filled(28, `"air"`)
   tab.store(:local, "cliff", "\{\"tiles\":[{tiles.join(",")}]}")
   for _ in 0..16 { tab.click("Next spring") }
@@ -55,7 +55,7 @@ fn is_red(seen: TestColor) -> Bool { seen.r > 190 and seen.g < 90 }
 // The rafts are centered a fifth, a half and four fifths of the way across. Only kittiwakes are
 // offshore in this save, and the sea has nothing else so white or so dark.
 test "only the species that are offshore have a raft" {
-  tab = open_old_save()
+  tab = open_page(colony: golden_year_8)
   tab.set_reduced_motion(true)
   expect [5.1, 13.5, 21.9].map(column => has_raft(tab, column)) == [false, true, false]
 }

@@ -1,25 +1,40 @@
-// What the page tests share: opening the page, and finding a tile on its canvas.
+// What the page tests share: opening the page, finding a tile on its canvas, and reading it back.
+import json
 import test_tabs { BoundingBox, BrowserTab, TestColor, css, open_blank_tab, wait }
-import ./rules/samples { golden_year_8 }
+import ./rules/cliff { Cliff }
 
 pub const canvas = css("canvas")
 
-pub fn open_page() -> BrowserTab {
-  tab = open_blank_tab()
-  tab.resize(1280, 800)
-  tab.set_frame_rate(4)
-  tab.visit("/")
-  wait(500ms)
-  tab
-}
+pub type Hand = mouse | finger
 
-pub fn open_touch_screen(width: Int, height: Int) -> BrowserTab {
+// A cliff, or a colony's saved text, is in the browser's storage before the page loads. A lower
+// frame rate makes long waits cheaper.
+pub fn open_page(
+  width: Int = 1280,
+  height: Int = 800,
+  hand: Hand = :mouse,
+  frame_rate: Int = 4,
+  cliff: Cliff? = none,
+  colony: Str? = none,
+) -> BrowserTab {
   tab = open_blank_tab()
-  tab.add_touch_screen()
+  if hand == :finger { tab.add_touch_screen() }
+  if cliff is some(built) { tab.store(:local, "cliff", json.encode(built)) }
+  if colony is some(saved) { tab.store(:local, "colony", saved) }
   tab.resize(width, height)
   tab.set_frame_rate(4)
   tab.visit("/")
   wait(500ms)
+  tab.set_frame_rate(frame_rate)
+  tab
+}
+
+// The skerry's only dry perch is its flat top, which is row 2 of columns 11 to 16.
+pub fn open_skerry(frame_rate: Int = 4) -> BrowserTab {
+  tab = open_page()
+  tab.click("New stack")
+  tab.click("A low skerry")
+  tab.set_frame_rate(frame_rate)
   tab
 }
 
@@ -51,14 +66,6 @@ pub fn is_within(inner: BoundingBox, outer: BoundingBox) -> Bool {
 
 pub fn window_of(width: Int, height: Int) -> BoundingBox {
   BoundingBox { x: 0.0, y: 0.0, width: F64(width), height: F64(height) }
-}
-
-pub fn open_old_save() -> BrowserTab {
-  tab = open_page()
-  tab.store(:local, "colony", golden_year_8)
-  tab.reload()
-  wait(500ms)
-  tab
 }
 
 // This is worked out apart from the page's camera. The scene is 28 tiles of 36 across, and 736
@@ -98,9 +105,24 @@ pub fn shows_rock(tab: BrowserTab, column: Int, row: Int) -> Bool {
   seen.r > seen.b + 25 and seen.r > seen.g + 10
 }
 
+// Fidra has one neighborhood on the small stack, and one across the water from it. These points are
+// in the corners of their labels.
+pub fn fidra_labels(tab: BrowserTab) -> List<Text> {
+  [(26.45, 4.97), (18.45, 6.97)].map(((column, row)) => {
+    seen = color(tab, column, row)
+    match (seen.r, seen.g, seen.b) {
+      (0xf8, 0xf3, 0xe8) => "plain"
+      (0xff, 0xe2, 0x78) => "highlighted"
+      else => "none"
+    }
+  })
+}
+
+pub fn caption(tab: BrowserTab) -> Text { tab.texts(css(".caption")).join("") }
+
 pub fn caption_at(tab: BrowserTab, column: Int, row: Int) -> Text {
   point_to(tab, column, row)
-  tab.texts(css(".caption")).join("")
+  caption(tab)
 }
 
 // The year, any dialog's title, any sign of looking back, and every switch that's on.
@@ -117,10 +139,5 @@ pub fn neighborhoods(tab: BrowserTab) -> List<Text> {
   tab.texts(css(".neighborhoods tr:has(.swatch)"))
 }
 
-// The skerry's only dry perch is its flat top, which is row 2 of columns 11 to 16.
-pub fn open_skerry() -> BrowserTab {
-  tab = open_page()
-  tab.click("New stack")
-  tab.click("A low skerry")
-  tab
-}
+// What the open card says of where its pair is.
+pub fn situation(tab: BrowserTab) -> Text { tab.texts(css(".situation")).join("") }

@@ -1,23 +1,21 @@
 import test_tabs { BrowserTab, css, role, wait }
 import ./rules/approach { Airways }
 import ./rules/names { pair_name }
-import ./rules/samples { first_colony_in }
+import ./rules/samples { first_colony_in, golden_year_8 }
 import ./rules/stacks { Stack }
 import ./visitor {
-  canvas, caption_at, color, doings, drag, is_within, open_old_save, open_page, open_skerry,
-  open_touch_screen, pixel_of, window_of,
+  canvas, caption_at, color, doings, drag, fidra_labels, is_within, open_page, open_skerry,
+  pixel_of, situation, window_of,
 }
 
 with test_tabs
 
 // Pearl & Sandy have the middle unit of this tile, on the arch's highest shelf.
 fn follow_pearl() -> BrowserTab {
-  tab = open_old_save()
+  tab = open_page(colony: golden_year_8)
   drag(tab, "Watch", (7, 9), (7, 9))
   tab
 }
-
-fn situation(tab: BrowserTab) -> Text { tab.texts(css(".situation")).join("") }
 
 test "watching a bird opens its history, and builds nothing" {
   tab = follow_pearl()
@@ -69,7 +67,7 @@ test "a pair moves from a site that isn't mended, and Undo doesn't move it back"
 }
 
 test "the list of families accounts for every nest, with the largest first" {
-  tab = open_old_save()
+  tab = open_page(colony: golden_year_8)
   tab.click("Families")
   expect tab.texts(css(".families td"))[..3] == ["Skomer", "guillemot", "9"]
   expect tab.texts(css(".families td:last-child")).sum(text => text.to_int() else 0) == 72
@@ -80,7 +78,7 @@ test "the list of families accounts for every nest, with the largest first" {
 }
 
 test "the list of families leaves out the nests that building has spoiled" {
-  tab = open_old_save()
+  tab = open_page(colony: golden_year_8)
   tab.click("Families")
   drag(tab, "Rock", (11, 10), (11, 10))
   expect tab.is_visible("70 pairs nesting")
@@ -122,7 +120,7 @@ test "a followed pair is tied to its offspring, and not to the rest of its famil
 
 test "the diary and a pair's story tell of the homecomings once the gully is open again" {
   set_time_limit(2m)
-  tab = open_old_save()
+  tab = open_page(colony: golden_year_8)
   for _ in 0..2 { tab.click("Next spring") }
 
   drag(tab, "Watch", (14, 7), (14, 7))
@@ -158,19 +156,6 @@ test "a pair's name is in view, whether it's picked on the cliff or at the foot 
   }
 }
 
-// Fidra has one neighborhood on the small stack, and one across the water from it. These points are
-// in the corners of their labels.
-pub fn fidra_labels(tab: BrowserTab) -> List<Text> {
-  [(26.45, 4.97), (18.45, 6.97)].map(((column, row)) => {
-    seen = color(tab, column, row)
-    match (seen.r, seen.g, seen.b) {
-      (0xf8, 0xf3, 0xe8) => "plain"
-      (0xff, 0xe2, 0x78) => "highlighted"
-      else => "none"
-    }
-  })
-}
-
 test "the Families view labels each neighborhood, and highlights the followed pair's" {
   tab = open_page()
   expect fidra_labels(tab) == ["none", "none"]
@@ -183,7 +168,7 @@ test "the Families view labels each neighborhood, and highlights the followed pa
 }
 
 fn watch_by_touch(width: Int, height: Int) -> BrowserTab {
-  tab = open_touch_screen(width, height)
+  tab = open_page(width, height, hand: :finger)
   tab.tap("Watch")
   tab
 }

@@ -81,8 +81,7 @@ test "the challenges measure the colony, and one that's met is cheered once" {
 
 test "a first visit that's left alone has the same year 150 as ever" {
   set_time_limit(5m)
-  tab = open_page()
-  tab.set_frame_rate(1)
+  tab = open_page(frame_rate: 1)
   for _ in 8..150 { tab.click("Next spring") }
 
   expect tab.texts(css("h2")) == ["Year 150"] and counts(tab) == ["66", "17", "19"]

@@ -2,8 +2,7 @@ import json
 import test_tabs { css }
 import ../rules/cliff { Cliff }
 import ../rules/layout { Layout, kittiwake }
-import ../visitor { drag, neighborhoods, open_page }
-import ../watching { fidra_labels }
+import ../visitor { drag, fidra_labels, neighborhoods, open_page }
 
 with test_tabs
 
@@ -47,10 +46,8 @@ test "a spoiled site breaks up its neighborhood at once, and Undo brings it back
   var layout = Layout {}
   for row in [4, 7, 10] { _ = layout.add('A', kittiwake(15, row: row)) }
 
-  tab = open_page()
   cliff = Cliff.from_picture("{"....._#\n......#\n......#\n".repeat(3)}......#\n......#")
-  tab.store(:local, "cliff", json.encode(cliff))
-  tab.store(:local, "colony", json.encode(layout.colony_in(1)))
+  tab = open_page(cliff: cliff, colony: json.encode(layout.colony_in(1)))
   tab.click("Families")
   expect neighborhoods(tab) == ["Foula kittiwake 3 Ailsa & Finlay"]
   drag(tab, "Rock", (5, 7), (5, 7))

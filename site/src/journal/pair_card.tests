@@ -5,16 +5,9 @@ import ../rules/colony { Colony }
 import ../rules/families { ancestors }
 import ../rules/layout { Layout, cap, guillemot, puffin, shelf, shelf_of }
 import ../rules/samples { first_colony_in }
-import ../visitor { canvas, drag, is_within, open_page, open_skerry, open_touch_screen, pixel_of }
+import ../visitor { Hand, canvas, drag, is_within, open_page, open_skerry, pixel_of, situation }
 
 with test_tabs
-
-fn open_with(picture: Str, colony: Colony) -> BrowserTab {
-  tab = open_page()
-  tab.store(:local, "cliff", json.encode(Cliff.from_picture(picture)))
-  tab.store(:local, "colony", json.encode(colony))
-  tab
-}
 
 fn heritage(tab: BrowserTab) -> List<Text> { tab.texts(css(".heritage")) }
 fn life(tab: BrowserTab) -> List<Text> { tab.texts(css(".pair .diary p")) }
@@ -31,7 +24,10 @@ fn with_a_third_generation_due() -> Colony {
 
 test "a card counts the generations at a site, while its pair is on the cliff there" {
   set_time_limit(2m)
-  tab = open_with(cap, with_a_third_generation_due())
+  tab = open_page(
+    cliff: Cliff.from_picture(cap),
+    colony: json.encode(with_a_third_generation_due()),
+  )
   tab.click("Next spring")
   drag(tab, "Watch", (11, 9), (11, 9))
   three = "This site has been in the family for 3 generations."
@@ -53,7 +49,7 @@ test "a chick that lost its parents' site to a living pair has nothing of it on 
   var layout = shelf_of("AAA.AAAAABBBBB.BBB")
   dead = layout.add('A', guillemot(36), last_year: 9)
   _ = layout.add('B', guillemot(36, row: 7))
-  tab = open_with(shelf, layout.expecting([dead]))
+  tab = open_page(cliff: Cliff.from_picture(shelf), colony: json.encode(layout.expecting([dead])))
   tab.click("Next spring")
 
   // Unit 47 is the last of its tile.
@@ -65,8 +61,6 @@ test "a chick that lost its parents' site to a living pair has nothing of it on 
   expect tab.is_visible("In their first spring at this site.")
   expect life(tab) == ["Settled 4 tiles up and 16 across."] and heritage(tab).is_empty()
 }
-
-fn situation(tab: BrowserTab) -> Text { tab.texts(css(".situation")).join("") }
 
 test "a pair that moves back to an earlier site isn't in its first spring there" {
   set_time_limit(2m)
@@ -115,11 +109,7 @@ test "an old family's tree can be read, from its founders down to generation 20 
   colony = first_colony_in(150)
   youngest = colony.book.pairs.values().last_where(it => pair_name(it.id) == "Oona & Percy")
     else panic("they're in the book")
-  tab = open_page()
-  tab.set_frame_rate(1)
-  tab.resize(width, height)
-  tab.store(:local, "colony", json.encode(colony))
-  tab.reload()
+  tab = open_page(width, height, frame_rate: 1, colony: json.encode(colony))
   tab.click("Families")
   tab.click("Foula")
   expect tab.texts(css(".pair h3")) == ["Ailsa & Finlay"]
@@ -164,10 +154,8 @@ fn long_line(year: Int) -> Colony {
 test "however long the years are, every row of a tree is whole, all the way down" {
   set_time_limit(3m)
   year = each(3000, 1_000_000_000_000_000)
-  tab = if each(true, false) { open_touch_screen(360, 740) } else { open_page() }
-  tab.set_frame_rate(1)
-  tab.store(:local, "colony", json.encode(long_line(year)))
-  tab.reload()
+  (width, height, hand) = each((360, 740, Hand.finger), (1280, 800, Hand.mouse))
+  tab = open_page(width, height, hand: hand, frame_rate: 1, colony: json.encode(long_line(year)))
   tab.click("Families")
   tab.click("Foula")
   for id in 1..=14 {
@@ -183,10 +171,7 @@ test "however long the years are, every row of a tree is whole, all the way down
 test "the deepest row leads on, however it's opened, and the way back up doesn't lead down again" {
   set_time_limit(3m)
   way = each("right", "enter", "click")
-  tab = open_page()
-  tab.set_frame_rate(1)
-  tab.store(:local, "colony", json.encode(long_line(30)))
-  tab.reload()
+  tab = open_page(frame_rate: 1, colony: json.encode(long_line(30)))
   tab.click("Families")
   tab.click("Foula")
   for _ in 0..2 {
