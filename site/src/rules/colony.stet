@@ -4,6 +4,7 @@ import random
 import ./approach { Airways }
 import ./census { Census }
 import ./cliff { Cliff }
+import ./fairness { gave_a_fair_turn, let_come_home }
 import ./family_colors { FamilyColors, colors_for }
 import ./nests { Nest, Species, meets_needs, suitable_nests, suits }
 import ./newcomers { settle_newcomers }
@@ -171,7 +172,7 @@ pub fn Colony.next_spring(edit self, airways: Airways) {
   // A waiting pair gets its old site back whenever that's suitable and free.
   claim every id, pair in old @book.pairs {
     if pair.is_alive(@year) {
-      @sites.let_come_home(old @sites, (old @book).old_sites(), airways, id, pair.species)
+      let_come_home(@sites, old @sites, (old @book).old_sites(), airways, id, pair.species)
     }
   }
 
@@ -180,7 +181,7 @@ pub fn Colony.next_spring(edit self, airways: Airways) {
   // Newcomers choose the fitting space nearest their own kind, and so do displaced pairs.
   claim every id, pair in @book.pairs {
     if pair.is_alive(@year) {
-      @sites.gave_a_fair_turn((old @book).old_sites(), airways, id, pair.species)
+      gave_a_fair_turn(@sites, (old @book).old_sites(), airways, id, pair.species)
     }
   }
 
@@ -229,7 +230,7 @@ pub fn Colony.next_spring(edit self, airways: Airways) {
   }
 
   prove every it in comers {
-    sites.gave_a_fair_turn(old_sites, airways, it.id, it.species)
+    gave_a_fair_turn(sites, old_sites, airways, it.id, it.species)
   }
 
   prove every id, pair in @book.pairs {
@@ -312,12 +313,12 @@ fn give_out_sites(
 
   claim every id, pair in book.pairs {
     if pair.is_alive(year) {
-      result.sites.let_come_home(earlier, old_sites, airways, id, pair.species)
+      let_come_home(result.sites, earlier, old_sites, airways, id, pair.species)
     }
   }
 
   claim every it in result.comers {
-    result.sites.gave_a_fair_turn(old_sites, airways, it.id, it.species)
+    gave_a_fair_turn(result.sites, old_sites, airways, it.id, it.species)
   }
 
   returning = book.returning(year)
@@ -327,8 +328,8 @@ fn give_out_sites(
   }
 
   prove every it in returning {
-    sites.gave_a_fair_turn(old_sites, airways, it.id, it.species)
-      and sites.let_come_home(earlier, old_sites, airways, it.id, it.species)
+    gave_a_fair_turn(sites, old_sites, airways, it.id, it.species)
+      and let_come_home(sites, earlier, old_sites, airways, it.id, it.species)
   }
 
   spec settled = sites
@@ -345,7 +346,7 @@ fn give_out_sites(
   }
 
   prove every it in returning {
-    sites.gave_a_fair_turn(old_sites, airways, it.id, it.species)
+    gave_a_fair_turn(sites, old_sites, airways, it.id, it.species)
   }
 
   prove every id, nest in sites.nests {

@@ -1,10 +1,12 @@
 // The newcomers' turns. Family decides who goes next, and to which of the spaces on offer.
 import ./approach { Airways }
+import ./fairness { gave_a_fair_turn, stays_fair }
 import ./heirs { inheritance }
 import ./nests { Nest, Species, suits }
 import ./pairs { Pair }
 import ./ring_book { RingBook }
-import ./sites { Nearest, Sites, an_offer_is_fair, nearest_to, preference }
+import ./sites { Sites }
+import ./turns { Nearest, nearest_to, on_offer, preference, take_turn }
 
 // Strangers go before the chicks until this many families of their species have nests.
 const enough_families = 4
@@ -36,10 +38,10 @@ pub fn settle_newcomers(
 
   // Family never draws a newcomer away from the spaces nearest its own kind.
   claim every pair in result {
-    sites.gave_a_fair_turn(old_sites, airways, pair.id, pair.species)
+    gave_a_fair_turn(sites, old_sites, airways, pair.id, pair.species)
   }
 
-  claim sites.stays_fair(old sites, old_sites, airways, book.next_id)
+  claim stays_fair(sites, old sites, old_sites, airways, book.next_id)
 
   // Nobody gets in first to an heir's very site, but an heir to it whose parents came no later.
   claim every j, later in result {
@@ -52,7 +54,6 @@ pub fn settle_newcomers(
   var vacancies = sites.vacancies(airways)
   var families = Species.all.map(species => nests_by_family(sites, book, species))
   while waiting.first()?.species is some(species) {
-    // The vacancies are found once, and each turn keeps them up to date.
     invariant every space: Nest { vacancies.has(space) == sites.is_vacant(airways, space) }
     invariant every pair in waiting { newcomers.has(pair) }
     invariant every pair in newcomers {
@@ -63,10 +64,10 @@ pub fn settle_newcomers(
     invariant every id, _ in sites.nests { id < book.next_id + arrived.size }
     invariant only_adds(old sites, sites, airways, arrived)
     invariant every pair in arrived {
-      sites.gave_a_fair_turn(old_sites, airways, pair.id, pair.species)
+      gave_a_fair_turn(sites, old_sites, airways, pair.id, pair.species)
     }
 
-    invariant sites.stays_fair(old sites, old_sites, airways, book.next_id)
+    invariant stays_fair(sites, old sites, old_sites, airways, book.next_id)
     invariant every pair in arrived {
       every later in waiting { gave_way(book, pair, sites.nests.get(pair.id), later) }
     }
@@ -78,9 +79,9 @@ pub fn settle_newcomers(
     }
 
     id = book.next_id + arrived.size
-    offered = sites.on_offer(airways, vacancies, species)
+    offered = on_offer(sites, airways, vacancies, species)
     turn = next_turn(book, waiting, species, families[Int(species)], offered)
-    end_turn(edit sites, edit vacancies, airways, old_sites, id, species, turn?.space)
+    take_turn(edit sites, edit vacancies, airways, old_sites, id, species, turn?.space)
     pair = renumbered(waiting.remove(turn?.index else 0), id)
     prove pair.species == species
     if turn?.space is some(chosen) {
@@ -93,40 +94,6 @@ pub fn settle_newcomers(
   }
 
   arrived
-}
-
-// The pair with this id takes the space that it chose, if there was one to choose.
-fn end_turn(
-  edit sites: Sites,
-  edit vacancies: List<Nest>,
-  airways: Airways,
-  old_sites: Map<Int, Nest>,
-  id: Int,
-  species: Species,
-  choice: Nest?,
-) {
-  proved require every space: Nest { vacancies.has(space) == sites.is_vacant(airways, space) }
-  proved require not old_sites.has(id) and every other, _ in sites.nests { other < id }
-  proved require match choice {
-    some(it) => sites.offers(airways, species, it)
-    none => every space: Nest { not sites.fits(airways, species, space) }
-  }
-
-  claim every space: Nest { vacancies.has(space) == sites.is_vacant(airways, space) }
-  claim sites.nests.get(id) == choice
-  claim every other: Int {
-    other == id or sites.nests.get(other) == (old sites).nests.get(other)
-  }
-
-  claim sites.gave_a_fair_turn(old_sites, airways, id, species)
-  claim sites.stays_fair(old sites, old_sites, airways, id)
-
-  chosen = choice else return
-  sites.settle(id, chosen)
-  prove every other, nest in (old sites).nests { sites.nests.get(other) == nest }
-
-  proof an_offer_is_fair(old sites, sites, old_sites, airways, id, chosen)
-  vacancies.retain(space => not chosen.overlaps(space))
 }
 
 fn renumbered(take pair: Pair, id: Int) -> Pair {
