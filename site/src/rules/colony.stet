@@ -10,8 +10,9 @@ import ./nests { Nest, Species, meets_needs, suitable_nests, suits }
 import ./newcomers { settle_newcomers }
 import ./pairs { Pair }
 import ./recording { record_all }
+import ./returning { is_in_book, lets_all_go_back, settle_returning }
 import ./ring_book { RingBook, is_cut_from, is_in_order_of_arrival, years_remembered }
-import ./sites { Seeker, Sites }
+import ./sites { Sites }
 
 pub const chance_of_a_storm = 0.2
 
@@ -172,7 +173,7 @@ pub fn Colony.next_spring(edit self, airways: Airways) {
   // A waiting pair gets its old site back whenever that's suitable and free.
   claim every id, pair in old @book.pairs {
     if pair.is_alive(@year) {
-      let_come_home(@sites, old @sites, (old @book).old_sites(), airways, id, pair.species)
+      let_come_home(@sites, old @sites, old @book, airways, id, pair.species)
     }
   }
 
@@ -181,7 +182,7 @@ pub fn Colony.next_spring(edit self, airways: Airways) {
   // Newcomers choose the fitting space nearest their own kind, and so do displaced pairs.
   claim every id, pair in @book.pairs {
     if pair.is_alive(@year) {
-      gave_a_fair_turn(@sites, (old @book).old_sites(), airways, id, pair.species)
+      gave_a_fair_turn(@sites, old @book, airways, id, pair.species)
     }
   }
 
@@ -214,8 +215,7 @@ pub fn Colony.next_spring(edit self, airways: Airways) {
     }
   }
 
-  old_sites = @book.old_sites()
-  prove every id, nest in @sites.nests { old_sites.get(id) == nest }
+  prove is_in_book(@sites, @book)
 
   @year += 1
   var rng = random.stream(@seed, @year)
@@ -224,14 +224,12 @@ pub fn Colony.next_spring(edit self, airways: Airways) {
     if pair.last_year == @year - 1 { census.tally(pair.species).gone += 1 }
   }
 
-  Arrivals { comers, sites } = give_out_sites(@sites, @book, old_sites, airways, @year, edit rng)
+  Arrivals { comers, sites } = give_out_sites(@sites, @book, airways, @year, edit rng)
   prove every id, nest in sites.nests {
     any it in comers { it.id == id and it.species == nest.species }
   }
 
-  prove every it in comers {
-    gave_a_fair_turn(sites, old_sites, airways, it.id, it.species)
-  }
+  prove every it in comers { gave_a_fair_turn(sites, @book, airways, it.id, it.species) }
 
   prove every id, pair in @book.pairs {
     if pair.is_alive(@year) {
@@ -276,16 +274,11 @@ data Arrivals { comers: List<Pair>, sites: Sites }
 fn give_out_sites(
   earlier: Sites,
   book: RingBook,
-  old_sites: Map<Int, Nest>,
   airways: Airways,
   year: Int,
   edit rng: random.Rng,
 ) -> Arrivals {
-  proved require every id, _ in old_sites { id < book.next_id }
-  proved require every id, nest in earlier.nests {
-    old_sites.get(id) == nest and book.pairs.get(id)?.species == nest.species
-  }
-
+  proved require is_in_book(earlier, book)
   claim is_in_order_of_arrival(result.comers)
   claim every pair in result.comers {
     book.expects(pair)
@@ -305,36 +298,25 @@ fn give_out_sites(
     suits(airways, nest) and any it in result.comers { it.id == id and it.species == nest.species }
   }
 
-  claim every id, pair in book.pairs {
-    if pair.is_alive(year) and earlier.nests.get(id) is some(nest) and suits(airways, nest) {
-      result.sites.nests.get(id) == nest
-    }
-  }
-
-  claim every id, pair in book.pairs {
-    if pair.is_alive(year) {
-      let_come_home(result.sites, earlier, old_sites, airways, id, pair.species)
-    }
-  }
-
+  claim lets_all_go_back(result.sites, earlier, book, airways, year)
   claim every it in result.comers {
-    gave_a_fair_turn(result.sites, old_sites, airways, it.id, it.species)
+    gave_a_fair_turn(result.sites, book, airways, it.id, it.species)
   }
 
   returning = book.returning(year)
-  var sites = earlier.after_spring(airways, returning.map(seeker), old_sites)
+  var sites = settle_returning(earlier, book, airways, year)
   prove every id, nest in sites.nests {
     any it in returning { it.id == id and it.species == nest.species }
   }
 
   prove every it in returning {
-    gave_a_fair_turn(sites, old_sites, airways, it.id, it.species)
-      and let_come_home(sites, earlier, old_sites, airways, it.id, it.species)
+    gave_a_fair_turn(sites, book, airways, it.id, it.species)
+      and let_come_home(sites, earlier, book, airways, it.id, it.species)
   }
 
   spec settled = sites
   drawn = book.newcomers(year, edit rng)
-  newcomers = settle_newcomers(edit sites, airways, book, old_sites, drawn)
+  newcomers = settle_newcomers(edit sites, book, airways, drawn)
   prove every id, nest in sites.nests {
     settled.nests.get(id) == nest
       or any it in newcomers { it.id == id and it.species == nest.species }
@@ -345,9 +327,7 @@ fn give_out_sites(
     book.could_enter(it) and it.first_year == year and it.is_alive(year)
   }
 
-  prove every it in returning {
-    gave_a_fair_turn(sites, old_sites, airways, it.id, it.species)
-  }
+  prove every it in returning { gave_a_fair_turn(sites, book, airways, it.id, it.species) }
 
   prove every id, nest in sites.nests {
     (any it in returning { it.id == id and it.species == nest.species })
@@ -355,8 +335,4 @@ fn give_out_sites(
   }
 
   Arrivals { comers: returning + newcomers, sites }
-}
-
-fn seeker(pair: Pair) -> Seeker {
-  Seeker { id: pair.id, species: pair.species, home: pair.last_nest() }
 }

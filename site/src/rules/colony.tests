@@ -195,10 +195,3 @@ test "room is counted in whole nests, and a spoiled site takes none of it" {
     and colony.room(dry("__.\"\"\""), :puffin) == 4
   expect colony.room(dry("___"), :guillemot) == 9
 }
-
-test "a returning pair's home is its own last nest, and not its parents'" {
-  colony = grown("______", 4)
-  pair = colony.book.pairs.values().first_where(it => it.parent is not none)
-    else panic("no chick came back")
-  expect seeker(pair).home == colony.sites.nests.get(pair.id)
-}

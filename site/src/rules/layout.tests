@@ -22,6 +22,9 @@ pub fn puffin(start: Int, row: Int = 9) -> Nest { Nest { species: :puffin, row, 
 
 pub fn kittiwake(start: Int, row: Int = 2) -> Nest { Nest { species: :kittiwake, row, start } }
 
+// No cliff of the tests reaches this row, so a pair that nested on it has to choose again.
+pub const sky = 18
+
 // A family is known by a letter. `founders` has the ids of those of each.
 pub data Layout { book: RingBook = RingBook(), founders: Map<Char, Int> = Map() }
 

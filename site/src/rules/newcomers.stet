@@ -1,4 +1,5 @@
-// The newcomers' turns. Family decides who goes next, and to which of the spaces on offer.
+// The second half of a spring, which is the newcomers' turns. Family decides who goes next, and to
+// which of the spaces on offer. Heirs go first of all, as heirs.stet says.
 import ./approach { Airways }
 import ./fairness { gave_a_fair_turn, stays_fair }
 import ./heirs { inheritance }
@@ -18,15 +19,13 @@ type FamilyNests = Map<Int, List<Nest>>
 data Turn { index: Int, space: Nest }
 
 // Gives out sites, and returns the newcomers in the order of their turns, with ids in that order.
-// Those that found no room are among them. `old_sites` is only for judging the turns.
+// Those that found no room are among them.
 pub fn settle_newcomers(
   edit sites: Sites,
-  airways: Airways,
   book: RingBook,
-  old_sites: Map<Int, Nest>,
+  airways: Airways,
   newcomers: [Pair],
 ) -> List<Pair> {
-  proved require every id, _ in old_sites { id < book.next_id }
   proved require every id, _ in sites.nests { book.pairs.has(id) }
   claim is_numbered_from(book.next_id, result, newcomers)
   claim every pair in newcomers {
@@ -38,10 +37,10 @@ pub fn settle_newcomers(
 
   // Family never draws a newcomer away from the spaces nearest its own kind.
   claim every pair in result {
-    gave_a_fair_turn(sites, old_sites, airways, pair.id, pair.species)
+    gave_a_fair_turn(sites, book, airways, pair.id, pair.species)
   }
 
-  claim stays_fair(sites, old sites, old_sites, airways, book.next_id)
+  claim stays_fair(sites, old sites, book, airways, book.next_id)
 
   // Nobody gets in first to an heir's very site, but an heir to it whose parents came no later.
   claim every j, later in result {
@@ -64,10 +63,10 @@ pub fn settle_newcomers(
     invariant every id, _ in sites.nests { id < book.next_id + arrived.size }
     invariant only_adds(old sites, sites, airways, arrived)
     invariant every pair in arrived {
-      gave_a_fair_turn(sites, old_sites, airways, pair.id, pair.species)
+      gave_a_fair_turn(sites, book, airways, pair.id, pair.species)
     }
 
-    invariant stays_fair(sites, old sites, old_sites, airways, book.next_id)
+    invariant stays_fair(sites, old sites, book, airways, book.next_id)
     invariant every pair in arrived {
       every later in waiting { gave_way(book, pair, sites.nests.get(pair.id), later) }
     }
@@ -81,7 +80,7 @@ pub fn settle_newcomers(
     id = book.next_id + arrived.size
     offered = on_offer(sites, airways, vacancies, species)
     turn = next_turn(book, waiting, species, families[Int(species)], offered)
-    take_turn(edit sites, edit vacancies, airways, old_sites, id, species, turn?.space)
+    take_turn(edit sites, edit vacancies, book, airways, id, species, turn?.space)
     pair = renumbered(waiting.remove(turn?.index else 0), id)
     prove pair.species == species
     if turn?.space is some(chosen) {

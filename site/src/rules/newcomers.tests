@@ -14,7 +14,7 @@ fn turns(layout: Layout, homes: [Int?], picture: Str = shelf) -> List<(Int?, Nes
 
   var sites = layout.sites_in(10)
   airways = Airways(Cliff.from_picture(picture))
-  arrived = settle_newcomers(edit sites, airways, book, book.old_sites(), drawn)
+  arrived = settle_newcomers(edit sites, book, airways, drawn)
   arrived.map(pair => (unit_of(book.parent_of(pair)), sites.nests.get(pair.id)))
 }
 

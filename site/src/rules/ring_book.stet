@@ -72,17 +72,8 @@ pub fn RingBook.new() -> RingBook { RingBook { pairs: Map(), next_id: 0, next_fa
 
 pub fn RingBook.parent_of(self, pair: Pair) -> read Pair? { @pairs.get(try pair.parent) }
 
-// The last nest of each pair that has had one, by the pair's id.
-pub fn RingBook.old_sites(self) -> Map<Int, Nest> {
-  claim every id: Int { result.get(id) == @pairs.get(id)?.last_nest() }
-
-  var sites = Map<Int, Nest>()
-  for id, pair in @pairs {
-    if pair.last_nest() is some(nest) { sites[id] = nest }
-  }
-
-  sites
-}
+// The last nest of the pair with this id. A newcomer isn't in the book, and so has none.
+pub fn RingBook.old_site(self, id: Int) -> Nest? { @pairs.get(id)?.last_nest() }
 
 pub proof fn ids_ascend(book: RingBook) {
   claim every j in 0..book.pairs.size {

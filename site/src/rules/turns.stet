@@ -3,6 +3,7 @@
 import ./approach { Airways }
 import ./fairness { an_offer_is_fair, gave_a_fair_turn, offers, stays_fair, was_there }
 import ./nests { Nest, Species }
+import ./ring_book { RingBook }
 import ./sites { Sites }
 
 // The fitting spaces that are nearest to this species. Whoever needs a site takes one of these.
@@ -26,15 +27,15 @@ pub fn preference(space: Nest, home: Nest?) -> (Int, Int, Int) {
 pub fn take_turn(
   edit sites: Sites,
   edit vacancies: List<Nest>,
+  book: RingBook,
   airways: Airways,
-  old_sites: Map<Int, Nest>,
   id: Int,
   species: Species,
   choice: Nest?,
 ) {
   proved require every space: Nest { vacancies.has(space) == sites.is_vacant(airways, space) }
-  proved require not sites.nests.has(id) and (choice is none or choice != old_sites.get(id))
-  proved require every other, _ in sites.nests { was_there(sites, old_sites, other, id) }
+  proved require not sites.nests.has(id) and (choice is none or choice != book.old_site(id))
+  proved require every other, _ in sites.nests { was_there(sites, book, other, id) }
   proved require match choice {
     some(it) => offers(sites, airways, species, it)
     none => every space: Nest { not sites.fits(airways, species, space) }
@@ -46,14 +47,14 @@ pub fn take_turn(
     other == id or sites.nests.get(other) == (old sites).nests.get(other)
   }
 
-  claim gave_a_fair_turn(sites, old_sites, airways, id, species)
-  claim stays_fair(sites, old sites, old_sites, airways, id)
+  claim gave_a_fair_turn(sites, book, airways, id, species)
+  claim stays_fair(sites, old sites, book, airways, id)
 
   chosen = choice else return
   sites.settle(id, chosen)
   prove every other, nest in (old sites).nests { sites.nests.get(other) == nest }
 
-  proof an_offer_is_fair(old sites, sites, old_sites, airways, id, chosen)
+  proof an_offer_is_fair(old sites, sites, book, airways, id, chosen)
   vacancies.retain(space => not chosen.overlaps(space))
 }
 
