@@ -2,21 +2,18 @@
 // which of the spaces on offer. Heirs go first of all, as heirs.stet says.
 import ./approach { Airways }
 import ./fairness { gave_a_fair_turn, stays_fair }
-import ./heirs { inheritance }
+import ./heirs { gave_way, heirs_turn, puts_heirs_first }
 import ./nests { Nest, Species, suits }
 import ./pairs { Pair }
 import ./ring_book { RingBook }
 import ./sites { Sites }
-import ./turns { Nearest, nearest_to, on_offer, preference, take_turn }
+import ./turns { Nearest, Turn, nearest_to, on_offer, preference, take_turn }
 
 // Strangers go before the chicks until this many families of their species have nests.
 const enough_families = 4
 
 // The nests of one species, by family.
 type FamilyNests = Map<Int, List<Nest>>
-
-// The newcomer at this index takes this space.
-data Turn { index: Int, space: Nest }
 
 // Gives out sites, and returns the newcomers in the order of their turns, with ids in that order.
 // Those that found no room are among them.
@@ -117,18 +114,6 @@ spec fn only_adds(earlier: Sites, sites: Sites, airways: Airways, arrived: [Pair
     }
 }
 
-// If `later` is an heir to the site that the pair took, then so is the pair, and it had the right
-// to go first.
-spec fn gave_way(book: RingBook, pair: Pair, taken: Nest?, later: Pair) -> Bool {
-  if taken is some(site) and later.species == pair.species and inheritance(book, later) == site {
-    outranks(book, pair, site, later)
-  }
-}
-
-spec fn outranks(book: RingBook, pair: Pair, site: Nest, heir: Pair) -> Bool {
-  inheritance(book, pair) == site and (pair.parent else -1) <= (heir.parent else -1)
-}
-
 fn nests_by_family(sites: Sites, book: RingBook, species: Species) -> FamilyNests {
   var families = FamilyNests()
   for id, nest in sites.nests {
@@ -155,56 +140,6 @@ fn next_turn(
   strangers = strangers_turn(waiting, species, offered)
   if strangers is not none and families.size < enough_families { return strangers }
   chicks_turn(book, waiting, species, families, offered) else strangers
-}
-
-spec fn Turn.is_among(self, waiting: [Pair], species: Species, offered: [Nest]) -> Bool {
-  0 <= @index < waiting.size and waiting[@index].species == species and offered.has(@space)
-}
-
-// Even an heir takes only a space that's on offer. While its site isn't one, it's an ordinary
-// chick.
-fn heirs_turn(book: RingBook, waiting: [Pair], species: Species, offered: [Nest]) -> Turn? {
-  claim if result is some(turn) { turn.is_among(waiting, species, offered) }
-  claim puts_heirs_first(result, book, waiting, species, offered)
-
-  var turns = List<Turn>()
-  for index, chick in waiting {
-    invariant every turn in turns {
-      turn.is_among(waiting, species, offered)
-        and inheritance(book, waiting[turn.index]) == turn.space
-    }
-
-    invariant every j in 0..index {
-      if waiting[j].species == species
-          and inheritance(book, waiting[j]) is some(site)
-          and offered.has(site) {
-        any turn in turns { turn.index == j }
-      }
-    }
-
-    if chick.species == species and inheritance(book, chick) is some(space) and offered.has(space) {
-      turns.push(Turn { index, space })
-    }
-  }
-
-  turns.min_by(turn => waiting[turn.index].parent else never)
-}
-
-// While any heir's site is on offer, the earliest such heir goes next, and takes its own site.
-spec fn puts_heirs_first(
-  next: Turn?,
-  book: RingBook,
-  waiting: [Pair],
-  species: Species,
-  offered: [Nest],
-) -> Bool {
-  every heir in waiting {
-    if heir.species == species and inheritance(book, heir) is some(site) and offered.has(site) {
-      next is some(turn)
-        and waiting.get(turn.index) is some(it)
-        and outranks(book, it, turn.space, heir)
-    }
-  }
 }
 
 fn strangers_turn(waiting: [Pair], species: Species, offered: [Nest]) -> Turn? {

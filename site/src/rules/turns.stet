@@ -3,6 +3,7 @@
 import ./approach { Airways }
 import ./fairness { an_offer_is_fair, gave_a_fair_turn, offers, stays_fair, was_there }
 import ./nests { Nest, Species }
+import ./pairs { Pair }
 import ./ring_book { RingBook }
 import ./sites { Sites }
 
@@ -20,6 +21,13 @@ pub fn on_offer(sites: Sites, airways: Airways, vacancies: [Nest], species: Spec
 // The least is the best: the nearest to home, then the highest, and then the leftmost.
 pub fn preference(space: Nest, home: Nest?) -> (Int, Int, Int) {
   (home.map(it => space.distance(it)) else 0, -space.row, space.start)
+}
+
+// Of the pairs that are waiting, the one at this index goes next, and takes this space.
+pub data Turn { index: Int, space: Nest }
+
+pub spec fn Turn.is_among(self, waiting: [Pair], species: Species, offered: [Nest]) -> Bool {
+  0 <= @index < waiting.size and waiting[@index].species == species and offered.has(@space)
 }
 
 // The pair with this id takes the space that it chose, if there was one to choose. The vacancies

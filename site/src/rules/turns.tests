@@ -1,7 +1,6 @@
 // What goes for every turn, whether it's a displaced pair's or a newcomer's.
 import ./layout { Layout, guillemot, kittiwake, puffin, sky }
 import ./newcomers { settle_newcomers }
-import ./pairs { Pair }
 import ./returning { settle_returning }
 import ./samples { dry }
 
