@@ -1,5 +1,6 @@
 // What the stage says and marks, given where the cursor is and who is being followed.
 import ./game
+import ./game/building
 import ./pointer
 import ./rules/cliff { Place }
 import ./rules/names { family_name, full_name }
@@ -14,9 +15,9 @@ import ./scene/route { Route }
 import ./watching
 import ./words
 
-live aimed_at = pointer.cursor.map(at => game.aim(place_under(at)))
+live aimed_at = pointer.cursor.map(at => building.aim(place_under(at)))
 
-live spotted = if game.tool == :watch and pointer.cursor is some(at) {
+live spotted = if building.tool == :watch and pointer.cursor is some(at) {
   watching.resident_at(at)
 } else {
   none
@@ -32,7 +33,7 @@ pub live caption = if @spotted is some(it) {
   pair = game.colony.book.pairs[it.id]
   "{full_name(pair)}, {pair.species.name}s, at this site since year {game.colony.year + 1 - it.years}."
 } else {
-  @perch.map(it => words.describe_perch(game.airways, it, game.residents)) else game.tool.hint
+  @perch.map(it => words.describe_perch(game.airways, it, game.residents)) else building.tool.hint
 }
 
 live walled_in =
@@ -40,7 +41,7 @@ live walled_in =
 
 pub live guides = Guides {
   cursor: if @spotted is none { @aimed_at } else { none },
-  target: if @aimed_at is some(place) { game.target(place) } else { none },
+  target: if @aimed_at is some(place) { building.target(place) } else { none },
   spotted: @spotted?.nest,
   perch: @perch,
   approach: if @perch is not none and @aimed_at is some(place) { approach_to(place) } else { none },

@@ -8,12 +8,12 @@ import ./dock { Dock }
 import ./double_clicks
 import ./field_guide { FieldGuide }
 import ./journal/journal { Journal }
-import ./look_back { LookBack }
 import ./new_stack { NewStack }
 import ./pointer
 import ./postcard
 import ./sound
 import ./stage { Stage }
+import ./year_slider { YearSlider }
 
 type Sheet = field_guide | new_stack
 
@@ -39,7 +39,7 @@ view Page() {
       </button>
     </header>
     <Stage/>
-    <LookBack/>
+    <YearSlider/>
     <Dock/>
     <Journal/>
     match @open_sheet {

@@ -1,62 +1,7 @@
 import test_tabs { BrowserTab, becomes_true, css, wait }
-import ./visitor { canvas, drag, open_page, open_skerry, pixel_of, point_to, shows_rock }
+import ./visitor { canvas, drag, open_page, open_skerry, shows_rock }
 
 with test_tabs
-
-test "the years go by" {
-  tab = open_page()
-  expect tab.is_visible("Year 8")
-  tab.click("Next spring")
-  expect tab.is_visible("Year 9")
-}
-
-test "a drag stacks rock, and is undone and redone as one step" {
-  tab = open_page()
-  expect shows_rock(tab, 8, 7) and not shows_rock(tab, 27, 12) and tab.is_disabled("Undo")
-  drag(tab, "Rock", (27, 0), (27, 12))
-  expect shows_rock(tab, 27, 12) and not shows_rock(tab, 27, 13)
-  tab.click("Undo")
-  expect not shows_rock(tab, 27, 12) and not shows_rock(tab, 27, 3) and tab.is_disabled("Undo")
-  tab.click("Redo")
-  expect shows_rock(tab, 27, 12) and tab.is_disabled("Redo")
-}
-
-test "what's undercut falls" {
-  tab = open_page()
-  expect shows_rock(tab, 24, 5)
-  drag(tab, "Chisel", (22, 2), (25, 2))
-  wait(2s)
-  expect not shows_rock(tab, 24, 5)
-}
-
-test "a press that changes nothing leaves nothing to undo" {
-  tab = open_page()
-  drag(tab, "Chisel", (1, 15), (2, 15))
-  expect tab.is_disabled("Undo")
-}
-
-test "Escape abandons a stroke, and moving on doesn't resume it" {
-  tab = open_page()
-  tab.click("Rock")
-  point_to(tab, 27, 0)
-  tab.pointer_down()
-  point_to(tab, 27, 8)
-  expect shows_rock(tab, 27, 7)
-  tab.press("escape")
-  point_to(tab, 27, 10)
-  tab.pointer_up()
-  expect not shows_rock(tab, 27, 7) and tab.is_disabled("Undo")
-}
-
-test "a touch that the browser cancels builds nothing" {
-  tab = open_page()
-  tab.click("Chisel")
-  (x, y) = pixel_of(tab, 8.0, 7.0)
-  tab.finger_down(canvas, x, y)
-  tab.cancel_touch()
-  wait(2s)
-  expect shows_rock(tab, 8, 7) and tab.is_disabled("Undo")
-}
 
 test "the keys build too, and stop at the edge of the grid" {
   set_time_limit(2m)

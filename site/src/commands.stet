@@ -1,6 +1,7 @@
 // The keyboard shortcuts.
 import widgets/shortcuts { Command }
-import ./game
+import ./game/building
+import ./game/calendar
 import ./tools { Tool }
 
 pub type Action = take_up(Tool) | undo | redo | next_spring | toggle_years
@@ -27,10 +28,10 @@ fn command(id: Action, label: Str, keys: shortcuts.Keys) -> Command<Action> {
 
 pub fn run(action: Action) {
   match action {
-    :take_up(tool) => game.take_up(tool)
-    :undo => game.undo()
-    :redo => game.redo()
-    :next_spring => game.next_spring()
-    :toggle_years => game.toggle_years()
+    :take_up(tool) => building.take_up(tool)
+    :undo => building.undo()
+    :redo => building.redo()
+    :next_spring => calendar.next_spring()
+    :toggle_years => calendar.toggle_years()
   }
 }

@@ -1,6 +1,8 @@
 // The bar under the stage, with the tools and the calendar.
 import icons { Icon }
-import ./game
+import ./game/building
+import ./game/calendar
+import ./game/looking_back
 import ./tools { Tool }
 
 pub view Dock() {
@@ -9,9 +11,9 @@ pub view Dock() {
       for tool in Tool.all {
         <button
           class="plain tool"
-          aria-pressed={game.tool == tool}
-          disabled={game.is_looking_back and tool != :watch}
-          on.click={game.take_up(tool)}
+          aria-pressed={building.tool == tool}
+          disabled={looking_back.is_active and tool != :watch}
+          on.click={building.take_up(tool)}
         >
           <ToolIcon tool={tool}/>
           {tool.label}
@@ -23,8 +25,8 @@ pub view Dock() {
         class="ghost icon"
         aria-label="Undo"
         data-tip="Undo"
-        disabled={not game.can_undo}
-        on.click={game.undo()}
+        disabled={not building.can_undo}
+        on.click={building.undo()}
       >
         <Icon name={icons.undo_2}/>
       </button>
@@ -32,22 +34,22 @@ pub view Dock() {
         class="ghost icon"
         aria-label="Redo"
         data-tip="Redo"
-        disabled={not game.can_redo}
-        on.click={game.redo()}
+        disabled={not building.can_redo}
+        on.click={building.redo()}
       >
         <Icon name={icons.redo_2}/>
       </button>
     </div>
     <div class="row calendar">
       <button
-        aria-pressed={game.are_years_passing}
-        disabled={game.is_looking_back}
-        on.click={game.toggle_years()}
+        aria-pressed={calendar.are_years_passing}
+        disabled={looking_back.is_active}
+        on.click={calendar.toggle_years()}
       >
-        <Icon name={if game.are_years_passing { icons.pause } else { icons.play }}/>
+        <Icon name={if calendar.are_years_passing { icons.pause } else { icons.play }}/>
         "Let years pass"
       </button>
-      <button class="primary" disabled={game.is_looking_back} on.click={game.next_spring()}>
+      <button class="primary" disabled={looking_back.is_active} on.click={calendar.next_spring()}>
         "Next spring"
       </button>
     </div>

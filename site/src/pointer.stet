@@ -1,7 +1,7 @@
 // What the pointer and the arrow keys do on the canvas.
 import page
 import extra/gestures { Motion, Pointers }
-import ./game
+import ./game/building
 import ./rules/cliff { Place, columns, every_place, rows }
 import ./scene/camera { Camera }
 import ./scene/geometry { Point, center_of, place_under, point, tile_size, unit_size }
@@ -45,25 +45,25 @@ pub fn press(event: PointerEvent) {
   if @pointers.count() > 1 { return abandon() }
 
   at = track(event)
-  if game.tool == :watch { return }
+  if building.tool == :watch { return }
   @drawing_pointer = event.id
-  game.begin_stroke(place_under(at), places_in_view())
+  building.begin_stroke(place_under(at), places_in_view())
 }
 
 pub fn move(event: PointerEvent) {
   motion = @pointers.move(event)
-  if motion is some(it) and (game.tool == :watch or it.pointer_count > 1) { @camera.follow(it) }
+  if motion is some(it) and (building.tool == :watch or it.pointer_count > 1) { @camera.follow(it) }
 
   at = track(event)
-  if @drawing_pointer == event.id { game.extend_stroke(place_under(at), places_in_view()) }
+  if @drawing_pointer == event.id { building.extend_stroke(place_under(at), places_in_view()) }
 }
 
 pub fn lift(event: PointerEvent) {
   is_tap = @pointers.lift(event)
   if @drawing_pointer == event.id {
     @drawing_pointer = none
-    game.finish_stroke()
-  } else if is_tap and game.tool == :watch {
+    building.finish_stroke()
+  } else if is_tap and building.tool == :watch {
     watching.look_at(track(event))
   }
 }
@@ -71,7 +71,7 @@ pub fn lift(event: PointerEvent) {
 // A finger's click comes after it has lifted, and goes to whatever is under it by then. Picking a
 // bird may have scrolled the page, so that tap mustn't click.
 pub fn end_touch(event: BasicEvent) {
-  if game.tool == :watch { event.prevent_default() }
+  if building.tool == :watch { event.prevent_default() }
 }
 
 pub fn cancel(event: PointerEvent) {
@@ -81,7 +81,7 @@ pub fn cancel(event: PointerEvent) {
 
 pub fn abandon() {
   @drawing_pointer = none
-  game.abandon_stroke()
+  building.abandon_stroke()
 }
 
 pub fn turn_wheel(event: PointerEvent) {
@@ -108,7 +108,7 @@ pub fn press_key(event: KeyEvent) {
   if event.ctrl or event.meta or event.alt { return }
 
   // Guillemots are a unit apart, and each has to be within reach.
-  stride = if game.tool == :watch { unit_size } else { tile_size }
+  stride = if building.tool == :watch { unit_size } else { tile_size }
   match event.key {
     "ArrowLeft" => step(point(-stride, 0.0), event.shift)
     "ArrowRight" => step(point(stride, 0.0), event.shift)
@@ -142,7 +142,7 @@ fn nearest_inside(place: Place) -> Place {
 
 fn use_tool() {
   at = @cursor else return
-  if game.tool == :watch { return watching.look_at(at) }
-  game.begin_stroke(place_under(at), places_in_view())
-  game.finish_stroke()
+  if building.tool == :watch { return watching.look_at(at) }
+  building.begin_stroke(place_under(at), places_in_view())
+  building.finish_stroke()
 }

@@ -3,12 +3,13 @@ import browser
 import extra/zoomable/buttons
 import ./annotations
 import ./game
-import ./look_back { PastSign }
+import ./game/looking_back
 import ./pointer
 import ./rules/nests { Species }
 import ./scene/camera { closest_zoom }
 import ./scene/painter { Painter, Scene }
 import ./sound
+import ./year_slider { PastSign }
 
 // Someone who asks for less motion is always shown this moment, by which every bird has landed.
 const long_after = 1.0e8
@@ -16,7 +17,7 @@ const long_after = 1.0e8
 live scene = Scene {
   airways: game.airways,
   year: game.colony.year,
-  is_past: game.is_looking_back,
+  is_past: looking_back.is_active,
   is_stormy: game.colony.latest_census().is_stormy,
   residents: game.residents,
   offshore: Species.all.map(species => game.colony.offshore(game.airways, species)),

@@ -1,5 +1,8 @@
 // Which pair is being followed, and which page of the journal is open.
 import ./game
+import ./game/bookmark { Bookmark }
+import ./game/looking_back
+import ./game/saving
 import ./rules/colony { Resident }
 import ./scene/geometry { Point, body_of }
 
@@ -11,13 +14,12 @@ pub table Section | label: Str {
 
 pub var section = Section.diary
 
-// The seed tells this colony from the next, whose pairs will have the same ids.
-var chosen: (u32, Int)? = none
+var chosen_pair: Bookmark? = none
 
 // Whether the slider has moved since that pair was picked.
 pub var has_slid = false
 
-live followed_id = if @chosen is some((seed, id)) and seed == game.colony.seed { id } else { none }
+live followed_id = @chosen_pair?.number_in(game.colony)
 
 pub live followed = if @followed_id is some(id) {
   copy game.colony.book.pairs.get(id)
@@ -27,7 +29,7 @@ pub live followed = if @followed_id is some(id) {
 
 // The pair that's followed, while the year that's shown is before its arrival.
 pub live awaited = if @followed is none and @followed_id is some(id) {
-  copy game.present.book.pairs.get(id)
+  copy saving.present.book.pairs.get(id)
 } else {
   none
 }
@@ -35,7 +37,7 @@ pub live awaited = if @followed is none and @followed_id is some(id) {
 pub fn turn_to(wanted: Section) { @section = wanted }
 
 pub fn follow(id: Int) {
-  @chosen = (game.colony.seed, id)
+  @chosen_pair = Bookmark(game.colony, id)
   @section = :families
   @has_slid = false
 }
@@ -43,10 +45,10 @@ pub fn follow(id: Int) {
 // With no year, it slides to Now.
 pub fn slide_to(year: Int?) {
   @has_slid = true
-  if year is some(past) { game.look_back(past) } else { game.back_to_now() }
+  if year is some(past) { looking_back.go_to(past) } else { looking_back.back_to_now() }
 }
 
-pub fn stop_following() { @chosen = none }
+pub fn stop_following() { @chosen_pair = none }
 
 pub fn look_at(at: Point) {
   resident = resident_at(at) else return stop_following()

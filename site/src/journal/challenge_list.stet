@@ -1,6 +1,7 @@
 // The challenges, and a toast when one is met.
 import widgets/toasts
 import ../game
+import ../game/looking_back
 import ../rules/challenges { Challenge }
 
 live progress = Challenge.all.map(it => it.progress(game.cliff, game.colony.book, game.residents))
@@ -11,7 +12,7 @@ live met = Challenge.all.filter(it => @progress[Int(it)] >= it.goal)
 var cheered = Set.of(@met)
 
 task cheer {
-  run while not game.is_looking_back
+  run while not looking_back.is_active
   restart on @met, game.colony.year
 
   if game.colony.year == 0 { @cheered.clear() }

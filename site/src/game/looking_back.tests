@@ -1,9 +1,9 @@
 import json
 import test_tabs { BrowserTab, becomes_true, css, role, wait }
-import ./rules/cliff { Cliff }
-import ./rules/samples { first_colony_in, golden_year_50 }
-import ./rules/stacks { Stack }
-import ./visitor {
+import ../rules/cliff { Cliff }
+import ../rules/samples { first_colony_in, golden_year_50 }
+import ../rules/stacks { Stack }
+import ../visitor {
   canvas, caption_at, color, counts, drag, neighborhoods, open_page, point_to, situation,
 }
 

@@ -1,13 +1,15 @@
 // The slider that goes through the diary's years, and the sign that a past one is showing.
 import ./double_clicks
 import ./game
+import ./game/looking_back
+import ./game/saving
 import ./watching
 
-pub view LookBack() {
+pub view YearSlider() {
   // Now is one step past the latest spring.
-  live now = game.present.year + 1
-  live first = game.present.first_kept_year()
-  live chosen = if game.is_looking_back { game.colony.year } else { @now }
+  live now = saving.present.year + 1
+  live first = saving.present.first_kept_year()
+  live chosen = if looking_back.is_active { game.colony.year } else { @now }
 
   <div class="look-back">
     <label for="look-back">"Look back"</label>
@@ -17,7 +19,7 @@ pub view LookBack() {
       min={@first}
       max={@now}
       value={@chosen}
-      aria-valuetext={if game.is_looking_back { "Year {game.colony.year}" } else { "Now" }}
+      aria-valuetext={if looking_back.is_active { "Year {game.colony.year}" } else { "Now" }}
       disabled={@first == @now}
       on.touchstart={double_clicks.touch_slider(event)}
       on.input={watching.slide_to(if value < @now { value } else { none })}
@@ -27,7 +29,7 @@ pub view LookBack() {
 }
 
 pub view PastSign() {
-  if game.is_looking_back {
+  if looking_back.is_active {
     <div class="past-sign">
       <strong>"Looking back at year {game.colony.year}"</strong>
       <button
