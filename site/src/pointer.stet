@@ -2,6 +2,7 @@
 import page
 import extra/gestures { Motion, Pointers }
 import ./game/building
+import ./journal/pair_card
 import ./rules/cliff { Place, columns, every_place, rows }
 import ./scene/camera { Camera }
 import ./scene/geometry { Point, center_of, place_under, point, tile_size, unit_size }
@@ -64,8 +65,15 @@ pub fn lift(event: PointerEvent) {
     @drawing_pointer = none
     building.finish_stroke()
   } else if is_tap and building.tool == :watch {
-    watching.look_at(track(event))
+    pick_bird(track(event))
   }
+}
+
+// Where there's no bird, this stops following.
+fn pick_bird(at: Point) {
+  resident = watching.resident_at(at) else return watching.stop_following()
+  watching.follow(resident.id)
+  pair_card.bring_into_view()
 }
 
 // A finger's click comes after it has lifted, and goes to whatever is under it by then. Picking a
@@ -142,7 +150,7 @@ fn nearest_inside(place: Place) -> Place {
 
 fn use_tool() {
   at = @cursor else return
-  if building.tool == :watch { return watching.look_at(at) }
+  if building.tool == :watch { return pick_bird(at) }
   building.begin_stroke(place_under(at), places_in_view())
   building.finish_stroke()
 }

@@ -1,8 +1,8 @@
 // Which pair is being followed, and which page of the journal is open.
 import ./game
 import ./game/bookmark { Bookmark }
-import ./game/looking_back
 import ./game/saving
+import ./journal/tree_scrolling
 import ./rules/colony { Resident }
 import ./scene/geometry { Point, body_of }
 
@@ -15,9 +15,6 @@ pub table Section | label: Str {
 pub var section = Section.diary
 
 var chosen_pair: Bookmark? = none
-
-// Whether the slider has moved since that pair was picked.
-pub var has_slid = false
 
 live followed_id = @chosen_pair?.number_in(game.colony)
 
@@ -39,32 +36,10 @@ pub fn turn_to(wanted: Section) { @section = wanted }
 pub fn follow(id: Int) {
   @chosen_pair = Bookmark(game.colony, id)
   @section = :families
-  @has_slid = false
-}
-
-// With no year, it slides to Now.
-pub fn slide_to(year: Int?) {
-  @has_slid = true
-  if year is some(past) { looking_back.go_to(past) } else { looking_back.back_to_now() }
+  tree_scrolling.resume()
 }
 
 pub fn stop_following() { @chosen_pair = none }
-
-pub fn look_at(at: Point) {
-  resident = resident_at(at) else return stop_following()
-  follow(resident.id)
-  show_card()
-}
-
-// The card's tree scrolls the page to its own row as it's drawn, so this comes after that. A card
-// may be taller than the window, and its name matters most.
-action show_card() {
-  restart if running
-
-  await next_draw()
-  Window.scroll_into_view("pair-card")
-  Window.scroll_into_view("pair-heading")
-}
 
 // Birds are small, so anywhere within about half a tile of one will do.
 pub fn resident_at(at: Point) -> Resident? {

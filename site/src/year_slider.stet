@@ -3,7 +3,13 @@ import ./double_clicks
 import ./game
 import ./game/looking_back
 import ./game/saving
-import ./watching
+import ./journal/tree_scrolling
+
+// With no year, it slides to Now.
+fn slide_to(year: Int?) {
+  tree_scrolling.pause()
+  if year is some(past) { looking_back.go_to(past) } else { looking_back.back_to_now() }
+}
 
 pub view YearSlider() {
   // Now is one step past the latest spring.
@@ -22,7 +28,7 @@ pub view YearSlider() {
       aria-valuetext={if looking_back.is_active { "Year {game.colony.year}" } else { "Now" }}
       disabled={@first == @now}
       on.touchstart={double_clicks.touch_slider(event)}
-      on.input={watching.slide_to(if value < @now { value } else { none })}
+      on.input={slide_to(if value < @now { value } else { none })}
     />
     <span aria-hidden="true">"Now"</span>
   </div>
@@ -35,7 +41,7 @@ pub view PastSign() {
       <button
         class="primary"
         on.click={
-          watching.slide_to(none)
+          slide_to(none)
           Window.focus("look-back")
         }
       >

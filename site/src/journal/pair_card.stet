@@ -1,19 +1,20 @@
 // The pair that's being followed, with its life and its family tree.
 import icons { Icon }
-import extra/tree_view
-import extra/viewers/trees
 import ../game
-import ../rules/families { close_kin, cut_short }
 import ../rules/names { family_name, pair_name }
 import ../rules/pairs { Pair }
 import ../watching
+import ./family_tree { FamilyTree }
 import ./portrait { Portrait }
 import ./story
+
+const card_id: HtmlName = "pair-card"
+const heading_id: HtmlName = "pair-heading"
 
 pub view PairCard(pair: Pair) {
   live resident = game.residents.first_where(it => it.id == pair.id)
 
-  <article id="pair-card" class="pair">
+  <article id={card_id} class="pair">
     <Heading pair={pair}>
       <small class="line">"{family_name(pair.family)} family, generation {pair.generation}"</small>
     </Heading>
@@ -54,7 +55,7 @@ pub view AwaitedCard(pair: Pair) {
 }
 
 view Heading(pair: Pair, children: view()) {
-  <header id="pair-heading">
+  <header id={heading_id}>
     <Portrait species={pair.species}/>
     <div>
       <h3>{pair_name(pair.id)}</h3>
@@ -70,58 +71,12 @@ view Heading(pair: Pair, children: view()) {
   </header>
 }
 
-view FamilyTree(pair: Pair) {
-  live row_id = "{pair.id}"
-  live shown = close_kin(game.colony.book, pair)
-  live has_more = cut_short(game.colony.book, @shown)
+// The card's tree scrolls the page to its own row as it's drawn, so this comes after that. A card
+// may be taller than the window, and its name matters most.
+pub action bring_into_view() {
+  restart if running
 
-  // A tree remembers by id which rows were open. One that's cut short has an id of its own, so that
-  // it's always closed.
-  live outline = trees.from_records(
-    @shown,
-    kin => trees.Item {
-      id: if @has_more.has(kin.id) { "{kin.id}+" } else { "{kin.id}" },
-      label: pair_name(kin.id),
-      detail: story.years(kin, game.colony.year),
-      needs_children: @has_more.has(kin.id),
-      starts_open: kin.generation <= pair.generation,
-    },
-    kin => kin.parent.map(id => "{id}"),
-  )
-
-  // A tree scrolls the page to its selection, which on a phone would pull the slider from under the
-  // finger. So after a slide it has none, and the pair's row is only drawn as selected.
-  live tree = tree_view.tree(
-    @outline,
-    selected: if watching.has_slid { none } else { @row_id },
-    selects_branches: true,
-    on.select: follow(value),
-    on.load: go_on_from(value),
-  )
-
-  // Opening a row that's cut short moves on to that pair's tree. If it were left open, it would do
-  // so again on the way back up.
-  fn go_on_from(id: Str) {
-    @tree.toggle(trees.find(@tree.shown, id) else panic("the row was just opened"))
-    follow(id)
-  }
-
-  if @shown.first()?.parent is some(id) {
-    <small class="earlier">
-      "The top pair are offspring of "
-      <button class="link" on.click={watching.follow(id)}>{pair_name(id)}</button>
-      "."
-    </small>
-  }
-  <tree_view.Rows class="family-tree" tree={@tree} label="Family tree">
-    view row(it) {
-      <tree_view.TreeRow tree={@tree} row={tree_view.Row { ..it, is_selected: it.id == @row_id }}>
-        <tree_view.Label row={it}/>
-      </tree_view.TreeRow>
-    }
-  </tree_view.Rows>
-}
-
-fn follow(id: Str) {
-  watching.follow(id.cut('+').0.to_int() else panic("a row's id is a pair's"))
+  await next_draw()
+  Window.scroll_into_view(card_id)
+  Window.scroll_into_view(heading_id)
 }

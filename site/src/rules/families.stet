@@ -41,6 +41,9 @@ spec fn is_line_of(book: RingBook, pair: Pair, line: [Pair]) -> Bool {
 // Each generation of a tree is indented further, and a phone has room for this many.
 pub const generations_shown = 6
 
+// A tree begins this many generations above its pair, at the great-grandparents.
+const generations_above = 3
+
 // The pair's great-grandparents and their descendants, for as many generations as a tree shows.
 pub fn close_kin(book: RingBook, pair: Pair) -> List<Pair> {
   spec is_in_book = book.pairs.get(pair.id) == pair
@@ -58,9 +61,9 @@ pub fn close_kin(book: RingBook, pair: Pair) -> List<Pair> {
   }
 
   line = ancestors(book, pair)
-  root = if line.is_empty() { pair } else { line[min(3, line.size) - 1] }
+  root = if line.is_empty() { pair } else { line[min(generations_above, line.size) - 1] }
   prove if is_in_book {
-    book.pairs.get(root.id) == root and 0 <= pair.generation - root.generation <= 3
+    book.pairs.get(root.id) == root and 0 <= pair.generation - root.generation <= generations_above
   }
 
   var ids = Set.of([root.id])
@@ -88,7 +91,7 @@ pub fn close_kin(book: RingBook, pair: Pair) -> List<Pair> {
     if other.parent is some(parent) and ids.has(parent) and not is_too_deep { ids.add(id) }
   }
 
-  prove if is_in_book and line.size >= 3 { ids.has(line[1].id) }
+  prove if is_in_book and line.size >= generations_above { ids.has(line[1].id) }
   prove if is_in_book and line.size >= 1 { ids.has(line[0].id) }
   prove if is_in_book { ids.has(pair.id) }
   close = book.pairs.values().filter(other => ids.has(other.id))
@@ -105,7 +108,7 @@ pub fn close_kin(book: RingBook, pair: Pair) -> List<Pair> {
 }
 
 // The ids of those among the kin whose offspring are in the book, but aren't among them.
-pub fn cut_short(book: RingBook, kin: [Pair]) -> Set<Int> {
+pub fn with_hidden_offspring(book: RingBook, kin: [Pair]) -> Set<Int> {
   ids = Set.of(kin.map(it => it.id))
   var parents = Set<Int>()
   for id, other in book.pairs {

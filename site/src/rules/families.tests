@@ -71,9 +71,10 @@ test "close kin stop at the great-grandparents" {
   expect close_kin(book, book.pairs[6]).map(it => it.id) == [2, 3, 5, 6, 7]
 }
 
-test "close kin stop after six generations, and only a line that goes on is cut short" {
+test "close kin stop after six generations, and only a line that goes on has hidden offspring" {
   book = small_book([3, 5, 6, 6, 7, 9])
   kin = close_kin(book, book.pairs[0])
-  expect kin.map(it => it.id) == [0, 1, 2, 3, 5, 6, 7, 8] and cut_short(book, kin) == Set.of([7])
+  expect kin.map(it => it.id) == [0, 1, 2, 3, 5, 6, 7, 8]
+  expect with_hidden_offspring(book, kin) == Set.of([7])
   expect close_kin(book, book.pairs[7]).map(it => it.id) == [3, 5, 6, 7, 8, 9, 10]
 }
