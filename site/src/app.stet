@@ -5,7 +5,6 @@ import widgets/toasts { ToastList }
 import widgets/tooltips { Tooltips }
 import ./commands
 import ./dock { Dock }
-import ./double_clicks
 import ./field_guide { FieldGuide }
 import ./journal/journal { Journal }
 import ./new_stack { NewStack }
@@ -13,6 +12,7 @@ import ./pointer
 import ./postcard
 import ./sound
 import ./stage { Stage }
+import ./stray_presses
 import ./year_slider { YearSlider }
 
 type Sheet = field_guide | new_stack
@@ -21,7 +21,7 @@ var open_sheet: Sheet? = none
 var listener = shortcuts.Listener()
 
 view Page() {
-  <main class="app light" on.mount={double_clicks.listen()} on.keydown={press_key(event)}>
+  <main class="app light" on.mount={stray_presses.listen()} on.keydown={press_key(event)}>
     <header>
       <h1>"Ledges for Seabirds"</h1>
       <button class="ghost" aria-pressed={sound.is_on} on.click={sound.toggle()}>

@@ -1,6 +1,7 @@
-// What the pointer and the arrow keys do on the canvas.
-import page
+// What the pointer and the arrow keys do on the canvas. A press that nobody aimed at it never gets
+// here, since stray_presses.stet has dropped it.
 import extra/gestures { Motion, Pointers }
+import ./cliff_canvas
 import ./game/building
 import ./journal/pair_card
 import ./rules/cliff { Place, columns, every_place, rows }
@@ -31,7 +32,7 @@ fn track(event: PointerEvent) -> Point {
 
 // The canvas may show only part of the scene, and a page that's scrolled only part of the canvas.
 fn places_in_view() -> List<Place> {
-  canvas = page.rect("#cliff") else panic("the canvas is always on the page")
+  canvas = cliff_canvas.box()
   (width, height) = Window.size()
   window_from = point(-canvas.x, -canvas.y)
   window_to = window_from + point(F64(width), F64(height))
@@ -74,12 +75,6 @@ fn pick_bird(at: Point) {
   resident = watching.resident_at(at) else return watching.stop_following()
   watching.follow(resident.id)
   pair_card.bring_into_view()
-}
-
-// A finger's click comes after it has lifted, and goes to whatever is under it by then. Picking a
-// bird may have scrolled the page, so that tap mustn't click.
-pub fn end_touch(event: BasicEvent) {
-  if building.tool == :watch { event.prevent_default() }
 }
 
 pub fn cancel(event: PointerEvent) {

@@ -1,13 +1,14 @@
 // Saves what's in view as a picture to send to a friend.
 import browser
 import widgets/toasts
+import ./cliff_canvas
 import ./game
 import ./words
 
 pub action save() {
   skip if running
 
-  stage = document.element("canvas#cliff")
+  stage = cliff_canvas.element()
   name = "seabirds-year-{game.colony.year}.png"
   if await framed(stage)?.blob("image/png") is some(picture) {
     Files.download(File([picture], name, type: "image/png"))

@@ -2,6 +2,7 @@
 import browser
 import extra/zoomable/buttons
 import ./annotations
+import ./cliff_canvas
 import ./game
 import ./game/looking_back
 import ./pointer
@@ -9,6 +10,7 @@ import ./rules/nests { Species }
 import ./scene/camera { closest_zoom }
 import ./scene/painter { Painter, Scene }
 import ./sound
+import ./stray_presses
 import ./year_slider { PastSign }
 
 // Someone who asks for less motion is always shown this moment, by which every bird has landed.
@@ -46,7 +48,7 @@ fn animate(canvas: HTMLCanvasElement) {
 pub view Stage() {
   <div class="stage">
     <canvas
-      id="cliff"
+      id={cliff_canvas.id}
       role="application"
       aria-label="The sea stack"
       aria-description="The arrow keys move, and Enter uses the tool."
@@ -55,7 +57,7 @@ pub view Stage() {
       on.pointerdown={pointer.press(event)}
       on.pointermove={pointer.move(event)}
       on.pointerup={pointer.lift(event)}
-      on.touchend={pointer.end_touch(event)}
+      on.touchend={stray_presses.lift_from_cliff(event)}
       on.pointercancel={pointer.cancel(event)}
       on.wheel={pointer.turn_wheel(event)}
       on.pointerleave={pointer.leave(event)}

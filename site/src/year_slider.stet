@@ -1,9 +1,9 @@
 // The slider that goes through the diary's years, and the sign that a past one is showing.
-import ./double_clicks
 import ./game
 import ./game/looking_back
 import ./game/saving
 import ./journal/tree_scrolling
+import ./stray_presses
 
 // With no year, it slides to Now.
 fn slide_to(year: Int?) {
@@ -27,7 +27,7 @@ pub view YearSlider() {
       value={@chosen}
       aria-valuetext={if looking_back.is_active { "Year {game.colony.year}" } else { "Now" }}
       disabled={@first == @now}
-      on.touchstart={double_clicks.touch_slider(event)}
+      on.touchstart={stray_presses.touch_slider(event)}
       on.input={slide_to(if value < @now { value } else { none })}
     />
     <span aria-hidden="true">"Now"</span>

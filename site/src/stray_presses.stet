@@ -1,7 +1,13 @@
-// The first half of a double click or tap may close a dialog, uncover the cliff or scroll the page.
-// The second half would then land on something that nobody aimed at, so it's dropped. Stet does
-// that for one button in the place of another, but the cliff and the slider act on the press.
+// Presses that would land on something that nobody aimed at, because the page has changed under the
+// hand. There are two kinds, and both are stopped here.
+//
+// - The first half of a double click or tap may close a dialog, uncover the cliff or scroll the
+//   page, and then the second half is dropped. Stet does that for one button in the place of
+//   another, but the cliff and the slider act on the press.
+// - A single tap on a bird may scroll the page, and then its click is dropped.
 import browser
+import ./cliff_canvas
+import ./game/building
 import ./scene/geometry { Point, point }
 
 const longest_pause = 500ms
@@ -59,10 +65,20 @@ pub fn touch_slider(event: BasicEvent) {
   if @latest is some(it) and it.is_astray { event.prevent_default() }
 }
 
+// A finger's click comes after it has lifted, and goes to whatever is under it by then. Picking a
+// bird may have scrolled the page, so that tap mustn't click.
+pub fn lift_from_cliff(event: BasicEvent) {
+  if building.tool == :watch { event.prevent_default() }
+}
+
 fn part_under(event: Event) -> Part {
   target = event.target_element else return :elsewhere
   if target.closest("dialog") is not none { return :dialog }
-  if target.id == "cliff" { :cliff(target.get_bounding_client_rect().top) } else { :elsewhere }
+  if target.id == cliff_canvas.id {
+    :cliff(target.get_bounding_client_rect().top)
+  } else {
+    :elsewhere
+  }
 }
 
 fn drop(event: Event) {
