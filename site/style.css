@@ -7,6 +7,7 @@
   --paper: #f8f3e8;
   --rule: #ddd2bc;
   --ink: #2b2a2e;
+  --highlight-yellow: #ffe278; /* The canvas has the same yellow, in src/scene/highlight.stet. */
 }
 
 /* The frame */
@@ -59,8 +60,8 @@ h1 { margin: 0 auto 0 0; font-size: 1.5rem; white-space: nowrap }
 /* With only Now to offer, the thumb is at the start, so the start goes next to "Now". */
 .look-back input:disabled { direction: rtl }
 
-.past-sign { position: absolute; inset: 0; display: flex; align-items: start; justify-content: space-between; border: 3px solid #ffe278; pointer-events: none }
-.past-sign strong { padding: 0.25rem 0.8rem 0.4rem; border-radius: 0 0 0.6rem; background: #ffe278; font: 600 1.15rem var(--font-heading) }
+.past-sign { position: absolute; inset: 0; display: flex; align-items: start; justify-content: space-between; border: 3px solid var(--highlight-yellow); pointer-events: none }
+.past-sign strong { padding: 0.25rem 0.8rem 0.4rem; border-radius: 0 0 0.6rem; background: var(--highlight-yellow); font: 600 1.15rem var(--font-heading) }
 .past-sign button { margin: 0.3rem; pointer-events: auto }
 
 /* The dock */
@@ -68,7 +69,7 @@ h1 { margin: 0 auto 0 0; font-size: 1.5rem; white-space: nowrap }
 .dock { grid-area: dock; display: flex; flex-wrap: wrap; align-items: center; gap: 0.5rem 1rem; padding: 0.5rem 1rem }
 .dock .row { --gap: 0.4rem; flex-wrap: nowrap }
 .calendar { margin-left: auto }
-.calendar [aria-pressed="true"] { background: #ffe278 }
+.calendar [aria-pressed="true"] { background: var(--highlight-yellow) }
 .tools { display: flex; gap: 0.25rem }
 
 .tool {
@@ -86,11 +87,14 @@ h1 { margin: 0 auto 0 0; font-size: 1.5rem; white-space: nowrap }
 .tool:where(:enabled):hover { background: #efe7d5 }
 .tool[aria-pressed="true"] { border-color: var(--primary); background: #fff; font-weight: 600 }
 
-/* The journal */
+/* A species' colors and its portrait, in the journal and in the field guide */
 
 .guillemot { --species: #6b4f45; --tint: #e4d3bf }
 .kittiwake { --species: #7fa9c4; --tint: #9cc3d9 }
 .puffin { --species: #ec7a43; --tint: #f9d3b8 }
+.portrait { flex: none; width: 3.25rem; height: 3.25rem; border: 2px solid var(--species); border-radius: 50%; background: var(--tint) }
+
+/* The journal */
 
 .journal {
   grid-area: journal;
@@ -110,7 +114,16 @@ h1 { margin: 0 auto 0 0; font-size: 1.5rem; white-space: nowrap }
 .journal h3 { font-size: 1.05rem; line-height: 1.2 }
 .journal small, .chart figcaption { color: var(--muted-foreground); font-size: 0.8rem }
 
-.portrait { flex: none; width: 3.25rem; height: 3.25rem; border: 2px solid var(--species); border-radius: 50%; background: var(--tint) }
+.journal [role="tabpanel"] { display: flex; flex: 1; flex-direction: column; gap: 0.75rem; min-height: 0; margin: 0; padding: 0 0 1rem; overflow-y: auto }
+.journal [role="tablist"] { flex: none }
+
+/* A short window would leave no room for a card's name, so there the journal scrolls too. */
+@media (width > 60rem) {
+  .journal { overflow-y: auto }
+  .journal [role="tabpanel"] { min-height: 5rem }
+}
+
+/* The journal's counts */
 
 .counts { display: grid; gap: 0.5rem }
 .counts li { display: flex; align-items: center; gap: 0.75rem; margin: 0 }
@@ -120,11 +133,48 @@ h1 { margin: 0 auto 0 0; font-size: 1.5rem; white-space: nowrap }
 .room.full { color: var(--muted-foreground) }
 .offshore { color: #a8431a }
 
+/* The journal's diary */
+
 .chart svg { display: block; width: 100%; height: 4.25rem; border-bottom: 1px solid var(--rule) }
 .bar { fill: var(--species) }
 .diary li { display: grid; grid-template-columns: 4.25rem 1fr; margin: 0; padding: 0.6rem 0; border-top: 1px solid var(--rule) }
 .diary li:first-child { border-top: 0 }
 .diary b { font-family: var(--font-heading) }
+
+/* The journal's tables of families and neighborhoods */
+
+.families, .neighborhoods { flex: none; --background: var(--paper); --row-background: var(--paper) }
+.families { max-height: 24rem }
+.neighborhoods { max-height: 14rem }
+.neighborhoods :is(th, td) { padding: 0.3rem 0.25rem; font-size: 0.8rem }
+.neighborhoods :is(th, td):first-child { padding-left: 0 }
+.neighborhoods :is(th, td):last-child { padding-right: 0 }
+.swatch { display: inline-block; width: 0.8rem; height: 0.8rem; margin-right: 0.4rem; border: 1px solid #2b2420; border-radius: 3px }
+
+/* A pair's card */
+
+.pair { display: flex; flex: 1 0 auto; flex-direction: column; gap: 0.4rem }
+.pair > header { position: sticky; top: 0; z-index: 1; display: flex; align-items: center; gap: 0.75rem; background: var(--paper) }
+.pair > header button { margin-left: auto }
+.pair h3 { font-size: 1.25rem }
+.pair .diary li { padding: 0.3rem 0 }
+.situation { font-weight: 600 }
+
+/* The family tree */
+
+.family-tree { max-height: 24rem }
+
+/* Years that don't fit beside a name go under it. */
+.family-tree .tree-row { min-height: max-content }
+.family-tree .tree-text { flex-wrap: wrap; row-gap: 0 }
+.family-tree :is(.tree-label, .tree-detail) { flex-basis: auto; white-space: normal; overflow-wrap: anywhere }
+
+/* The tree scrolls to the pair that's picked. If it takes just the room that's left, the card stays put. */
+@media (width > 60rem) {
+  .family-tree { flex: 1 0 auto; height: 7rem; max-height: none }
+}
+
+/* The journal's challenges */
 
 .challenges { display: grid; gap: 0.8rem }
 .challenges li { display: grid; gap: 0.1rem; margin: 0 }
@@ -135,6 +185,8 @@ h1 { margin: 0 auto 0 0; font-size: 1.5rem; white-space: nowrap }
 /* Dialogs */
 
 dialog h2 { font-family: var(--font-heading); font-size: 1.4rem }
+
+/* New stack */
 
 /* Only the stacks scroll, so the warning is always above them, and they're never where the header's button was. */
 .new-stack { width: 44rem; max-width: calc(100vw - 2rem) }
@@ -170,38 +222,7 @@ dialog h2 { font-family: var(--font-heading); font-size: 1.4rem }
   .choices { margin-top: 0 }
 }
 
-.journal [role="tabpanel"] { display: flex; flex: 1; flex-direction: column; gap: 0.75rem; min-height: 0; margin: 0; padding: 0 0 1rem; overflow-y: auto }
-.journal [role="tablist"] { flex: none }
-.families, .neighborhoods { flex: none; --background: var(--paper); --row-background: var(--paper) }
-.families { max-height: 24rem }
-.neighborhoods { max-height: 14rem }
-.neighborhoods :is(th, td) { padding: 0.3rem 0.25rem; font-size: 0.8rem }
-.neighborhoods :is(th, td):first-child { padding-left: 0 }
-.neighborhoods :is(th, td):last-child { padding-right: 0 }
-.swatch { display: inline-block; width: 0.8rem; height: 0.8rem; margin-right: 0.4rem; border: 1px solid #2b2420; border-radius: 3px }
-
-.pair { display: flex; flex: 1 0 auto; flex-direction: column; gap: 0.4rem }
-.pair > header { position: sticky; top: 0; z-index: 1; display: flex; align-items: center; gap: 0.75rem; background: var(--paper) }
-.pair > header button { margin-left: auto }
-.pair h3 { font-size: 1.25rem }
-.pair .diary li { padding: 0.3rem 0 }
-.situation { font-weight: 600 }
-.family-tree { max-height: 24rem }
-
-/* Years that don't fit beside a name go under it. */
-.family-tree .tree-row { min-height: max-content }
-.family-tree .tree-text { flex-wrap: wrap; row-gap: 0 }
-.family-tree :is(.tree-label, .tree-detail) { flex-basis: auto; white-space: normal; overflow-wrap: anywhere }
-
-/* The tree scrolls to the pair that's picked. If it takes just the room that's left, the card stays put. */
-
-@media (width > 60rem) {
-  .family-tree { flex: 1 0 auto; height: 7rem; max-height: none }
-
-  /* A short window would leave no room for a card's name, so there the journal scrolls too. */
-  .journal { overflow-y: auto }
-  .journal [role="tabpanel"] { min-height: 5rem }
-}
+/* The field guide */
 
 .field-guide { width: 54rem; max-width: calc(100vw - 2rem) }
 .field-guide > header { display: flex; flex-direction: row; align-items: center; justify-content: space-between }
@@ -213,8 +234,9 @@ dialog h2 { font-family: var(--font-heading); font-size: 1.4rem }
 .species .portrait { grid-row: span 2 }
 .species p { margin: 0 }
 
-/* The caption may take two lines here. It always has room for them, or the cliff would jump under the pointer. */
+/* Narrower windows. These come last, since they override the frame, the dock and the journal. */
 
+/* The caption may take two lines here. It always has room for them, or the cliff would jump under the pointer. */
 @media (max-width: 75rem) {
   .caption { min-height: 3.3rem; align-content: center; line-height: 1.2rem }
   .dock { column-gap: 0.25rem; padding-inline: 0.5rem }
@@ -227,7 +249,6 @@ dialog h2 { font-family: var(--font-heading); font-size: 1.4rem }
 }
 
 /* On a narrow screen the journal goes under the stage, and the page scrolls. */
-
 @media (max-width: 60rem) {
   .app {
     grid-template: "header" auto "stage" min(84vw, 66dvh) "caption" auto "look-back" auto "dock" auto "journal" auto / minmax(0, 1fr);

@@ -3,6 +3,7 @@ import browser
 import ../rules/family_colors { FamilyColor }
 import ../rules/nests { Nest }
 import ./geometry { Point, floor_of, point, scene_width, unit_size }
+import ./highlight { highlight }
 import ./pen { Pen, stroke_outlined, trace_line }
 
 // A neighborhood as it's drawn.
@@ -89,7 +90,7 @@ pub fn paint_labels(pen: Pen, districts: [District], scale: F64) {
     corner = label.center - label.size / 2.0
     pen.begin_path()
     pen.round_rect(corner.x, corner.y, label.size.x, label.size.y, 0.4 * em)
-    pen.fill_style = if districts[i].is_highlighted { "#ffe278" } else { "#f8f3e8" }
+    pen.fill_style = if districts[i].is_highlighted { highlight } else { "#f8f3e8" }
     pen.fill()
     stroke_outlined(pen, districts[i].color.css, em / 7.0)
     pen.fill_style = "#2b2a2e"

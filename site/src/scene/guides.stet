@@ -4,6 +4,7 @@ import ../rules/cliff { Place }
 import ../rules/nests { Nest }
 import ../rules/perches { Perch }
 import ./geometry { Point, center_of, floor_of, left_of, point, tile_size, unit_size }
+import ./highlight { highlight }
 import ./kinship { paint_halo }
 import ./pen { Pen, fill_oval, stroke_line }
 import ./route { Route }
@@ -17,8 +18,6 @@ pub data Guides {
   approach: Route?,
   walled_in: List<Perch>,
 }
-
-const highlight = "#ffe278"
 
 pub fn paint_guides(pen: Pen, guides: Guides) {
   for perch in guides.walled_in { paint_no_entry(pen, perch) }

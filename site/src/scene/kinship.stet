@@ -5,6 +5,7 @@ import ../rules/family_colors { FamilyColor }
 import ../rules/nests { Nest }
 import ./districts { District, paint_border, paint_labels }
 import ./geometry { Point, body_of, foot_of, point, unit_size }
+import ./highlight { highlight }
 import ./pen { Pen, stroke_outlined, stroke_ring }
 
 // A bar under a nest, in its family's color.
@@ -29,7 +30,7 @@ pub fn paint_kinship(pen: Pen, kinship: Kinship, scale: F64) {
   nest = kinship.followed else return
   for relative in kinship.relatives { paint_tie(pen, head_of(nest), head_of(relative)) }
 
-  paint_halo(pen, "#ffe278", nest)
+  paint_halo(pen, highlight, nest)
 }
 
 // An oval that's narrow enough to pick one guillemot out of a crowd.
@@ -56,6 +57,6 @@ fn paint_tie(pen: Pen, from: Point, to: Point) {
   pen.begin_path()
   pen.move_to(from.x, from.y)
   pen.quadratic_curve_to(top.x, top.y, to.x, to.y)
-  stroke_outlined(pen, "#ffe278", 1.8)
-  stroke_ring(pen, "#ffe278", 3.0, to, 1.5)
+  stroke_outlined(pen, highlight, 1.8)
+  stroke_ring(pen, highlight, 3.0, to, 1.5)
 }

@@ -6,6 +6,7 @@ import ./birds { Pose, Stencils, paint_sitter }
 import ./figures { standing }
 import ./flock { Bird, Flock, flight_in, flight_out }
 import ./geometry { body_of, jitter, noise, point, scene_width, sea_level }
+import ./highlight { faded_highlight }
 import ./pen { Pen, fill_oval, stroke_ring }
 
 // More birds than this in the air or in a raft would hide the cliff.
@@ -27,13 +28,7 @@ pub fn paint_nests(pen: Pen, stencils: Stencils, flock: Flock, time: F64) {
     paint_sitter(pen, stencils, bird.resident, settled_for > seconds_to_hatch, time)
     if bird.resident.is_newcomer and settled_for < 1.0 {
       ring = body_of(bird.resident.nest)
-      stroke_ring(
-        pen,
-        "rgb(255 226 120 / {1.0 - settled_for})",
-        2.5,
-        ring,
-        10.0 + 16.0 * settled_for,
-      )
+      stroke_ring(pen, faded_highlight(1.0 - settled_for), 2.5, ring, 10.0 + 16.0 * settled_for)
     }
   }
 }
