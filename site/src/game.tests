@@ -1,8 +1,9 @@
 import test_tabs { css }
-import ./visitor { counts, drag, open_page, open_skerry }
+import ./visitor { counts, drag, open_page, open_skerry, situation }
 
 with test_tabs
 
+// README.md's first colony takes these steps, and gives these answers.
 test "a new stack starts empty, and each species comes to what's built for it" {
   tab = open_skerry()
   expect tab.is_visible("Before the birds") and counts(tab) == ["0", "0", "0"]
@@ -16,6 +17,12 @@ test "a new stack starts empty, and each species comes to what's built for it" {
     and tab.texts(css(".offshore")) == ["2 offshore", "2 offshore"]
   expect tab.texts(css(".diary p"))[0]
     .starts_with("5 pairs nested for the first time and 4 found no room.")
+
+  drag(tab, "Watch", (11, 3), (11, 3))
+  expect tab.texts(css(".pair h3")) == ["Nessa & Rory"]
+  expect situation(tab) == "In their first spring at this site."
+  tab.click("Next spring")
+  expect situation(tab) == "At the same site for 2 springs running."
 }
 
 test "someone can back out of starting again, and can't undo into the old stack if they don't" {
